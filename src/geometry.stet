@@ -1,0 +1,18 @@
+// Positions, sizes and movements. x grows to the right, and y grows downward.
+
+must only panic explicitly
+
+// A position or an offset. Pixels are whole, so that they add up exactly. The limit takes in every
+// whole number that a layout engine's floats can hold, and leaves room to add several together.
+pub type Pixels = Int where -(1 << 53) <= it <= 1 << 53
+pub type Length = Int where 0 <= it <= 1 << 53
+
+pub data Point { x: Pixels = 0, y: Pixels = 0 }
+pub data Rect { x: Pixels = 0, y: Pixels = 0, width: Length, height: Length }
+
+// The offsets that a member may have along one axis, including both ends.
+pub data Range { min: Pixels = 0, max: Pixels = 0 } where min <= max
+
+pub fn Range.has(self, offset: Int) -> Bool { @min <= offset <= @max }
+
+pub fn Range.nearest(self, offset: Int) -> Pixels { offset.clamp(@min, @max) }

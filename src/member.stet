@@ -1,0 +1,82 @@
+// How a caller describes one member of the tree.
+//
+// Every kind of member has content, which holds its children. The content's origin is at the top
+// left of the member's frame when the offset is zero, and a growing offset moves it up or left.
+
+must only panic explicitly
+
+import ./geometry { Length, Point, Range, Rect }
+
+// Decides which part of the content can be seen.
+// - A pane shows what's in its frame.
+// - A header shows what's in its frame, below a pinned bar of this height.
+// - A sheet's top and left edges move with its content, while its other edges stay put.
+pub type Kind = pane | header(Length) | sheet
+
+// Whether a member takes movement before or after the members inside it.
+pub type Turn = before | after
+
+pub data Member {
+  // No two members of a tree have the same name.
+  name: Text,
+  parent: Text? = none,
+  kind: Kind = :pane,
+  // Where it lies in its parent's content, or on the screen if it has no parent.
+  frame: Rect,
+  range_x: Range = Range {},
+  range_y: Range = Range {},
+  // Its turn for movement that makes offsets grow, and for movement that makes them shrink.
+  forward: Turn = :after,
+  backward: Turn = :after,
+}
+
+// A pane whose content has the given size. It takes what its children leave.
+pub fn Member.pane(
+  name: Str,
+  frame: Rect,
+  content_width: Length = 0,
+  content_height: Length = 0,
+  parent: Str? = none,
+) -> Member {
+  Member {
+    name,
+    parent,
+    frame,
+    range_x: Range { max: max(content_width - frame.width, 0) },
+    range_y: Range { max: max(content_height - frame.height, 0) },
+  }
+}
+
+// A collapsing header. Its frame covers both the header and the body beneath it, which starts at
+// y = bar + shrinks_by in its content. It collapses before its children scroll, and expands only
+// once they're back at the top.
+pub fn Member.header(
+  name: Str,
+  frame: Rect,
+  bar: Length,
+  shrinks_by: Length,
+  parent: Str? = none,
+) -> Member {
+  Member {
+    name,
+    parent,
+    kind: :header(bar),
+    frame,
+    range_y: Range { max: shrinks_by },
+    forward: :before,
+  }
+}
+
+// A pull-up sheet. Its frame is what shows when it's all the way down. It rises before its children
+// scroll, and sinks only once they're back at the top.
+pub fn Member.sheet(name: Str, frame: Rect, rises_by: Length, parent: Str? = none) -> Member {
+  Member { name, parent, kind: :sheet, frame, range_y: Range { max: rises_by }, forward: :before }
+}
+
+pub fn Member.allows(self, offset: Point) -> Bool {
+  @range_x.has(offset.x) and @range_y.has(offset.y)
+}
+
+pub fn Member.nearest_allowed(self, offset: Point) -> Point {
+  Point { x: @range_x.nearest(offset.x), y: @range_y.nearest(offset.y) }
+}

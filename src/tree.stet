@@ -1,0 +1,72 @@
+// The members, how they nest, and their offsets.
+
+must only panic explicitly
+
+import ./geometry { Point }
+import ./member { Member }
+
+// Why a call was refused. Each case holds the name of the member that it's about.
+pub type Problem =
+  | duplicate_name(Text)
+  | parent_not_listed(Text)
+  | unknown_member(Text)
+  | out_of_range(Text)
+
+Problem is Shown {
+  fn text(self) -> Text {
+    match self {
+      :duplicate_name(name) => "two members are named {name}"
+      :parent_not_listed(name) => "the parent of {name} isn't listed before it"
+      :unknown_member(name) => "no member is named {name}"
+      :out_of_range(name) => "the offset is outside the range of {name}"
+    }
+  }
+}
+
+// `parent` is a position in the tree's nodes.
+data Node { member: Member, parent: Size?, offset: Point } where member.allows(offset)
+
+pub type Tree { nodes: List<Node>, positions: Map<Text, Size> }
+  // A parent comes before its children, so there are no cycles.
+  claim every at, node in @nodes {
+    if node.parent is some(parent) { parent < at }
+  }
+  claim every _, at in @positions { at < @nodes.size }
+
+// List each parent before its children. Every offset starts at zero, or as near as its range
+// allows.
+pub fn Tree.new(members: [Member]) -> Tree fails Problem {
+  var nodes = List<Node>(), positions = Map<Text, Size>()
+  for member in members {
+    invariant every at, node in nodes {
+      if node.parent is some(parent) { parent < at }
+    }
+
+    invariant every _, at in positions { at < nodes.size }
+
+    if positions.has(member.name) { fail Problem.duplicate_name(member.name) }
+    parent = find_parent(member, positions)
+    positions[member.name] = nodes.size
+    nodes.push(Node { member, parent, offset: member.nearest_allowed(Point {}) })
+  }
+
+  Tree { nodes, positions }
+}
+
+fn find_parent(member: Member, positions: Map<Text, Size>) -> Size? {
+  parent = try member.parent
+  positions.get(parent) else fail Problem.parent_not_listed(member.name)
+}
+
+pub fn Tree.offset(self, name: Str) -> Point fails Problem { @nodes[@position(name)].offset }
+
+// Moves one member and no other, as for a scroll bar or a frame of an animation.
+pub fn Tree.set_offset(edit self, name: Str, offset: Point) fails Problem {
+  edit node = @nodes[@position(name)]
+  if not node.member.allows(offset) { fail Problem.out_of_range(name) }
+  node.offset = offset
+}
+
+fn Tree.position(self, name: Str) -> Size {
+  @positions.get(name) else fail Problem.unknown_member(name)
+}
