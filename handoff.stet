@@ -11,6 +11,7 @@ pub type Pixels = geometry.Pixels
 pub type Length = geometry.Length
 pub type Point = geometry.Point
 pub type Rect = geometry.Rect
+pub type Movement = geometry.Movement
 pub type Range = geometry.Range
 
 pub type Member = member.Member
@@ -18,4 +19,6 @@ pub type Kind = member.Kind
 pub type Turn = member.Turn
 
 pub type Tree = tree.Tree
+pub type Move = tree.Move
+pub type Outcome = tree.Outcome
 pub type Problem = tree.Problem

@@ -10,6 +10,11 @@ pub type Length = Int where 0 <= it <= 1 << 53
 pub data Point { x: Pixels = 0, y: Pixels = 0 }
 pub data Rect { x: Pixels = 0, y: Pixels = 0, width: Length, height: Length }
 
+// An amount to add to offsets. A positive y brings lower content into view.
+pub data Movement { x: Int = 0, y: Int = 0 }
+
+pub type Axis = x | y
+
 // The offsets that a member may have along one axis, including both ends.
 pub data Range { min: Pixels = 0, max: Pixels = 0 } where min <= max
 

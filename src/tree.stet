@@ -2,8 +2,10 @@
 
 must only panic explicitly
 
-import ./geometry { Point }
+import ./geometry { Axis, Movement, Pixels, Point }
 import ./member { Member }
+import ./share { share }
+import ./track { Track }
 
 // Why a call was refused. Each case holds the name of the member that it's about.
 pub type Problem =
@@ -22,6 +24,12 @@ Problem is Shown {
     }
   }
 }
+
+// A change to one member's offset.
+pub data Move { member: Text, from: Point, to: Point }
+
+// What became of a movement. `moves` has each member whose offset changed, innermost first.
+pub data Outcome { moves: List<Move>, consumed: Movement, leftover: Movement }
 
 // `parent` is a position in the tree's nodes.
 data Node { member: Member, parent: Size?, offset: Point } where member.allows(offset)
@@ -65,6 +73,56 @@ pub fn Tree.set_offset(edit self, name: Str, offset: Point) fails Problem {
   edit node = @nodes[@position(name)]
   if not node.member.allows(offset) { fail Problem.out_of_range(name) }
   node.offset = offset
+}
+
+// Shares a movement among the named member and those around it, as for a key press.
+pub fn Tree.scroll(edit self, name: Str, movement: Movement) -> Outcome fails Problem {
+  @scroll_chain(@chain(@position(name)), movement)
+}
+
+fn Tree.scroll_chain(edit self, chain: [Size], movement: Movement) -> Outcome {
+  x = share(@tracks(chain, :x), movement.x)
+  y = share(@tracks(chain, :y), movement.y)
+  moves = @moves_to(chain, x.offsets, y.offsets)
+  @move_to(chain, x.offsets, y.offsets)
+  Outcome {
+    moves,
+    consumed: Movement { x: movement.x - x.leftover, y: movement.y - y.leftover },
+    leftover: Movement { x: x.leftover, y: y.leftover },
+  }
+}
+
+// Returns the positions of a node and its ancestors, innermost first.
+fn Tree.chain(self, innermost: Size) -> List<Size> {
+  var chain: List<Size> = [innermost], at = innermost
+  while @nodes[at].parent is some(parent) {
+    chain.push(parent)
+    at = parent
+  }
+
+  chain
+}
+
+fn Tree.tracks(self, chain: [Size], axis: Axis) -> List<Track> {
+  chain.map(at => Track.of(@nodes[at].member, @nodes[at].offset, axis))
+}
+
+// Lists what would change if the chain's nodes had these offsets.
+fn Tree.moves_to(self, chain: [Size], xs: [Pixels], ys: [Pixels]) -> List<Move> {
+  var moves = List<Move>()
+  for level, at in chain {
+    node = @nodes[at]
+    to = Point { x: xs[level], y: ys[level] }
+    if to != node.offset {
+      moves.push(Move { member: node.member.name, from: node.offset, to })
+    }
+  }
+
+  moves
+}
+
+fn Tree.move_to(edit self, chain: [Size], xs: [Pixels], ys: [Pixels]) {
+  for level, at in chain { @nodes[at].offset = Point { x: xs[level], y: ys[level] } }
 }
 
 fn Tree.position(self, name: Str) -> Size {
