@@ -19,6 +19,7 @@ pub type Kind = member.Kind
 pub type Turn = member.Turn
 
 pub type Tree = tree.Tree
+pub type Grip = tree.Grip
 pub type Move = tree.Move
 pub type Outcome = tree.Outcome
 pub type Problem = tree.Problem

@@ -13,6 +13,11 @@ pub data Rect { x: Pixels = 0, y: Pixels = 0, width: Length, height: Length }
 // An amount to add to offsets. A positive y brings lower content into view.
 pub data Movement { x: Int = 0, y: Int = 0 }
 
+// The movement that keeps the content under a finger, as the finger goes from one point to another.
+pub fn Movement.of_finger(from: Point, to: Point) -> Movement {
+  Movement { x: from.x - to.x, y: from.y - to.y }
+}
+
 pub type Axis = x | y
 
 // The offsets that a member may have along one axis, including both ends.
@@ -20,4 +25,4 @@ pub data Range { min: Pixels = 0, max: Pixels = 0 } where min <= max
 
 pub fn Range.has(self, offset: Int) -> Bool { @min <= offset <= @max }
 
-pub fn Range.nearest(self, offset: Int) -> Pixels { offset.clamp(@min, @max) }
+internal fn Range.nearest(self, offset: Int) -> Pixels { offset.clamp(@min, @max) }

@@ -73,10 +73,23 @@ pub fn Member.sheet(name: Str, frame: Rect, rises_by: Length, parent: Str? = non
   Member { name, parent, kind: :sheet, frame, range_y: Range { max: rises_by }, forward: :before }
 }
 
-pub fn Member.allows(self, offset: Point) -> Bool {
+internal fn Member.allows(self, offset: Point) -> Bool {
   @range_x.has(offset.x) and @range_y.has(offset.y)
 }
 
-pub fn Member.nearest_allowed(self, offset: Point) -> Point {
+internal fn Member.nearest_allowed(self, offset: Point) -> Point {
   Point { x: @range_x.nearest(offset.x), y: @range_y.nearest(offset.y) }
+}
+
+// Whether the member lies under a point in its parent's content. The right and bottom edges are
+// left out, so that members that meet don't share a pixel.
+internal fn Member.lies_under(self, offset: Point, x: Int, y: Int) -> Bool {
+  rise = if @kind is :sheet { offset } else { Point {} }
+  @frame.x - rise.x <= x < @frame.x + @frame.width
+    and @frame.y - rise.y <= y < @frame.y + @frame.height
+}
+
+// Whether a header's bar hides its content at this height in its parent's content.
+internal fn Member.bar_lies_under(self, y: Int) -> Bool {
+  @kind is :header(bar) and y < @frame.y + bar
 }

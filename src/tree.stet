@@ -31,20 +31,27 @@ pub data Move { member: Text, from: Point, to: Point }
 // What became of a movement. `moves` has each member whose offset changed, innermost first.
 pub data Outcome { moves: List<Move>, consumed: Movement, leftover: Movement }
 
-// `parent` is a position in the tree's nodes.
-data Node { member: Member, parent: Size?, offset: Point } where member.allows(offset)
+// Remembers which member a gesture began on. `names` has it and its ancestors, innermost first.
+pub type Grip { names: List<Text> }
 
-pub type Tree { nodes: List<Node>, positions: Map<Text, Size> }
+// Returns the member that the gesture began on, or none if it began outside them all.
+pub fn Grip.member(self) -> Str? { try @names.first() }
+
+// `parent` and `children` are positions in the tree's nodes.
+data Node { member: Member, parent: Size?, children: List<Size> = [], offset: Point }
+  where member.allows(offset)
+
+pub type Tree { nodes: List<Node>, roots: List<Size>, positions: Map<Text, Size> }
   // A parent comes before its children, so there are no cycles.
   claim every at, node in @nodes {
     if node.parent is some(parent) { parent < at }
   }
   claim every _, at in @positions { at < @nodes.size }
 
-// List each parent before its children. Every offset starts at zero, or as near as its range
-// allows.
+// List each parent before its children. Where siblings overlap, the later one is on top. Every
+// offset starts at zero, or as near as its range allows.
 pub fn Tree.new(members: [Member]) -> Tree fails Problem {
-  var nodes = List<Node>(), positions = Map<Text, Size>()
+  var nodes = List<Node>(), roots = List<Size>(), positions = Map<Text, Size>()
   for member in members {
     invariant every at, node in nodes {
       if node.parent is some(parent) { parent < at }
@@ -54,11 +61,13 @@ pub fn Tree.new(members: [Member]) -> Tree fails Problem {
 
     if positions.has(member.name) { fail Problem.duplicate_name(member.name) }
     parent = find_parent(member, positions)
-    positions[member.name] = nodes.size
+    position = nodes.size
+    if parent is some(at) { nodes[at].children.push(position) } else { roots.push(position) }
+    positions[member.name] = position
     nodes.push(Node { member, parent, offset: member.nearest_allowed(Point {}) })
   }
 
-  Tree { nodes, positions }
+  Tree { nodes, roots, positions }
 }
 
 fn find_parent(member: Member, positions: Map<Text, Size>) -> Size? {
@@ -78,6 +87,38 @@ pub fn Tree.set_offset(edit self, name: Str, offset: Point) fails Problem {
 // Shares a movement among the named member and those around it, as for a key press.
 pub fn Tree.scroll(edit self, name: Str, movement: Movement) -> Outcome fails Problem {
   @scroll_chain(@chain(@position(name)), movement)
+}
+
+// Begins a touch at a point on the screen. Keep the grip for as long as the touch and its momentum
+// last. Each finger can have its own.
+pub fn Tree.grab(self, point: Point) -> Grip {
+  at = @under(point) else return Grip { names: [] }
+  Grip { names: @chain(at).map(each => @nodes[each].member.name) }
+}
+
+// Shares a movement among the member that was grabbed and those around it, wherever they are now.
+pub fn Tree.drag(edit self, grip: Grip, movement: Movement) -> Outcome {
+  at = @held_by(grip) else return Outcome { moves: [], consumed: Movement {}, leftover: movement }
+  @scroll_chain(@chain(at), movement)
+}
+
+fn Tree.held_by(self, grip: Grip) -> Size? { @positions.get(try grip.member()) }
+
+// Returns the position of the innermost node that shows at a point on the screen.
+fn Tree.under(self, point: Point) -> Size? {
+  var x: Int = point.x, y: Int = point.y
+  var at = try @topmost(@roots, x, y)
+  loop {
+    node = @nodes[at]
+    if node.member.bar_lies_under(y) { return at }
+    x += node.offset.x - node.member.frame.x
+    y += node.offset.y - node.member.frame.y
+    at = @topmost(node.children, x, y) else return at
+  }
+}
+
+fn Tree.topmost(self, siblings: [Size], x: Int, y: Int) -> Size? {
+  try siblings.last_where(at => @nodes[at].member.lies_under(@nodes[at].offset, x, y))
 }
 
 fn Tree.scroll_chain(edit self, chain: [Size], movement: Movement) -> Outcome {
