@@ -6,6 +6,7 @@ pub module
 import ./src/geometry
 import ./src/member
 import ./src/tree
+import ./src/wheel
 
 pub type Pixels = geometry.Pixels
 pub type Length = geometry.Length
@@ -20,6 +21,7 @@ pub type Turn = member.Turn
 
 pub type Tree = tree.Tree
 pub type Grip = tree.Grip
+pub type Wheel = wheel.Wheel
 pub type Move = tree.Move
 pub type Outcome = tree.Outcome
 pub type Problem = tree.Problem

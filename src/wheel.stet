@@ -1,0 +1,40 @@
+// Groups wheel events into bursts, and keeps each burst where it began.
+
+must only panic explicitly
+
+import ./geometry { Movement, Point }
+import ./tree { Grip, Outcome, Tree }
+
+data Burst { grip: Grip, latest: Duration }
+
+// One mouse wheel or trackpad.
+pub type Wheel { pause: Duration, burst: Burst? }
+
+// A burst ends when no event has come for as long as `pause`.
+pub fn Wheel.new(pause: Duration = 500ms) -> Wheel { Wheel { pause, burst: none } }
+
+// Handles one wheel event. `pointer` is on the screen, and only matters if the event begins a
+// burst. `time` is the event's timestamp, counted from any fixed moment.
+pub fn Wheel.scroll(
+  edit self,
+  edit tree: Tree,
+  pointer: Point,
+  movement: Movement,
+  time: Duration,
+) -> Outcome {
+  grip = if @burst is some(burst) and time - burst.latest < @pause {
+    burst.grip
+  } else {
+    tree.grab(pointer)
+  }
+
+  outcome = tree.drag(grip, movement)
+
+  // This takes the event's time even if it's earlier than the last. Keeping the greater of the two
+  // would let one bad timestamp hold the burst open for good.
+  @burst = Burst { grip, latest: time }
+  outcome
+}
+
+// Makes the next event begin a new burst, for a platform that says when a gesture is over.
+pub fn Wheel.end_burst(edit self) { @burst = none }
