@@ -75,6 +75,22 @@ fn find_parent(member: Member, positions: Map<Text, Size>) -> Size? {
   positions.get(parent) else fail Problem.parent_not_listed(member.name)
 }
 
+// Replaces the description after a change of layout. A member that keeps its name keeps its offset,
+// or the nearest that its new range allows. Returns the offsets that had to change.
+pub fn Tree.update(edit self, members: [Member]) -> List<Move> fails Problem {
+  var updated = Tree.new(members), moves = List<Move>()
+  for edit node in updated.nodes {
+    at = @positions.get(node.member.name) else continue
+    from = @nodes[at].offset
+    to = node.member.nearest_allowed(from)
+    node.offset = to
+    if to != from { moves.push(Move { member: node.member.name, from, to }) }
+  }
+
+  self = updated
+  moves
+}
+
 pub fn Tree.offset(self, name: Str) -> Point fails Problem { @nodes[@position(name)].offset }
 
 // Moves one member and no other, as for a scroll bar or a frame of an animation.
@@ -102,7 +118,15 @@ pub fn Tree.drag(edit self, grip: Grip, movement: Movement) -> Outcome {
   @scroll_chain(@chain(at), movement)
 }
 
-fn Tree.held_by(self, grip: Grip) -> Size? { @positions.get(try grip.member()) }
+// A long list drops the rows that scroll out of view, perhaps with the member that was grabbed. The
+// gesture then carries on with the nearest ancestor that's left.
+fn Tree.held_by(self, grip: Grip) -> Size? {
+  for name in grip.names {
+    if @positions.get(name) is some(at) { return at }
+  }
+
+  none
+}
 
 // Returns the position of the innermost node that shows at a point on the screen.
 fn Tree.under(self, point: Point) -> Size? {
