@@ -24,4 +24,6 @@ pub type Grip = tree.Grip
 pub type Wheel = wheel.Wheel
 pub type Move = tree.Move
 pub type Outcome = tree.Outcome
+pub type Plan = tree.Plan
+pub type Visibility = tree.Visibility
 pub type Problem = tree.Problem

@@ -26,3 +26,21 @@ pub data Range { min: Pixels = 0, max: Pixels = 0 } where min <= max
 pub fn Range.has(self, offset: Int) -> Bool { @min <= offset <= @max }
 
 internal fn Range.nearest(self, offset: Int) -> Pixels { offset.clamp(@min, @max) }
+
+// A stretch of one axis. If it ends before it starts, it's the overlap of two that don't meet.
+pub data Span { start: Int, end: Int }
+
+internal fn Rect.span(self, axis: Axis) -> Span {
+  match axis {
+    :x => Span { start: @x, end: @x + @width }
+    :y => Span { start: @y, end: @y + @height }
+  }
+}
+
+pub fn Span.length(self) -> Int { @end - @start }
+
+pub fn Span.shifted(self, by: Int) -> Span { Span { start: @start + by, end: @end + by } }
+
+pub fn Span.overlap(self, other: Span) -> Span {
+  Span { start: max(@start, other.start), end: min(@end, other.end) }
+}

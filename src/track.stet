@@ -3,22 +3,57 @@
 
 must only panic explicitly
 
-import ./geometry { Axis, Pixels, Point, Range }
+import ./geometry { Axis, Pixels, Point, Range, Span }
 import ./member { Member, Turn }
 
-pub data Track { range: Range, offset: Pixels, forward: Turn, backward: Turn }
-  where range.has(offset)
+// What's at position p in the content appears at `origin + p - offset` in the parent's content.
+pub data Track {
+  range: Range,
+  offset: Pixels,
+  forward: Turn,
+  backward: Turn,
+  origin: Pixels,
+  // Nothing shows outside this span of the parent's content, whatever the offset.
+  window: Span,
+  // Nothing shows before this position in the content. It's how a sheet's moving edge cuts things
+  // off.
+  content_start: Pixels,
+} where range.has(offset)
 
 pub fn Track.of(member: Member, offset: Point, axis: Axis) -> Track {
   require member.allows(offset)
 
-  (forward, backward) = (member.forward, member.backward)
-  match axis {
-    :x => Track { range: member.range_x, offset: offset.x, forward, backward }
-    :y => Track { range: member.range_y, offset: offset.y, forward, backward }
+  (range, along) = match axis {
+    :x => (member.range_x, offset.x)
+    :y => (member.range_y, offset.y)
+  }
+
+  frame = member.frame.span(axis)
+  (window_start, content_start) = match member.kind {
+    :pane => (frame.start, range.min)
+    :header(bar) => (if axis is :y { frame.start + bar } else { frame.start }, range.min)
+    :sheet => (frame.start - range.max, 0)
+  }
+
+  Track {
+    range,
+    offset: along,
+    forward: member.forward,
+    backward: member.backward,
+    origin: frame.start,
+    window: Span { start: window_start, end: frame.end },
+    content_start,
   }
 }
 
 pub fn Track.turn(self, amount: Int) -> Turn {
   if amount > 0 { @forward } else { @backward }
+}
+
+// Returns the span of the content that some offset brings into a part of the window.
+pub fn Track.reach(self, opening: Span) -> Span {
+  Span {
+    start: max(opening.start - @origin + @range.min, @content_start),
+    end: opening.end - @origin + @range.max,
+  }
 }

@@ -2,8 +2,9 @@
 
 must only panic explicitly
 
-import ./geometry { Axis, Movement, Pixels, Point }
+import ./geometry { Axis, Movement, Pixels, Point, Rect }
 import ./member { Member }
+import ./reveal { approach }
 import ./share { share }
 import ./track { Track }
 
@@ -30,6 +31,12 @@ pub data Move { member: Text, from: Point, to: Point }
 
 // What became of a movement. `moves` has each member whose offset changed, innermost first.
 pub data Outcome { moves: List<Move>, consumed: Movement, leftover: Movement }
+
+// How much of a rectangle can be brought into view.
+pub type Visibility = whole | partial | hidden
+
+// The moves that reveal a rectangle, innermost first, and how much of it they show.
+pub data Plan { moves: List<Move>, visibility: Visibility }
 
 // Remembers which member a gesture began on. `names` has it and its ancestors, innermost first.
 pub type Grip { names: List<Text> }
@@ -143,6 +150,28 @@ fn Tree.under(self, point: Point) -> Size? {
 
 fn Tree.topmost(self, siblings: [Size], x: Int, y: Int) -> Size? {
   try siblings.last_where(at => @nodes[at].member.lies_under(@nodes[at].offset, x, y))
+}
+
+// Works out how to bring a rectangle in the named member's content into view, and changes nothing.
+// If it can't all be shown, the plan shows as much as can be. If none of it can, nothing moves.
+pub fn Tree.plan_reveal(self, name: Str, target: Rect) -> Plan fails Problem {
+  chain = @chain(@position(name))
+  x = approach(@tracks(chain, :x), target.span(:x))
+    else return Plan { moves: [], visibility: :hidden }
+  y = approach(@tracks(chain, :y), target.span(:y))
+    else return Plan { moves: [], visibility: :hidden }
+  is_whole = x.shown == target.width and y.shown == target.height
+  Plan {
+    moves: @moves_to(chain, x.offsets, y.offsets),
+    visibility: if is_whole { :whole } else { :partial },
+  }
+}
+
+// Makes the moves that `plan_reveal` would plan.
+pub fn Tree.reveal(edit self, name: Str, target: Rect) -> Plan fails Problem {
+  plan = @plan_reveal(name, target)
+  for move in plan.moves { @set_offset(move.member, move.to) }
+  plan
 }
 
 fn Tree.scroll_chain(edit self, chain: [Size], movement: Movement) -> Outcome {
