@@ -1,0 +1,231 @@
+// Compares the package with a slow model that works one pixel at a time, on small random trees.
+import handoff { Kind, Member, Move, Movement, Point, Range, Rect, Tree, Turn, Wheel }
+import random
+
+// Positions are [x, y], and an axis is an index into one.
+type Pair = [Int; 2]
+
+type Model { members: List<Member>, offsets: Map<Text, Pair> }
+
+fn between(edit rng: random.Rng, low: Int, high: Int) -> Int { low + rng.below(high - low + 1) }
+
+fn random_rect(edit rng: random.Rng, longest: Int) -> Rect {
+  Rect {
+    x: between(edit rng, -2, 4),
+    y: between(edit rng, -2, 4),
+    width: between(edit rng, 0, longest),
+    height: between(edit rng, 0, longest),
+  }
+}
+
+fn random_range(edit rng: random.Rng) -> Range {
+  low = between(edit rng, -2, 1)
+  Range { min: low, max: low + between(edit rng, 0, 4) }
+}
+
+fn random_turn(edit rng: random.Rng) -> Turn {
+  if rng.below(2) == 0 { :before } else { :after }
+}
+
+fn random_model(edit rng: random.Rng, size: Int) -> Model {
+  var model = Model { members: [], offsets: Map() }
+  for number in 0..size {
+    // Most members go inside the one before, so that the trees are deep.
+    parent = if rng.below(3) > 0 { number - 1 } else { between(edit rng, -1, number - 1) }
+    kinds: List<Kind> = [:pane, :header(between(edit rng, 0, 3)), :sheet]
+    member = Member {
+      name: "m{number}",
+      parent: if parent < 0 { none } else { "m{parent}" },
+      kind: kinds[rng.below(3)],
+      frame: random_rect(edit rng, 12),
+      range_x: random_range(edit rng),
+      range_y: random_range(edit rng),
+      forward: random_turn(edit rng),
+      backward: random_turn(edit rng),
+    }
+
+    model.offsets[member.name] = [
+      between(edit rng, member.range_x.min, member.range_x.max),
+      between(edit rng, member.range_y.min, member.range_y.max),
+    ]
+
+    model.members.push(member)
+  }
+
+  model
+}
+
+fn point(pair: Pair) -> Point { Point { x: pair[0], y: pair[1] } }
+
+fn range(member: Member, axis: Int) -> Range { [member.range_x, member.range_y][axis] }
+
+fn pixels(rect: Rect, axis: Int) -> (Int, Int) {
+  if axis == 0 { (rect.x, rect.x + rect.width) } else { (rect.y, rect.y + rect.height) }
+}
+
+fn Model.tree(self) -> Tree {
+  var tree = Tree.new(@members)
+  for name, offset in @offsets { tree.set_offset(name, point(offset)) }
+  tree
+}
+
+// Returns a member and its ancestors, outermost first.
+fn Model.path(self, name: Str?) -> List<Member> {
+  wanted = name else return []
+  member = @members.first_where(each => each.name == wanted) else panic("no such member")
+  @path(member.parent) + [member]
+}
+
+// Offers one pixel to the first member of a path, which offers it to the rest before or after
+// itself.
+fn Model.offer(edit self, path: [Member], axis: Int, step: Int) -> Bool {
+  member = path.first() else return false
+  turn = if step > 0 { member.forward } else { member.backward }
+  if turn is :after and @offer(path[1..], axis, step) { return true }
+
+  next = @offsets[member.name][axis] + step
+  if range(member, axis).min <= next <= range(member, axis).max {
+    @offsets[member.name][axis] = next
+    return true
+  }
+
+  turn is :before and @offer(path[1..], axis, step)
+}
+
+// Returns what's left over.
+fn Model.scroll(edit self, name: Str?, movement: Pair) -> Pair {
+  path = @path(name)
+  var left = movement
+  for axis in 0..2 {
+    while left[axis] != 0 and @offer(path, axis, left[axis].sign()) {
+      left[axis] -= left[axis].sign()
+    }
+  }
+
+  left
+}
+
+// Returns the pixels that a member covers in its parent's content.
+fn Model.cover(self, member: Member, axis: Int) -> (Int, Int) {
+  (start, end) = pixels(member.frame, axis)
+  (if member.kind is :sheet { start - @offsets[member.name][axis] } else { start }, end)
+}
+
+// Follows a pixel of the last member's content out to the screen, unless something cuts it off.
+fn Model.on_screen(self, path: [Member], axis: Int, pixel: Int) -> Int? {
+  member = path.last() else return pixel
+  outside = pixels(member.frame, axis).0 + pixel - @offsets[member.name][axis]
+  (start, end) = @cover(member, axis)
+  if not start <= outside < end { return none }
+  if member.kind is :header(bar) and axis == 1 and outside < start + bar { return none }
+  @on_screen(path[..path.size - 1], axis, outside)
+}
+
+// Paints each child of `parent` and then what's in it, and returns the last that colored the pixel.
+fn Model.painted_at(self, parent: Str?, pointer: Pair) -> Text? {
+  path = @path(parent)
+  var top: Text? = none
+  for member in @members.filter(each => each.parent == parent) {
+    var is_hit = [false, false]
+    for axis in 0..2 {
+      (start, end) = @cover(member, axis)
+      for pixel in start..end {
+        if @on_screen(path, axis, pixel) == pointer[axis] { is_hit[axis] = true }
+      }
+    }
+
+    if is_hit == [true, true] { top = member.name }
+    if @painted_at(member.name, pointer) is some(inner) { top = inner }
+  }
+
+  top
+}
+
+fn Model.shown(self, path: [Member], axis: Int, target: Rect) -> Int {
+  (start, end) = pixels(target, axis)
+  var count = 0
+  for pixel in start..end {
+    if @on_screen(path, axis, pixel) is not none { count += 1 }
+  }
+
+  count
+}
+
+// Tries every combination of offsets for the members from `level` on.
+fn most_shown(edit model: Model, path: [Member], level: Int, axis: Int, target: Rect) -> Int {
+  member = path.get(level) else return model.shown(path, axis, target)
+  var most = 0
+  for offset in range(member, axis).min..=range(member, axis).max {
+    model.offsets[member.name][axis] = offset
+    most = max(most, most_shown(edit model, path, level + 1, axis, target))
+  }
+
+  most
+}
+
+// Makes the moves, each of which has to be a real change.
+fn Model.follow(edit self, moves: [Move]) {
+  for move in moves {
+    expect move.from == point(@offsets[move.member]) and move.to != move.from
+    @offsets[move.member] = [move.to.x, move.to.y]
+  }
+}
+
+fn Model.matches(self, tree: Tree) -> Bool {
+  @offsets.all((name, offset) => tree.offset(name) == point(offset))
+}
+
+test "wheel events go where the model sends them, pixel by pixel" (seed: u64) {
+  var rng = random.new(seed)
+  var model = random_model(edit rng, 6), tree = model.tree(), wheel = Wheel.new(pause: 3ms)
+  var time = 0ms, began_on: Text? = none
+  for event in 0..12 {
+    gap = between(edit rng, 0, 4)
+    time += gap * 1ms
+    pointer = [between(edit rng, -1, 9), between(edit rng, -1, 9)]
+    movement = [between(edit rng, -9, 9), between(edit rng, -9, 9)]
+    if event == 0 or gap >= 3 { began_on = model.painted_at(none, pointer) }
+
+    var reported = copy model
+    left = model.scroll(began_on, movement)
+    outcome =
+      wheel.scroll(edit tree, point(pointer), Movement { x: movement[0], y: movement[1] }, time)
+    reported.follow(outcome.moves)
+    expect model.matches(tree) and reported.matches(tree)
+    expect outcome.leftover == Movement { x: left[0], y: left[1] }
+    expect outcome.consumed == Movement { x: movement[0] - left[0], y: movement[1] - left[1] }
+  }
+}
+
+test "a movement is shared as in the model, however deep it starts" (seed: u64) {
+  var rng = random.new(seed)
+  var model = random_model(edit rng, 6), tree = model.tree()
+  for member in copy model.members {
+    movement = [between(edit rng, -9, 9), between(edit rng, -9, 9)]
+    left = model.scroll(member.name, movement)
+    outcome = tree.scroll(member.name, Movement { x: movement[0], y: movement[1] })
+    expect model.matches(tree) and outcome.leftover == Movement { x: left[0], y: left[1] }
+  }
+}
+
+test "a reveal shows as much as any offsets would, and moves only if that shows more" (seed: u64) {
+  var rng = random.new(seed)
+  var model = random_model(edit rng, 4), tree = model.tree()
+  for member in copy model.members {
+    drawn = random_rect(edit rng, 4)
+    target = Rect { ..drawn, width: drawn.width + 1, height: drawn.height + 1 }
+    path = model.path(member.name)
+    var trial = copy model
+    most = most_shown(edit trial, path, 0, 0, target) * most_shown(edit trial, path, 0, 1, target)
+    before = model.shown(path, 0, target) * model.shown(path, 1, target)
+
+    plan = tree.reveal(member.name, target)
+    model.follow(plan.moves)
+    expect model.matches(tree)
+    expect model.shown(path, 0, target) * model.shown(path, 1, target) == most
+    expect plan.moves.is_empty() == (before == most)
+    expect (plan.visibility is :whole) == (most == target.width * target.height)
+    expect (plan.visibility is :hidden) == (most == 0)
+    expect tree.plan_reveal(member.name, target).moves.is_empty()
+  }
+}
