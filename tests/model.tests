@@ -9,12 +9,14 @@ type Model { members: List<Member>, offsets: Map<Text, Pair> }
 
 fn between(edit rng: random.Rng, low: Int, high: Int) -> Int { low + rng.below(high - low + 1) }
 
+// Most are near the origin and not tiny, or a deep member would hardly ever show.
 fn random_rect(edit rng: random.Rng, longest: Int) -> Rect {
+  (farthest, shortest) = if rng.below(5) == 0 { (4, 0) } else { (1, longest / 2) }
   Rect {
-    x: between(edit rng, -2, 4),
-    y: between(edit rng, -2, 4),
-    width: between(edit rng, 0, longest),
-    height: between(edit rng, 0, longest),
+    x: between(edit rng, -2, farthest),
+    y: between(edit rng, -2, farthest),
+    width: between(edit rng, shortest, longest),
+    height: between(edit rng, shortest, longest),
   }
 }
 
@@ -212,8 +214,13 @@ test "a reveal shows as much as any offsets would, and moves only if that shows 
   var rng = random.new(seed)
   var model = random_model(edit rng, 4), tree = model.tree()
   for member in copy model.members {
-    drawn = random_rect(edit rng, 4)
-    target = Rect { ..drawn, width: drawn.width + 1, height: drawn.height + 1 }
+    target = Rect {
+      x: between(edit rng, -2, 8),
+      y: between(edit rng, -2, 8),
+      width: between(edit rng, 1, 5),
+      height: between(edit rng, 1, 5),
+    }
+
     path = model.path(member.name)
     var trial = copy model
     most = most_shown(edit trial, path, 0, 0, target) * most_shown(edit trial, path, 0, 1, target)
