@@ -12,8 +12,30 @@ pub data Shares { offsets: List<Pixels>, leftover: Int }
 // tracks that go before their children, and then back out, past those that go after. Each takes all
 // that it has room for.
 pub fn share(tracks: [Track], amount: Int) -> Shares {
+  claim result.offsets.size == tracks.size
+  claim result.offsets.sum() + result.leftover == tracks.sum(track => track.offset) + amount
+  claim is_part_of(result.leftover, amount)
+  claim stays_in_bounds(tracks, result.offsets, amount)
+  claim if result.leftover != 0 {
+    every level, track in tracks { is_full(track, result.offsets[level], amount) }
+  }
+
+  claim keeps_turns(tracks, result.offsets, amount)
+
   var offsets: List<Pixels> = tracks.map(track => track.offset), leftover = amount
   for level, track in reverse tracks {
+    invariant offsets.size == tracks.size and is_part_of(leftover, amount)
+    invariant offsets.sum() + leftover == tracks.sum(each => each.offset) + amount
+    invariant stays_in_bounds(tracks, offsets, amount)
+    invariant keeps_turns(tracks, offsets, amount)
+    invariant every at, each in tracks {
+      if at >= level and goes_before(each, amount) {
+        leftover == 0 or is_full(each, offsets[at], amount)
+      } else {
+        offsets[at] == each.offset
+      }
+    }
+
     if track.turn(amount) is :before {
       taken = intake(track, leftover)
       offsets[level] = track.offset + taken
@@ -22,6 +44,18 @@ pub fn share(tracks: [Track], amount: Int) -> Shares {
   }
 
   for level, track in tracks {
+    invariant offsets.size == tracks.size and is_part_of(leftover, amount)
+    invariant offsets.sum() + leftover == tracks.sum(each => each.offset) + amount
+    invariant stays_in_bounds(tracks, offsets, amount)
+    invariant keeps_turns(tracks, offsets, amount)
+    invariant every at, each in tracks {
+      if at < level or goes_before(each, amount) {
+        leftover == 0 or is_full(each, offsets[at], amount)
+      } else {
+        offsets[at] == each.offset
+      }
+    }
+
     if track.turn(amount) is :after {
       taken = intake(track, leftover)
       offsets[level] = track.offset + taken
@@ -35,4 +69,40 @@ pub fn share(tracks: [Track], amount: Int) -> Shares {
 // Returns as much of the amount as the track has room for.
 fn intake(track: Track, amount: Int) -> Int {
   amount.clamp(track.range.min - track.offset, track.range.max - track.offset)
+}
+
+// The terms that the claims use.
+
+// Whether `part` goes the same way as `whole`, and no farther.
+pub spec fn is_part_of(part: Int, whole: Int) -> Bool { 0 <= part <= whole or whole <= part <= 0 }
+
+spec fn goes_before(track: Track, amount: Int) -> Bool {
+  if amount > 0 { track.forward is :before } else { track.backward is :before }
+}
+
+// Whether the track, at this offset, can go no farther in the amount's direction.
+spec fn is_full(track: Track, offset: Int, amount: Int) -> Bool {
+  offset == if amount > 0 { track.range.max } else { track.range.min }
+}
+
+// No track leaves its range, or moves against the movement.
+spec fn stays_in_bounds(tracks: [Track], offsets: [Pixels], amount: Int) -> Bool {
+  offsets.size == tracks.size and every level, track in tracks {
+    track.range.min <= offsets[level] <= track.range.max
+      and is_part_of(offsets[level] - track.offset, amount)
+  }
+}
+
+// Of any two tracks, the outer says which goes first, and the other moves only once that one is
+// full.
+spec fn keeps_turns(tracks: [Track], offsets: [Pixels], amount: Int) -> Bool {
+  offsets.size == tracks.size and every outer in 0..tracks.size {
+    every inner in 0..outer {
+      if goes_before(tracks[outer], amount) {
+        offsets[inner] == tracks[inner].offset or is_full(tracks[outer], offsets[outer], amount)
+      } else {
+        offsets[outer] == tracks[outer].offset or is_full(tracks[inner], offsets[inner], amount)
+      }
+    }
+  }
 }
