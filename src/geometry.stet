@@ -30,6 +30,11 @@ internal fn Range.nearest(self, offset: Int) -> Pixels { offset.clamp(@min, @max
 // A stretch of one axis. If it ends before it starts, it's the overlap of two that don't meet.
 pub data Span { start: Int, end: Int }
 
+// Whether both ends are near enough to zero to be those of a Rect.
+pub fn Span.is_bounded(self) -> Bool {
+  -(1 << 54) <= @start <= 1 << 54 and -(1 << 54) <= @end <= 1 << 54
+}
+
 internal fn Rect.span(self, axis: Axis) -> Span {
   match axis {
     :x => Span { start: @x, end: @x + @width }
@@ -37,9 +42,13 @@ internal fn Rect.span(self, axis: Axis) -> Span {
   }
 }
 
-pub fn Span.length(self) -> Int { @end - @start }
+pub inline fn Span.length(self) -> Int { @end - @start }
 
-pub fn Span.shifted(self, by: Int) -> Span { Span { start: @start + by, end: @end + by } }
+pub fn Span.shifted(self, by: Int) -> Span {
+  require @is_bounded(), -(1 << 54) <= by <= 1 << 54
+
+  Span { start: @start + by, end: @end + by }
+}
 
 pub fn Span.overlap(self, other: Span) -> Span {
   Span { start: max(@start, other.start), end: min(@end, other.end) }

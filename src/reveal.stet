@@ -17,7 +17,17 @@ pub data Approach { offsets: List<Pixels>, shown: Int }
 // the first. Shows as much of the target as any offsets could. Each track moves as little as it
 // can, given where the tracks inside it have moved to. Returns none if the target is out of reach.
 pub fn approach(tracks: [Track], target: Span) -> Approach? {
-  require not tracks.is_empty()
+  require not tracks.is_empty(), target.is_bounded() and target.start <= target.end
+
+  spec best = most_shown(tracks, 0, Stretch { start: target.start, end: target.end })
+  spec current = tracks.map(track => track.offset)
+
+  claim (result is none) == (best < min(target.end - target.start, 1))
+  claim if result is some(found) { are_allowed(tracks, found.offsets) and found.shown == best }
+  claim if result is some(found) { shown_by(tracks, found.offsets, target) == best }
+  claim if result is some(found) and shown_by(tracks, current, target) >= best {
+    found.offsets == current
+  }
 
   // It takes a pixel to be seen, unless the target has no length, as a caret may not.
   least = min(target.length(), 1)
@@ -26,8 +36,18 @@ pub fn approach(tracks: [Track], target: Span) -> Approach? {
   var openings = tracks.map(track => track.window)
   var reach = tracks[tracks.size - 1].window, shown = target.length()
   for level, track in reverse tracks {
+    invariant openings.size == tracks.size
+    invariant reach.start == reach_of(tracks, level).start
+      and reach.end == reach_of(tracks, level).end
+    invariant -(1 << 56) <= reach.start <= 1 << 56 and -(1 << 56) <= reach.end <= 1 << 56
+    invariant shown == min(narrowest(tracks, level), target.end - target.start) and shown >= least
+    invariant every at in level..tracks.size {
+      is_opening(tracks, at, openings[at]) and openings[at].end - openings[at].start >= shown
+    }
+
     opening = track.window.overlap(reach)
     shown = min(shown, opening.length())
+    proof narrowest_is_least(tracks, level)
     if shown < least { return none }
     openings[level] = opening
     reach = track.reach(opening)
@@ -38,18 +58,119 @@ pub fn approach(tracks: [Track], target: Span) -> Approach? {
   if shown < least { return none }
 
   var offsets = List<Pixels>()
+  spec is_settled = shown_by(tracks, current, target) >= best
   for level, track in tracks {
+    invariant offsets.size == level
+    invariant every at in 0..level { tracks[at].range.min <= offsets[at] <= tracks[at].range.max }
+    invariant part.start == max(seen(tracks, offsets, target).start, reach_of(tracks, level).start)
+    invariant part.end == min(seen(tracks, offsets, target).end, reach_of(tracks, level).end)
+    invariant part.is_bounded() and part.end - part.start >= shown
+    invariant if is_settled { offsets == current[..level] }
+
+    proof no_offsets_show_more(tracks, current, target, level + 1)
     opening = openings[level]
     offset = nearest_offset(track, part, opening, shown)
     offsets.push(offset)
     part = part.shifted(track.origin - offset).overlap(opening)
   }
 
+  proof no_offsets_show_more(tracks, offsets, target, 0)
   Approach { offsets, shown }
 }
 
 // Returns the offset nearest to the track's own that puts `shown` pixels of `part` in `opening`.
-fn nearest_offset(track: Track, part: Span, opening: Span, shown: Int) -> Pixels {
+inline fn nearest_offset(track: Track, part: Span, opening: Span, shown: Int) -> Pixels {
   placed = part.shifted(track.origin)
   track.offset.clamp(placed.start + shown - opening.end, placed.end - shown - opening.start)
+}
+
+// The terms that the claims use.
+
+// Like a Span, but of any size.
+pub spec data Stretch { start: Int, end: Int }
+
+pub spec fn are_allowed(tracks: [Track], offsets: [Pixels]) -> Bool {
+  offsets.size == tracks.size
+    and every level, track in tracks { track.range.min <= offsets[level] <= track.range.max }
+}
+
+// What's left of the target once it has passed through as many tracks as there are offsets.
+pub spec fn seen(tracks: [Track], offsets: [Pixels], target: Span) -> Stretch {
+  level = offsets.size - 1
+  if not 0 <= level < tracks.size { return Stretch { start: target.start, end: target.end } }
+
+  track = tracks[level]
+  inner = seen(tracks, offsets[..level], target)
+  Stretch {
+    start: max(
+      max(inner.start, track.content_start) + track.origin - offsets[level],
+      track.window.start,
+    ),
+    end: min(inner.end + track.origin - offsets[level], track.window.end),
+  }
+}
+
+// How much of the target is on screen at these offsets.
+pub spec fn shown_by(tracks: [Track], offsets: [Pixels], target: Span) -> Int {
+  seen(tracks, offsets, target).end - seen(tracks, offsets, target).start
+}
+
+// The part of a track's content that can be brought on screen.
+spec fn reach_of(tracks: [Track], level: Int) -> Stretch {
+  decreases max(tracks.size - level, 0)
+
+  last = tracks.last() else return Stretch { start: 0, end: 0 }
+  if not 0 <= level < tracks.size {
+    return Stretch { start: last.window.start, end: last.window.end }
+  }
+
+  track = tracks[level]
+  outer = reach_of(tracks, level + 1)
+  Stretch {
+    start: max(
+      max(track.window.start, outer.start) - track.origin + track.range.min,
+      track.content_start,
+    ),
+    end: min(track.window.end, outer.end) - track.origin + track.range.max,
+  }
+}
+
+spec fn is_opening(tracks: [Track], level: Int, opening: Span) -> Bool {
+  0 <= level < tracks.size
+    and opening.start == max(tracks[level].window.start, reach_of(tracks, level + 1).start)
+    and opening.end == min(tracks[level].window.end, reach_of(tracks, level + 1).end)
+}
+
+// The length of the narrowest opening from this level outward.
+spec fn narrowest(tracks: [Track], level: Int) -> Int {
+  decreases max(tracks.size - level, 0)
+
+  if not 0 <= level < tracks.size { return 1 << 60 }
+  (window, outer) = (tracks[level].window, reach_of(tracks, level + 1))
+  min(min(window.end, outer.end) - max(window.start, outer.start), narrowest(tracks, level + 1))
+}
+
+// The most that can be shown of a stretch of the content at this level.
+pub spec fn most_shown(tracks: [Track], level: Int, part: Stretch) -> Int {
+  reach = reach_of(tracks, level)
+  min(min(part.end, reach.end) - max(part.start, reach.start), narrowest(tracks, level))
+}
+
+proof fn narrowest_is_least(tracks: [Track], level: Int) {
+  require 0 <= level <= tracks.size
+  decreases level
+  claim narrowest(tracks, 0) <= narrowest(tracks, level)
+
+  if level > 0 { narrowest_is_least(tracks, level - 1) }
+}
+
+// At level 0, this says that `most_shown` deserves its name, and so that `approach` can't be
+// bettered.
+pub proof fn no_offsets_show_more(tracks: [Track], offsets: [Pixels], target: Span, level: Int) {
+  require not tracks.is_empty(), are_allowed(tracks, offsets), 0 <= level <= tracks.size
+  decreases tracks.size - level
+  claim shown_by(tracks, offsets, target)
+    <= most_shown(tracks, level, seen(tracks, offsets[..level], target))
+
+  if level < tracks.size { no_offsets_show_more(tracks, offsets, target, level + 1) }
 }

@@ -18,7 +18,7 @@ pub data Track {
   // Nothing shows before this position in the content. It's how a sheet's moving edge cuts things
   // off.
   content_start: Pixels,
-} where range.has(offset)
+} where range.has(offset) and window.is_bounded()
 
 pub fn Track.of(member: Member, offset: Point, axis: Axis) -> Track {
   require member.allows(offset)
@@ -52,6 +52,8 @@ pub fn Track.turn(self, amount: Int) -> Turn {
 
 // Returns the span of the content that some offset brings into a part of the window.
 pub fn Track.reach(self, opening: Span) -> Span {
+  require opening.is_bounded()
+
   Span {
     start: max(opening.start - @origin + @range.min, @content_start),
     end: opening.end - @origin + @range.max,
