@@ -1,10 +1,12 @@
 // The members, how they nest, and their offsets.
 
+part scrolling, gestures, revealing
+
 must only panic explicitly
 
 import ./geometry { Axis, Movement, Pixels, Point, Rect }
 import ./member { Member }
-import ./reveal { approach }
+import ./approach { approach }
 import ./share { share }
 import ./track { Track }
 
@@ -28,21 +30,6 @@ Problem is Shown {
 
 // A change to one member's offset.
 pub data Move { member: Text, from: Point, to: Point }
-
-// What became of a movement. `moves` has each member whose offset changed, innermost first.
-pub data Outcome { moves: List<Move>, consumed: Movement, leftover: Movement }
-
-// How much of a rectangle can be brought into view.
-pub type Visibility = whole | partial | hidden
-
-// The moves that reveal a rectangle, innermost first, and how much of it they show.
-pub data Plan { moves: List<Move>, visibility: Visibility }
-
-// Remembers which member a gesture began on. `names` has it and its ancestors, innermost first.
-pub type Grip { names: List<Text> }
-
-// Returns the member that the gesture began on, or none if it began outside them all.
-pub fn Grip.member(self) -> Str? { try @names.first() }
 
 // `parent` and `children` are positions in the tree's nodes.
 data Node { member: Member, parent: Size?, children: List<Size> = [], offset: Point }
@@ -105,85 +92,6 @@ pub fn Tree.set_offset(edit self, name: Str, offset: Point) fails Problem {
   edit node = @nodes[@position(name)]
   if not node.member.allows(offset) { fail Problem.out_of_range(name) }
   node.offset = offset
-}
-
-// Shares a movement among the named member and those around it, as for a key press.
-pub fn Tree.scroll(edit self, name: Str, movement: Movement) -> Outcome fails Problem {
-  @scroll_chain(@chain(@position(name)), movement)
-}
-
-// Begins a touch at a point on the screen. Keep the grip for as long as the touch and its momentum
-// last. Each finger can have its own.
-pub fn Tree.grab(self, point: Point) -> Grip {
-  at = @under(point) else return Grip { names: [] }
-  Grip { names: @chain(at).map(each => @nodes[each].member.name) }
-}
-
-// Shares a movement among the member that was grabbed and those around it, wherever they are now.
-pub fn Tree.drag(edit self, grip: Grip, movement: Movement) -> Outcome {
-  at = @held_by(grip) else return Outcome { moves: [], consumed: Movement {}, leftover: movement }
-  @scroll_chain(@chain(at), movement)
-}
-
-// A long list drops the rows that scroll out of view, perhaps with the member that was grabbed. The
-// gesture then carries on with the nearest ancestor that's left.
-fn Tree.held_by(self, grip: Grip) -> Size? {
-  for name in grip.names {
-    if @positions.get(name) is some(at) { return at }
-  }
-
-  none
-}
-
-// Returns the position of the innermost node that shows at a point on the screen.
-fn Tree.under(self, point: Point) -> Size? {
-  var x: Int = point.x, y: Int = point.y
-  var at = try @topmost(@roots, x, y)
-  loop {
-    node = @nodes[at]
-    if node.member.bar_lies_under(y) { return at }
-    x += node.offset.x - node.member.frame.x
-    y += node.offset.y - node.member.frame.y
-    at = @topmost(node.children, x, y) else return at
-  }
-}
-
-fn Tree.topmost(self, siblings: [Size], x: Int, y: Int) -> Size? {
-  try siblings.last_where(at => @nodes[at].member.lies_under(@nodes[at].offset, x, y))
-}
-
-// Works out how to bring a rectangle in the named member's content into view, and changes nothing.
-// If it can't all be shown, the plan shows as much as can be. If none of it can, nothing moves.
-pub fn Tree.plan_reveal(self, name: Str, target: Rect) -> Plan fails Problem {
-  chain = @chain(@position(name))
-  x = approach(@tracks(chain, :x), target.span(:x))
-    else return Plan { moves: [], visibility: :hidden }
-  y = approach(@tracks(chain, :y), target.span(:y))
-    else return Plan { moves: [], visibility: :hidden }
-  is_whole = x.shown == target.width and y.shown == target.height
-  Plan {
-    moves: @moves_to(chain, x.offsets, y.offsets),
-    visibility: if is_whole { :whole } else { :partial },
-  }
-}
-
-// Makes the moves that `plan_reveal` would plan.
-pub fn Tree.reveal(edit self, name: Str, target: Rect) -> Plan fails Problem {
-  plan = @plan_reveal(name, target)
-  for move in plan.moves { @set_offset(move.member, move.to) }
-  plan
-}
-
-fn Tree.scroll_chain(edit self, chain: [Size], movement: Movement) -> Outcome {
-  x = share(@tracks(chain, :x), movement.x)
-  y = share(@tracks(chain, :y), movement.y)
-  moves = @moves_to(chain, x.offsets, y.offsets)
-  @move_to(chain, x.offsets, y.offsets)
-  Outcome {
-    moves,
-    consumed: Movement { x: movement.x - x.leftover, y: movement.y - y.leftover },
-    leftover: Movement { x: x.leftover, y: y.leftover },
-  }
 }
 
 // Returns the positions of a node and its ancestors, innermost first.

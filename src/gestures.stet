@@ -1,0 +1,49 @@
+// Finds the member that a gesture begins on, and keeps the gesture with it.
+
+part of tree
+
+// Remembers which member a gesture began on. `names` has it and its ancestors, innermost first.
+pub type Grip { names: List<Text> }
+
+// Returns the member that the gesture began on, or none if it began outside them all.
+pub fn Grip.member(self) -> Str? { try @names.first() }
+
+// Begins a touch at a point on the screen. Keep the grip for as long as the touch and its momentum
+// last. Each finger can have its own.
+pub fn Tree.grab(self, point: Point) -> Grip {
+  at = @under(point) else return Grip { names: [] }
+  Grip { names: @chain(at).map(each => @nodes[each].member.name) }
+}
+
+// Shares a movement among the member that was grabbed and those around it, wherever they are now.
+pub fn Tree.drag(edit self, grip: Grip, movement: Movement) -> Outcome {
+  at = @held_by(grip) else return Outcome { moves: [], consumed: Movement {}, leftover: movement }
+  @scroll_chain(@chain(at), movement)
+}
+
+// A long list drops the rows that scroll out of view, perhaps with the member that was grabbed. The
+// gesture then carries on with the nearest ancestor that's left.
+fn Tree.held_by(self, grip: Grip) -> Size? {
+  for name in grip.names {
+    if @positions.get(name) is some(at) { return at }
+  }
+
+  none
+}
+
+// Returns the position of the innermost node that shows at a point on the screen.
+fn Tree.under(self, point: Point) -> Size? {
+  var x: Int = point.x, y: Int = point.y
+  var at = try @topmost(@roots, x, y)
+  loop {
+    node = @nodes[at]
+    if node.member.bar_lies_under(y) { return at }
+    x += node.offset.x - node.member.frame.x
+    y += node.offset.y - node.member.frame.y
+    at = @topmost(node.children, x, y) else return at
+  }
+}
+
+fn Tree.topmost(self, siblings: [Size], x: Int, y: Int) -> Size? {
+  try siblings.last_where(at => @nodes[at].member.lies_under(@nodes[at].offset, x, y))
+}
