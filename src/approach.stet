@@ -39,7 +39,6 @@ pub fn approach(tracks: [Track], target: Span) -> Approach? {
     invariant openings.size == tracks.size
     invariant reach.start == reach_of(tracks, level).start
       and reach.end == reach_of(tracks, level).end
-    invariant -(1 << 56) <= reach.start <= 1 << 56 and -(1 << 56) <= reach.end <= 1 << 56
     invariant shown == min(narrowest(tracks, level), target.end - target.start) and shown >= least
     invariant every at in level..tracks.size {
       is_opening(tracks, at, openings[at]) and openings[at].end - openings[at].start >= shown

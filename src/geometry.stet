@@ -27,8 +27,11 @@ pub fn Range.has(self, offset: Int) -> Bool { @min <= offset <= @max }
 
 internal fn Range.nearest(self, offset: Int) -> Pixels { offset.clamp(@min, @max) }
 
+// Has room for the sum of a few Pixels.
+pub type Coordinate = Int where -(1 << 56) <= it <= 1 << 56
+
 // A stretch of one axis. If it ends before it starts, it's the overlap of two that don't meet.
-pub data Span { start: Int, end: Int }
+pub data Span { start: Coordinate, end: Coordinate }
 
 // Whether both ends are near enough to zero to be those of a Rect.
 pub fn Span.is_bounded(self) -> Bool {
@@ -42,7 +45,7 @@ internal fn Rect.span(self, axis: Axis) -> Span {
   }
 }
 
-pub inline fn Span.length(self) -> Int { @end - @start }
+pub fn Span.length(self) -> Int { @end - @start }
 
 pub fn Span.shifted(self, by: Int) -> Span {
   require @is_bounded(), -(1 << 54) <= by <= 1 << 54

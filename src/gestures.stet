@@ -18,7 +18,7 @@ pub fn Tree.grab(self, point: Point) -> Grip {
 // Shares a movement among the member that was grabbed and those around it, wherever they are now.
 pub fn Tree.drag(edit self, grip: Grip, movement: Movement) -> Outcome {
   at = @held_by(grip) else return Outcome { moves: [], consumed: Movement {}, leftover: movement }
-  @scroll_chain(@chain(at), movement)
+  @scroll_from(at, movement)
 }
 
 // A long list drops the rows that scroll out of view, perhaps with the member that was grabbed. The
@@ -36,6 +36,9 @@ fn Tree.under(self, point: Point) -> Size? {
   var x: Int = point.x, y: Int = point.y
   var at = try @topmost(@roots, x, y)
   loop {
+    invariant at < @nodes.size and @nodes[at].member.lies_under(@nodes[at].offset, x, y)
+    decreases @nodes.size - at
+
     node = @nodes[at]
     if node.member.bar_lies_under(y) { return at }
     x += node.offset.x - node.member.frame.x
@@ -45,5 +48,7 @@ fn Tree.under(self, point: Point) -> Size? {
 }
 
 fn Tree.topmost(self, siblings: [Size], x: Int, y: Int) -> Size? {
+  proved require every at in siblings { at < @nodes.size }
+
   try siblings.last_where(at => @nodes[at].member.lies_under(@nodes[at].offset, x, y))
 }

@@ -7,10 +7,13 @@ pub data Outcome { moves: List<Move>, consumed: Movement, leftover: Movement }
 
 // Shares a movement among the named member and those around it, as for a key press.
 pub fn Tree.scroll(edit self, name: Str, movement: Movement) -> Outcome fails Problem {
-  @scroll_chain(@chain(@position(name)), movement)
+  @scroll_from(@position(name), movement)
 }
 
-fn Tree.scroll_chain(edit self, chain: [Size], movement: Movement) -> Outcome {
+fn Tree.scroll_from(edit self, innermost: Size, movement: Movement) -> Outcome {
+  proved require innermost < @nodes.size
+
+  chain = @chain(innermost)
   x = share(@tracks(chain, :x), movement.x)
   y = share(@tracks(chain, :y), movement.y)
   moves = @moves_to(chain, x.offsets, y.offsets)

@@ -36,22 +36,15 @@ data Node { member: Member, parent: Size?, children: List<Size> = [], offset: Po
   where member.allows(offset)
 
 pub type Tree { nodes: List<Node>, roots: List<Size>, positions: Map<Text, Size> }
-  // A parent comes before its children, so there are no cycles.
-  claim every at, node in @nodes {
-    if node.parent is some(parent) { parent < at }
-  }
-  claim every _, at in @positions { at < @nodes.size }
+  claim is_linked(@nodes, @roots)
+  claim is_indexed(@nodes, @positions)
 
 // List each parent before its children. Where siblings overlap, the later one is on top. Every
 // offset starts at zero, or as near as its range allows.
 pub fn Tree.new(members: [Member]) -> Tree fails Problem {
   var nodes = List<Node>(), roots = List<Size>(), positions = Map<Text, Size>()
   for member in members {
-    invariant every at, node in nodes {
-      if node.parent is some(parent) { parent < at }
-    }
-
-    invariant every _, at in positions { at < nodes.size }
+    invariant is_linked(nodes, roots) and is_indexed(nodes, positions)
 
     if positions.has(member.name) { fail Problem.duplicate_name(member.name) }
     parent = find_parent(member, positions)
@@ -96,8 +89,14 @@ pub fn Tree.set_offset(edit self, name: Str, offset: Point) fails Problem {
 
 // Returns the positions of a node and its ancestors, innermost first.
 fn Tree.chain(self, innermost: Size) -> List<Size> {
+  proved require innermost < @nodes.size
+  claim is_chain(@nodes, result) and result[0] == innermost
+
   var chain: List<Size> = [innermost], at = innermost
   while @nodes[at].parent is some(parent) {
+    invariant leads_outward(@nodes, chain) and chain[0] == innermost and chain[chain.size - 1] == at
+    decreases at
+
     chain.push(parent)
     at = parent
   }
@@ -106,11 +105,15 @@ fn Tree.chain(self, innermost: Size) -> List<Size> {
 }
 
 fn Tree.tracks(self, chain: [Size], axis: Axis) -> List<Track> {
+  proved require every at in chain { at < @nodes.size }
+
   chain.map(at => Track.of(@nodes[at].member, @nodes[at].offset, axis))
 }
 
 // Lists what would change if the chain's nodes had these offsets.
 fn Tree.moves_to(self, chain: [Size], xs: [Pixels], ys: [Pixels]) -> List<Move> {
+  proved require fits(@nodes, chain, xs, ys)
+
   var moves = List<Move>()
   for level, at in chain {
     node = @nodes[at]
@@ -124,9 +127,68 @@ fn Tree.moves_to(self, chain: [Size], xs: [Pixels], ys: [Pixels]) -> List<Move> 
 }
 
 fn Tree.move_to(edit self, chain: [Size], xs: [Pixels], ys: [Pixels]) {
-  for level, at in chain { @nodes[at].offset = Point { x: xs[level], y: ys[level] } }
+  proved require fits(@nodes, chain, xs, ys)
+
+  for level, at in chain {
+    invariant same_layout(old @nodes, @nodes)
+
+    @nodes[at].offset = Point { x: xs[level], y: ys[level] }
+  }
 }
 
 fn Tree.position(self, name: Str) -> Size {
   @positions.get(name) else fail Problem.unknown_member(name)
+}
+
+// The terms that the claims use.
+
+// A parent comes before its children, so there are no cycles.
+spec fn is_linked(nodes: [Node], roots: [Size]) -> Bool {
+  (every root in roots { root < nodes.size })
+    and (every at, node in nodes {
+      if node.parent is some(parent) { parent < at }
+    })
+    and every at, node in nodes {
+      every child in node.children { at < child < nodes.size }
+    }
+}
+
+// Each name finds its own node.
+spec fn is_indexed(nodes: [Node], positions: Map<Text, Size>) -> Bool {
+  (every name, at in positions { at < nodes.size and nodes[at].member.name == name })
+    and every at, node in nodes {
+      positions.get(node.member.name) is some(found) and found == at
+    }
+}
+
+// Whether nothing differs but offsets.
+spec fn same_layout(a: [Node], b: [Node]) -> Bool {
+  a.size == b.size and every at in 0..a.size {
+    a[at].member == b[at].member
+      and a[at].parent == b[at].parent
+      and a[at].children == b[at].children
+  }
+}
+
+spec fn leads_outward(nodes: [Node], chain: [Size]) -> Bool {
+  chain.size > 0
+    and (every at in chain { at < nodes.size })
+    and (every level in 1..chain.size { nodes[chain[level - 1]].parent == chain[level] })
+    and every outer in 0..chain.size {
+      every inner in 0..outer { chain[outer] < chain[inner] }
+    }
+}
+
+spec fn is_chain(nodes: [Node], chain: [Size]) -> Bool {
+  leads_outward(nodes, chain) and nodes[chain[chain.size - 1]].parent is none
+}
+
+// Whether there's an offset for each node of the chain, within its range.
+spec fn fits(nodes: [Node], chain: [Size], xs: [Pixels], ys: [Pixels]) -> Bool {
+  is_chain(nodes, chain)
+    and xs.size == chain.size
+    and ys.size == chain.size
+    and every level, at in chain {
+      nodes[at].member.allows(Point { x: xs[level], y: ys[level] })
+    }
 }
