@@ -7,20 +7,112 @@ pub data Outcome { moves: List<Move>, consumed: Movement, leftover: Movement }
 
 // Shares a movement among the named member and those around it, as for a key press.
 pub fn Tree.scroll(edit self, name: Str, movement: Movement) -> Outcome fails Problem {
+  claim fails == not (old @positions).has(name)
+  claim if fails {
+    identical(self, old self)
+  } else {
+    is_scrolled(old @nodes, @nodes, (old @positions)[name], movement, result)
+  }
+
   @scroll_from(@position(name), movement)
 }
 
 fn Tree.scroll_from(edit self, innermost: Size, movement: Movement) -> Outcome {
   proved require innermost < @nodes.size
+  claim is_scrolled(old @nodes, @nodes, innermost, movement, result)
 
+  spec before = @nodes
   chain = @chain(innermost)
-  x = share(@tracks(chain, :x), movement.x)
-  y = share(@tracks(chain, :y), movement.y)
+  (tracks_x, tracks_y) = (@tracks(chain, :x), @tracks(chain, :y))
+  prove tracks_x.sum(track => track.offset) == chain.sum(at => before[at].offset.x)
+  prove tracks_y.sum(track => track.offset) == chain.sum(at => before[at].offset.y)
+
+  x = share(tracks_x, movement.x)
+  y = share(tracks_y, movement.y)
+  prove every level, at in chain {
+    takes_share(
+      before[at].member.range_x,
+      before[at].offset.x,
+      x.offsets[level],
+      movement.x,
+      x.leftover,
+    )
+  }
+
+  prove every level, at in chain {
+    takes_share(
+      before[at].member.range_y,
+      before[at].offset.y,
+      y.offsets[level],
+      movement.y,
+      y.leftover,
+    )
+  }
+
   moves = @moves_to(chain, x.offsets, y.offsets)
   @move_to(chain, x.offsets, y.offsets)
-  Outcome {
+  outcome = Outcome {
     moves,
     consumed: Movement { x: movement.x - x.leftover, y: movement.y - y.leftover },
     leftover: Movement { x: x.leftover, y: y.leftover },
   }
+
+  prove adds_up(movement, outcome)
+  prove reports(before, @nodes, outcome.moves) by {
+    changes_are_reported(before, @nodes, chain, x.offsets, y.offsets, outcome.moves)
+  }
+
+  prove every at in 0..before.size { encloses(before, at, innermost) == chain.has(at) } by {
+    chain_is_ancestry(before, chain, 0)
+  }
+
+  outcome
+}
+
+// The terms that the claims use.
+
+// All that's promised of a movement that's given to the node at `innermost`.
+spec fn is_scrolled(
+  before: [Node],
+  after: [Node],
+  innermost: Int,
+  movement: Movement,
+  outcome: Outcome,
+) -> Bool {
+  adds_up(movement, outcome) and reports(before, after, outcome.moves) and every at, node in after {
+    if encloses(before, at, innermost) {
+      takes_share(
+        node.member.range_x,
+        before[at].offset.x,
+        node.offset.x,
+        movement.x,
+        outcome.leftover.x,
+      )
+        and takes_share(
+          node.member.range_y,
+          before[at].offset.y,
+          node.offset.y,
+          movement.y,
+          outcome.leftover.y,
+        )
+    } else {
+      node.offset == before[at].offset
+    }
+  }
+}
+
+// What's consumed is what the moves come to, and the rest of the movement is left over.
+pub spec fn adds_up(movement: Movement, outcome: Outcome) -> Bool {
+  outcome.consumed.x + outcome.leftover.x == movement.x
+    and outcome.consumed.y + outcome.leftover.y == movement.y
+    and outcome.consumed.x == outcome.moves.sum(move => move.to.x - move.from.x)
+    and outcome.consumed.y == outcome.moves.sum(move => move.to.y - move.from.y)
+    and is_part_of(outcome.leftover.x, movement.x)
+    and is_part_of(outcome.leftover.y, movement.y)
+}
+
+// A member goes only the movement's way, and all the way to its end if anything is left over.
+spec fn takes_share(range: Range, from: Int, to: Int, amount: Int, leftover: Int) -> Bool {
+  is_part_of(to - from, amount)
+    and (leftover == 0 or to == if amount > 0 { range.max } else { range.min })
 }

@@ -4,10 +4,10 @@ part scrolling, gestures, revealing
 
 must only panic explicitly
 
-import ./geometry { Axis, Movement, Pixels, Point, Rect }
+import ./geometry { Axis, Movement, Pixels, Point, Range, Rect }
 import ./member { Member }
 import ./approach { approach }
-import ./share { share }
+import ./share { is_part_of, share }
 import ./track { Track }
 
 // Why a call was refused. Each case holds the name of the member that it's about.
@@ -113,9 +113,20 @@ fn Tree.tracks(self, chain: [Size], axis: Axis) -> List<Track> {
 // Lists what would change if the chain's nodes had these offsets.
 fn Tree.moves_to(self, chain: [Size], xs: [Pixels], ys: [Pixels]) -> List<Move> {
   proved require fits(@nodes, chain, xs, ys)
+  claim lists_changes(@nodes, chain, xs, ys, chain.size, result)
+  claim result.sum(move => move.to.x - move.from.x)
+    == xs.sum() - chain.sum(at => @nodes[at].offset.x)
+  claim result.sum(move => move.to.y - move.from.y)
+    == ys.sum() - chain.sum(at => @nodes[at].offset.y)
 
   var moves = List<Move>()
   for level, at in chain {
+    invariant lists_changes(@nodes, chain, xs, ys, level, moves)
+    invariant moves.sum(move => move.to.x - move.from.x)
+      == xs[..level].sum() - chain[..level].sum(each => @nodes[each].offset.x)
+    invariant moves.sum(move => move.to.y - move.from.y)
+      == ys[..level].sum() - chain[..level].sum(each => @nodes[each].offset.y)
+
     node = @nodes[at]
     to = Point { x: xs[level], y: ys[level] }
     if to != node.offset {
@@ -128,9 +139,17 @@ fn Tree.moves_to(self, chain: [Size], xs: [Pixels], ys: [Pixels]) -> List<Move> 
 
 fn Tree.move_to(edit self, chain: [Size], xs: [Pixels], ys: [Pixels]) {
   proved require fits(@nodes, chain, xs, ys)
+  claim is_moved(old @nodes, @nodes, chain, xs, ys)
 
   for level, at in chain {
     invariant same_layout(old @nodes, @nodes)
+    invariant every done in 0..level {
+      @nodes[chain[done]].offset == Point { x: xs[done], y: ys[done] }
+    }
+
+    invariant every each in 0..@nodes.size {
+      chain.has(each) or @nodes[each].offset == (old @nodes)[each].offset
+    }
 
     @nodes[at].offset = Point { x: xs[level], y: ys[level] }
   }
@@ -191,4 +210,86 @@ spec fn fits(nodes: [Node], chain: [Size], xs: [Pixels], ys: [Pixels]) -> Bool {
     and every level, at in chain {
       nodes[at].member.allows(Point { x: xs[level], y: ys[level] })
     }
+}
+
+// Whether the moves are just the changes to the first `levels` nodes of the chain.
+spec fn lists_changes(
+  nodes: [Node],
+  chain: [Size],
+  xs: [Pixels],
+  ys: [Pixels],
+  levels: Int,
+  moves: [Move],
+) -> Bool {
+  fits(nodes, chain, xs, ys)
+    and levels <= chain.size
+    and (every move in moves {
+      any level in 0..levels {
+        is_change(move, nodes[chain[level]], Point { x: xs[level], y: ys[level] })
+      }
+    })
+    and every level in 0..levels {
+      nodes[chain[level]].offset == Point { x: xs[level], y: ys[level] } or any move in moves {
+        is_change(move, nodes[chain[level]], Point { x: xs[level], y: ys[level] })
+      }
+    }
+}
+
+spec fn is_change(move: Move, node: Node, to: Point) -> Bool {
+  move.member == node.member.name
+    and move.from == node.offset
+    and move.to == to
+    and to != node.offset
+}
+
+// Whether only offsets changed, each move is a real change, and each change is among the moves.
+spec fn reports(before: [Node], after: [Node], moves: [Move]) -> Bool {
+  same_layout(before, after)
+    and (every move in moves {
+      any at in 0..before.size { is_change(move, before[at], after[at].offset) }
+    })
+    and every at in 0..before.size {
+      before[at].offset == after[at].offset
+        or any move in moves { is_change(move, before[at], after[at].offset) }
+    }
+}
+
+// Whether the chain's nodes have been given these offsets, and nothing else has changed.
+spec fn is_moved(before: [Node], after: [Node], chain: [Size], xs: [Pixels], ys: [Pixels]) -> Bool {
+  fits(before, chain, xs, ys)
+    and same_layout(before, after)
+    and (every level, at in chain { after[at].offset == Point { x: xs[level], y: ys[level] } })
+    and every at in 0..after.size { chain.has(at) or after[at].offset == before[at].offset }
+}
+
+proof fn changes_are_reported(
+  before: [Node],
+  after: [Node],
+  chain: [Size],
+  xs: [Pixels],
+  ys: [Pixels],
+  moves: [Move],
+) {
+  require is_moved(before, after, chain, xs, ys),
+    lists_changes(before, chain, xs, ys, chain.size, moves)
+  claim reports(before, after, moves)
+}
+
+// Whether `outer` is `inner` or one of its ancestors.
+spec fn encloses(nodes: [Node], outer: Int, inner: Int) -> Bool {
+  decreases max(inner, 0)
+
+  if not 0 <= inner < nodes.size { return false }
+  outer == inner
+    or (nodes[inner].parent is some(parent) and parent < inner and encloses(nodes, outer, parent))
+}
+
+proof fn chain_is_ancestry(nodes: [Node], chain: [Size], level: Int) {
+  require is_chain(nodes, chain), 0 <= level < chain.size
+  decreases chain.size - level
+  claim every at in 0..nodes.size {
+    encloses(nodes, at, chain[level]) == any outer in level..chain.size { chain[outer] == at }
+  }
+
+  if level + 1 < chain.size { chain_is_ancestry(nodes, chain, level + 1) }
 }
