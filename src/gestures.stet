@@ -17,6 +17,9 @@ pub fn Tree.grab(self, point: Point) -> Grip {
 
 // Shares a movement among the member that was grabbed and those around it, wherever they are now.
 pub fn Tree.drag(edit self, grip: Grip, movement: Movement) -> Outcome {
+  claim adds_up(movement, result)
+  claim is_dragged(old self, self, grip, movement, result)
+
   at = @held_by(grip) else return Outcome { moves: [], consumed: Movement {}, leftover: movement }
   @scroll_from(at, movement)
 }
@@ -24,11 +27,8 @@ pub fn Tree.drag(edit self, grip: Grip, movement: Movement) -> Outcome {
 // A long list drops the rows that scroll out of view, perhaps with the member that was grabbed. The
 // gesture then carries on with the nearest ancestor that's left.
 fn Tree.held_by(self, grip: Grip) -> Size? {
-  for name in grip.names {
-    if @positions.get(name) is some(at) { return at }
-  }
-
-  none
+  name = try grip.names.first_where(each => @positions.has(each))
+  @positions[name]
 }
 
 // Returns the position of the innermost node that shows at a point on the screen.
@@ -51,4 +51,22 @@ fn Tree.topmost(self, siblings: [Size], x: Int, y: Int) -> Size? {
   proved require every at in siblings { at < @nodes.size }
 
   try siblings.last_where(at => @nodes[at].member.lies_under(@nodes[at].offset, x, y))
+}
+
+// The terms that the claims use.
+
+// Whether the movement went to the first of the grip's members that's still there, or else nowhere.
+internal spec fn is_dragged(
+  before: Tree,
+  after: Tree,
+  grip: Grip,
+  movement: Movement,
+  outcome: Outcome,
+) -> Bool {
+  if grip.names.first_where(each => before.positions.has(each)) is some(name) {
+    before.positions.get(name) is some(at)
+      and is_scrolled(before.nodes, after.nodes, at, movement, outcome)
+  } else {
+    identical(before, after) and outcome.moves.is_empty() and outcome.leftover == movement
+  }
 }

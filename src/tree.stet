@@ -65,6 +65,8 @@ fn find_parent(member: Member, positions: Map<Text, Size>) -> Size? {
 // Replaces the description after a change of layout. A member that keeps its name keeps its offset,
 // or the nearest that its new range allows. Returns the offsets that had to change.
 pub fn Tree.update(edit self, members: [Member]) -> List<Move> fails Problem {
+  claim if fails { identical(self, old self) }
+
   var updated = Tree.new(members), moves = List<Move>()
   for edit node in updated.nodes {
     at = @positions.get(node.member.name) else continue
@@ -82,6 +84,8 @@ pub fn Tree.offset(self, name: Str) -> Point fails Problem { @nodes[@position(na
 
 // Moves one member and no other, as for a scroll bar or a frame of an animation.
 pub fn Tree.set_offset(edit self, name: Str, offset: Point) fails Problem {
+  claim if fails { identical(self, old self) }
+
   edit node = @nodes[@position(name)]
   if not node.member.allows(offset) { fail Problem.out_of_range(name) }
   node.offset = offset

@@ -3,7 +3,7 @@
 must only panic explicitly
 
 import ./geometry { Movement, Point }
-import ./tree { Grip, Outcome, Tree }
+import ./tree { Grip, Outcome, Tree, adds_up, is_dragged }
 
 data Burst { grip: Grip, latest: Duration }
 
@@ -22,6 +22,20 @@ pub fn Wheel.scroll(
   movement: Movement,
   time: Duration,
 ) -> Outcome {
+  claim adds_up(movement, result)
+  claim @burst is some(now)
+    and now.latest == time
+    and is_dragged(old tree, tree, now.grip, movement, result)
+  claim @pause == old @pause
+
+  // The pointer has no say while the events keep coming.
+  claim @burst is some(now)
+    and if old @burst is some(earlier) and time - earlier.latest < @pause {
+      identical(now.grip, earlier.grip)
+    } else {
+      identical(now.grip, (old tree).grab(pointer))
+    }
+
   grip = if @burst is some(burst) and time - burst.latest < @pause {
     burst.grip
   } else {
