@@ -11,21 +11,227 @@ pub data Plan { moves: List<Move>, visibility: Visibility }
 // Works out how to bring a rectangle in the named member's content into view, and changes nothing.
 // If it can't all be shown, the plan shows as much as can be. If none of it can, nothing moves.
 pub fn Tree.plan_reveal(self, name: Str, target: Rect) -> Plan fails Problem {
-  chain = @chain(@position(name))
-  x = approach(@tracks(chain, :x), target.span(:x))
-    else return Plan { moves: [], visibility: :hidden }
-  y = approach(@tracks(chain, :y), target.span(:y))
-    else return Plan { moves: [], visibility: :hidden }
-  is_whole = x.shown == target.width and y.shown == target.height
-  Plan {
-    moves: @moves_to(chain, x.offsets, y.offsets),
-    visibility: if is_whole { :whole } else { :partial },
+  claim fails == not @positions.has(name)
+  claim if succeeds and is_fully_visible(@nodes, @positions[name], target) {
+    result.moves.is_empty() and result.visibility is :whole
   }
+
+  chain = @chain(@position(name))
+  aim = @aim(chain, target) else return Plan { moves: [], visibility: :hidden }
+  Plan { moves: @moves_to(chain, aim.xs, aim.ys), visibility: aim.visibility }
 }
 
 // Makes the moves that `plan_reveal` would plan.
 pub fn Tree.reveal(edit self, name: Str, target: Rect) -> Plan fails Problem {
-  plan = @plan_reveal(name, target)
-  for move in plan.moves { @set_offset(move.member, move.to) }
-  plan
+  claim fails == not (old @positions).has(name)
+  claim if fails { identical(self, old self) } else { reports(old @nodes, @nodes, result.moves) }
+  claim if succeeds and is_fully_visible(old @nodes, @positions[name], target) {
+    result.moves.is_empty()
+  }
+
+  claim if succeeds {
+    (result.visibility is :whole) == is_fully_visible(@nodes, @positions[name], target)
+  }
+
+  claim if succeeds {
+    (result.visibility is :hidden) == not is_seen(@nodes, @positions[name], target)
+  }
+
+  claim if succeeds { is_best_view(@nodes, @positions[name], target) }
+
+  spec before = @nodes
+  chain = @chain(@position(name))
+  aim = @aim(chain, target) else return Plan { moves: [], visibility: :hidden }
+  moves = @moves_to(chain, aim.xs, aim.ys)
+  @move_to(chain, aim.xs, aim.ys)
+  proof changes_are_reported(before, @nodes, chain, aim.xs, aim.ys, moves)
+  Plan { moves, visibility: aim.visibility }
+}
+
+// The offsets to give a chain's nodes, and how much of the target they show.
+data Aim { xs: List<Pixels>, ys: List<Pixels>, visibility: Visibility }
+
+// Returns none if the target is out of reach.
+fn Tree.aim(self, chain: [Size], target: Rect) -> Aim? {
+  proved require is_chain(@nodes, chain)
+  claim if result is some(aim) { fits(@nodes, chain, aim.xs, aim.ys) }
+  claim if is_fully_visible(@nodes, chain[0], target) {
+    result is some(aim) and aim.visibility is :whole and every level, at in chain {
+      @nodes[at].offset == Point { x: aim.xs[level], y: aim.ys[level] }
+    }
+  }
+
+  claim if result is none {
+    every other: List<Node> {
+      if same_layout(@nodes, other) { not is_seen(other, chain[0], target) }
+    }
+  }
+
+  claim if result is some(aim) {
+    every after: List<Node> {
+      if is_moved(@nodes, after, chain, aim.xs, aim.ys) {
+        is_seen(after, chain[0], target)
+          and is_best_view(after, chain[0], target)
+          and aim.visibility is not :hidden
+          and (aim.visibility is :whole) == is_fully_visible(after, chain[0], target)
+      }
+    }
+  }
+
+  (tracks_x, tracks_y) = (@tracks(chain, :x), @tracks(chain, :y))
+  (span_x, span_y) = (target.span(:x), target.span(:y))
+  prove describes(tracks_x, @nodes, chain, :x) and describes(tracks_y, @nodes, chain, :y)
+  prove every other: List<Node> {
+    if same_layout(@nodes, other) {
+      agrees(tracks_x, other, chain, :x, span_x) and agrees(tracks_y, other, chain, :y, span_y)
+    }
+  } by {
+    if same_layout(@nodes, other) {
+      tracks_agree(tracks_x, other, chain, :x, span_x)
+      tracks_agree(tracks_y, other, chain, :y, span_y)
+    }
+  }
+
+  x = try approach(tracks_x, span_x)
+  y = try approach(tracks_y, span_y)
+  is_whole = x.shown == target.width and y.shown == target.height
+  Aim { xs: x.offsets, ys: y.offsets, visibility: if is_whole { :whole } else { :partial } }
+}
+
+// The terms that the claims use.
+
+spec fn along(point: Point, axis: Axis) -> Int {
+  if axis is :x { point.x } else { point.y }
+}
+
+// Where a stretch of a node's content appears in its parent's, once the node's edges have cut it.
+spec fn through(node: Node, axis: Axis, part: Stretch) -> Stretch {
+  (frame, offset) = (node.member.frame, along(node.offset, axis))
+  (origin, size) = if axis is :x { (frame.x, frame.width) } else { (frame.y, frame.height) }
+  edge = match node.member.kind {
+    :pane => origin
+    :header(bar) => if axis is :y { origin + bar } else { origin }
+    :sheet => origin - offset
+  }
+
+  Stretch {
+    start: max(origin + part.start - offset, edge),
+    end: min(origin + part.end - offset, origin + size),
+  }
+}
+
+// How much of a stretch of a node's content is on screen. It's negative if none of it is near.
+spec fn length_shown(nodes: [Node], at: Int, axis: Axis, part: Stretch) -> Int {
+  decreases max(at, 0)
+  claim result <= part.end - part.start
+
+  if not 0 <= at < nodes.size { return part.end - part.start }
+  outer = through(nodes[at], axis, part)
+  if nodes[at].parent is some(parent) and parent < at {
+    length_shown(nodes, parent, axis, outer)
+  } else {
+    outer.end - outer.start
+  }
+}
+
+spec fn width_shown(nodes: [Node], at: Int, target: Rect) -> Int {
+  length_shown(nodes, at, :x, Stretch { start: target.x, end: target.x + target.width })
+}
+
+spec fn height_shown(nodes: [Node], at: Int, target: Rect) -> Int {
+  length_shown(nodes, at, :y, Stretch { start: target.y, end: target.y + target.height })
+}
+
+spec fn is_fully_visible(nodes: [Node], at: Int, target: Rect) -> Bool {
+  width_shown(nodes, at, target) == target.width
+    and height_shown(nodes, at, target) == target.height
+}
+
+spec fn is_seen(nodes: [Node], at: Int, target: Rect) -> Bool {
+  width_shown(nodes, at, target) >= min(target.width, 1)
+    and height_shown(nodes, at, target) >= min(target.height, 1)
+}
+
+// No other offsets would show more of the target.
+spec fn is_best_view(nodes: [Node], at: Int, target: Rect) -> Bool {
+  every other: List<Node> {
+    if same_layout(nodes, other) and is_seen(other, at, target) {
+      width_shown(other, at, target) <= width_shown(nodes, at, target)
+        and height_shown(other, at, target) <= height_shown(nodes, at, target)
+    }
+  }
+}
+
+// Whether the track has the member's range and edges, whatever its offset.
+spec fn is_track_of(track: Track, member: Member, axis: Axis) -> Bool {
+  (origin, size, range) = if axis is :x {
+    (member.frame.x, member.frame.width, member.range_x)
+  } else {
+    (member.frame.y, member.frame.height, member.range_y)
+  }
+
+  track.range == range
+    and track.origin == origin
+    and track.window.end == origin + size
+    and match member.kind {
+      :pane => track.window.start == origin and track.content_start == range.min
+      :header(bar) => track.window.start == origin + (if axis is :y { bar } else { 0 })
+        and track.content_start == range.min
+      :sheet => track.window.start == origin - range.max and track.content_start == 0
+    }
+}
+
+spec fn describes(tracks: [Track], nodes: [Node], chain: [Size], axis: Axis) -> Bool {
+  is_chain(nodes, chain)
+    and tracks.size == chain.size
+    and every level, at in chain { is_track_of(tracks[level], nodes[at].member, axis) }
+}
+
+spec fn offsets_of(nodes: [Node], chain: [Size], axis: Axis) -> [Pixels] {
+  chain.map(at => if at >= nodes.size {
+    0
+  } else if axis is :x {
+    nodes[at].offset.x
+  } else {
+    nodes[at].offset.y
+  })
+}
+
+// Whether the tracks show what the nodes do, which is no more than their best.
+spec fn agrees(tracks: [Track], nodes: [Node], chain: [Size], axis: Axis, target: Span) -> Bool {
+  whole = Stretch { start: target.start, end: target.end }
+  chain.size > 0
+    and length_shown(nodes, chain[0], axis, whole)
+      == shown_by(tracks, offsets_of(nodes, chain, axis), target)
+    and length_shown(nodes, chain[0], axis, whole) <= most_shown(tracks, 0, whole)
+}
+
+proof fn tracks_agree(tracks: [Track], nodes: [Node], chain: [Size], axis: Axis, target: Span) {
+  require describes(tracks, nodes, chain, axis)
+  claim agrees(tracks, nodes, chain, axis, target)
+
+  tracks_agree_from(tracks, nodes, chain, axis, target, 0)
+  no_offsets_show_more(tracks, offsets_of(nodes, chain, axis), target, 0)
+}
+
+proof fn tracks_agree_from(
+  tracks: [Track],
+  nodes: [Node],
+  chain: [Size],
+  axis: Axis,
+  target: Span,
+  level: Int,
+) {
+  require describes(tracks, nodes, chain, axis), 0 <= level < chain.size
+  decreases chain.size - level
+
+  spec offsets = offsets_of(nodes, chain, axis)
+  claim length_shown(nodes, chain[level], axis, seen(tracks, offsets[..level], target))
+    == shown_by(tracks, offsets, target)
+
+  prove seen(tracks, offsets[..level + 1], target)
+    == through(nodes[chain[level]], axis, seen(tracks, offsets[..level], target))
+  if level + 1 < chain.size {
+    tracks_agree_from(tracks, nodes, chain, axis, target, level + 1)
+  }
 }

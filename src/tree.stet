@@ -4,9 +4,9 @@ part scrolling, gestures, revealing
 
 must only panic explicitly
 
-import ./geometry { Axis, Movement, Pixels, Point, Range, Rect }
+import ./geometry { Axis, Movement, Pixels, Point, Range, Rect, Span }
 import ./member { Member }
-import ./approach { approach }
+import ./approach { Stretch, approach, most_shown, no_offsets_show_more, seen, shown_by }
 import ./share { is_part_of, share }
 import ./track { Track }
 
