@@ -226,7 +226,8 @@ test "a reveal shows as much as any offsets would, and moves only if that shows 
     most = most_shown(edit trial, path, 0, 0, target) * most_shown(edit trial, path, 0, 1, target)
     before = model.shown(path, 0, target) * model.shown(path, 1, target)
 
-    plan = tree.reveal(member.name, target)
+    plan = tree.plan_reveal(member.name, target)
+    expect tree.reveal(member.name, target) == plan
     model.follow(plan.moves)
     expect model.matches(tree)
     expect model.shown(path, 0, target) * model.shown(path, 1, target) == most

@@ -1,0 +1,32 @@
+import handoff { Member, Movement, Point, Range, Rect, Tree, Wheel }
+import ./screens { screen }
+
+test "a tree can be nested far deeper than a stack" {
+  depth = 100_000
+  var members: List<Member> = [Member.pane("0", screen, content_height: 801)]
+  for n in 1..depth {
+    members.push(Member.pane("{n}", screen, content_height: 801, parent: "{n - 1}"))
+  }
+
+  var tree = Tree.new(members), wheel = Wheel.new()
+  outcome = wheel.scroll(edit tree, Point {}, Movement { y: depth + 5 }, 0ms)
+  expect outcome.moves.size == depth and outcome.leftover == Movement { y: 5 }
+  expect tree.reveal("{depth - 1}", Rect { width: 1, height: 1 }).moves.size == depth
+}
+
+test "a reveal is exact at the ends of the coordinates" {
+  far = 1 << 53
+  range = Range { min: -far, max: far }
+  outer = Member { name: "outer", frame: screen, range_x: range, range_y: range }
+  inner = Member {
+    ..outer,
+    name: "inner",
+    parent: "outer",
+    frame: Rect { ..screen, x: -far, y: far },
+  }
+
+  var tree = Tree.new([outer, inner])
+  expect tree.reveal("inner", Rect { x: far, y: -far, width: 1, height: 1 }).visibility == :whole
+  expect tree.offset("outer") == Point { x: -far + 399, y: far - 799 }
+  expect tree.offset("inner") == Point { x: far - 399, y: -far }
+}
