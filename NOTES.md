@@ -16,3 +16,20 @@
 5. Revealing something that's already fully visible moves nothing.
 6. A reveal shows all of the rectangle if any offsets would, and otherwise as much as any would.
 7. Every offset that changes is reported, and a call that's refused changes nothing.
+
+## Other rules
+- The two axes are shared separately. A diagonal movement isn't locked to one of them.
+- Members that go before their children take movement from the outside in, and then the others from
+  the inside out. The members inside the one where a gesture began get none.
+- A gesture begins on the innermost member under the point, even one that can't scroll. A frame takes
+  in its left and top edges, but not its right and bottom ones.
+- A gesture that begins outside every member stays outside, and all of its movement is left over.
+- If a gesture's member is removed, the nearest remaining ancestor takes over, until a member of that
+  name comes back.
+- A wheel event whose time is earlier than the last one's continues the burst.
+- An offset starts at zero, or at the end of its range that's nearest to zero.
+- A reveal ignores turns. From the inside out, each member moves as little as it can, so a rectangle
+  comes in at the nearest edge, and one that's too large stays put if it already fills the view.
+- A reveal that could show none of its rectangle moves nothing, on either axis.
+- A rectangle with no width or height, such as a caret, is visible even on the very edge of a frame.
+- Nothing bounces, snaps or coasts by itself. The caller does that, with what's left over.
