@@ -12,7 +12,9 @@ pub fn Grip.member(self) -> Str? { try @names.first() }
 // last. Each finger can have its own.
 pub fn Tree.grab(self, point: Point) -> Grip {
   at = @under(point) else return Grip { names: [] }
-  Grip { names: @chain(at).map(each => @nodes[each].member.name) }
+  var names = List<Text>()
+  for each in @chain(at) { names.push(@nodes[each].member.name) }
+  Grip { names }
 }
 
 // Shares a movement among the member that was grabbed and those around it, wherever they are now.
@@ -33,6 +35,8 @@ fn Tree.held_by(self, grip: Grip) -> Size? {
 
 // Returns the position of the innermost node that shows at a point on the screen.
 fn Tree.under(self, point: Point) -> Size? {
+  claim terminates
+
   var x: Int = point.x, y: Int = point.y
   var at = try @topmost(@roots, x, y)
   loop {

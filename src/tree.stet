@@ -95,6 +95,7 @@ pub fn Tree.set_offset(edit self, name: Str, offset: Point) fails Problem {
 fn Tree.chain(self, innermost: Size) -> List<Size> {
   proved require innermost < @nodes.size
   claim is_chain(@nodes, result) and result[0] == innermost
+  claim terminates
 
   var chain: List<Size> = [innermost], at = innermost
   while @nodes[at].parent is some(parent) {
