@@ -72,7 +72,7 @@ what's under a point also looks at the siblings on the way down.
 - No offset leaves its range or moves against the movement. Movement is left over only when the member
   that it was given to, and all those around it, are at their ends.
 - A touch or a burst moves only the member that it began on and those around it, wherever the pointer
-  goes. If that member has been removed, its nearest remaining ancestor stands in.
+  goes, for as long as that member is in the tree.
 - Revealing something that's already fully visible moves nothing.
 - After a reveal, no other offsets would show more of the rectangle, and `:whole`, `:partial` or
   `:hidden` is true of it. Visible means not cut off by a member that holds it: overlapping siblings
@@ -84,7 +84,8 @@ what's under a point also looks at the siblings on the way down.
 These are compared with a model that works a pixel at a time, on random trees: finding the member
 under a point, linking members to their parents by name, passing each member's turns to the dividing
 rule, and that `plan_reveal` gives the moves that `reveal` makes. The three constructors, `update`,
-`set_offset`, `end_burst` and which edge a revealed rectangle comes to rest at have example tests.
+`set_offset`, `end_burst`, an ancestor taking over from a removed member, and which edge a revealed
+rectangle comes to rest at have example tests.
 
 The limits on `Point`, `Rect` and `Range` are checked at run time where you build one, unless the
 compiler can prove them there. Breaking one is a panic.
