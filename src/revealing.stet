@@ -87,7 +87,10 @@ fn Tree.aim(self, chain: [Size], target: Rect) -> Aim? {
     }
   } by {
     if same_layout(@nodes, other) {
+      // Whatever the offsets, each axis's tracks show just what the members do.
       tracks_agree(tracks_x, other, chain, :x, span_x)
+
+      // The same goes for y.
       tracks_agree(tracks_y, other, chain, :y, span_y)
     }
   }
@@ -229,6 +232,7 @@ proof fn tracks_agree_from(
   claim length_shown(nodes, chain[level], axis, seen(tracks, offsets[..level], target))
     == shown_by(tracks, offsets, target)
 
+  // A track cuts off just what its member's edges do.
   prove seen(tracks, offsets[..level + 1], target)
     == through(nodes[chain[level]], axis, seen(tracks, offsets[..level], target))
   if level + 1 < chain.size {

@@ -25,6 +25,8 @@ pub fn share(tracks: [Track], amount: Int) -> Shares {
   var offsets: List<Pixels> = tracks.map(track => track.offset), leftover = amount
   for level, track in reverse tracks {
     invariant offsets.size == tracks.size and is_part_of(leftover, amount)
+
+    // Each pixel is in an offset, or still left over.
     invariant offsets.sum() + leftover == tracks.sum(each => each.offset) + amount
     invariant stays_in_bounds(tracks, offsets, amount)
     invariant keeps_turns(tracks, offsets, amount)
@@ -45,6 +47,8 @@ pub fn share(tracks: [Track], amount: Int) -> Shares {
 
   for level, track in tracks {
     invariant offsets.size == tracks.size and is_part_of(leftover, amount)
+
+    // Each pixel is in an offset, or still left over.
     invariant offsets.sum() + leftover == tracks.sum(each => each.offset) + amount
     invariant stays_in_bounds(tracks, offsets, amount)
     invariant keeps_turns(tracks, offsets, amount)
