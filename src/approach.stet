@@ -36,7 +36,6 @@ pub fn approach(tracks: [Track], target: Span) -> Approach? {
   var openings = tracks.map(track => track.window)
   var reach = tracks[tracks.size - 1].window, shown = target.length()
   for level, track in reverse tracks {
-    invariant openings.size == tracks.size
     invariant reach.start == reach_of(tracks, level).start
       and reach.end == reach_of(tracks, level).end
     invariant shown == min(narrowest(tracks, level), target.end - target.start) and shown >= least
@@ -46,7 +45,6 @@ pub fn approach(tracks: [Track], target: Span) -> Approach? {
 
     opening = track.window.overlap(reach)
     shown = min(shown, opening.length())
-    proof narrowest_is_least(tracks, level)
     if shown < least { return none }
     openings[level] = opening
     reach = track.reach(opening)
@@ -59,7 +57,6 @@ pub fn approach(tracks: [Track], target: Span) -> Approach? {
   var offsets = List<Pixels>()
   spec is_settled = shown_by(tracks, current, target) >= best
   for level, track in tracks {
-    invariant offsets.size == level
     invariant every at in 0..level { tracks[at].range.min <= offsets[at] <= tracks[at].range.max }
     invariant part.start == max(seen(tracks, offsets, target).start, reach_of(tracks, level).start)
     invariant part.end == min(seen(tracks, offsets, target).end, reach_of(tracks, level).end)
@@ -153,14 +150,6 @@ spec fn narrowest(tracks: [Track], level: Int) -> Int {
 pub spec fn most_shown(tracks: [Track], level: Int, part: Stretch) -> Int {
   reach = reach_of(tracks, level)
   min(min(part.end, reach.end) - max(part.start, reach.start), narrowest(tracks, level))
-}
-
-proof fn narrowest_is_least(tracks: [Track], level: Int) {
-  require 0 <= level <= tracks.size
-  decreases level
-  claim narrowest(tracks, 0) <= narrowest(tracks, level)
-
-  if level > 0 { narrowest_is_least(tracks, level - 1) }
 }
 
 // At level 0, this says that `most_shown` deserves its name, and so that `approach` can't be

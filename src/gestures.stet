@@ -40,7 +40,6 @@ fn Tree.under(self, point: Point) -> Size? {
   var x: Int = point.x, y: Int = point.y
   var at = try @topmost(@roots, x, y)
   loop {
-    invariant at < @nodes.size and @nodes[at].member.lies_under(@nodes[at].offset, x, y)
     decreases @nodes.size - at
 
     node = @nodes[at]

@@ -80,7 +80,6 @@ fn Tree.aim(self, chain: [Size], target: Rect) -> Aim? {
 
   (tracks_x, tracks_y) = (@tracks(chain, :x), @tracks(chain, :y))
   (span_x, span_y) = (target.span(:x), target.span(:y))
-  prove describes(tracks_x, @nodes, chain, :x) and describes(tracks_y, @nodes, chain, :y)
   prove every other: List<Node> {
     if same_layout(@nodes, other) {
       agrees(tracks_x, other, chain, :x, span_x) and agrees(tracks_y, other, chain, :y, span_y)

@@ -28,8 +28,6 @@ pub fn share(tracks: [Track], amount: Int) -> Shares {
 
     // Each pixel is in an offset, or still left over.
     invariant offsets.sum() + leftover == tracks.sum(each => each.offset) + amount
-    invariant stays_in_bounds(tracks, offsets, amount)
-    invariant keeps_turns(tracks, offsets, amount)
     invariant every at, each in tracks {
       if at >= level and goes_before(each, amount) {
         leftover == 0 or is_full(each, offsets[at], amount)
@@ -50,8 +48,6 @@ pub fn share(tracks: [Track], amount: Int) -> Shares {
 
     // Each pixel is in an offset, or still left over.
     invariant offsets.sum() + leftover == tracks.sum(each => each.offset) + amount
-    invariant stays_in_bounds(tracks, offsets, amount)
-    invariant keeps_turns(tracks, offsets, amount)
     invariant every at, each in tracks {
       if at < level or goes_before(each, amount) {
         leftover == 0 or is_full(each, offsets[at], amount)

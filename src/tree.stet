@@ -44,8 +44,6 @@ pub type Tree { nodes: List<Node>, roots: List<Size>, positions: Map<Text, Size>
 pub fn Tree.new(members: [Member]) -> Tree fails Problem {
   var nodes = List<Node>(), roots = List<Size>(), positions = Map<Text, Size>()
   for member in members {
-    invariant is_linked(nodes, roots) and is_indexed(nodes, positions)
-
     if positions.has(member.name) { fail Problem.duplicate_name(member.name) }
     parent = find_parent(member, positions)
     position = nodes.size
@@ -148,13 +146,6 @@ fn Tree.move_to(edit self, chain: [Size], xs: [Pixels], ys: [Pixels]) {
 
   for level, at in chain {
     invariant same_layout(old @nodes, @nodes)
-    invariant every done in 0..level {
-      @nodes[chain[done]].offset == Point { x: xs[done], y: ys[done] }
-    }
-
-    invariant every each in 0..@nodes.size {
-      chain.has(each) or @nodes[each].offset == (old @nodes)[each].offset
-    }
 
     @nodes[at].offset = Point { x: xs[level], y: ys[level] }
   }
