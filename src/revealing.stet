@@ -102,10 +102,6 @@ fn Tree.aim(self, chain: [Size], target: Rect) -> Aim? {
 
 // The terms that the claims use.
 
-spec fn along(point: Point, axis: Axis) -> Int {
-  if axis is :x { point.x } else { point.y }
-}
-
 // Where a stretch of a node's content appears in its parent's, once the node's edges have cut it.
 spec fn through(node: Node, axis: Axis, part: Stretch) -> Stretch {
   (frame, offset) = (node.member.frame, along(node.offset, axis))
@@ -162,41 +158,6 @@ spec fn is_best_view(nodes: [Node], at: Int, target: Rect) -> Bool {
         and height_shown(other, at, target) <= height_shown(nodes, at, target)
     }
   }
-}
-
-// Whether the track has the member's range and edges, whatever its offset.
-spec fn is_track_of(track: Track, member: Member, axis: Axis) -> Bool {
-  (origin, size, range) = if axis is :x {
-    (member.frame.x, member.frame.width, member.range_x)
-  } else {
-    (member.frame.y, member.frame.height, member.range_y)
-  }
-
-  track.range == range
-    and track.origin == origin
-    and track.window.end == origin + size
-    and match member.kind {
-      :pane => track.window.start == origin and track.content_start == range.min
-      :header(bar) => track.window.start == origin + (if axis is :y { bar } else { 0 })
-        and track.content_start == range.min
-      :sheet => track.window.start == origin - range.max and track.content_start == 0
-    }
-}
-
-spec fn describes(tracks: [Track], nodes: [Node], chain: [Size], axis: Axis) -> Bool {
-  is_chain(nodes, chain)
-    and tracks.size == chain.size
-    and every level, at in chain { is_track_of(tracks[level], nodes[at].member, axis) }
-}
-
-spec fn offsets_of(nodes: [Node], chain: [Size], axis: Axis) -> [Pixels] {
-  chain.map(at => if at >= nodes.size {
-    0
-  } else if axis is :x {
-    nodes[at].offset.x
-  } else {
-    nodes[at].offset.y
-  })
 }
 
 // Whether the tracks show what the nodes do, which is no more than their best.

@@ -29,26 +29,6 @@ fn Tree.scroll_from(edit self, innermost: Size, movement: Movement) -> Outcome {
 
   x = share(tracks_x, movement.x)
   y = share(tracks_y, movement.y)
-  prove every level, at in chain {
-    takes_share(
-      before[at].member.range_x,
-      before[at].offset.x,
-      x.offsets[level],
-      movement.x,
-      x.leftover,
-    )
-  }
-
-  prove every level, at in chain {
-    takes_share(
-      before[at].member.range_y,
-      before[at].offset.y,
-      y.offsets[level],
-      movement.y,
-      y.leftover,
-    )
-  }
-
   moves = @moves_to(chain, x.offsets, y.offsets)
   @move_to(chain, x.offsets, y.offsets)
   outcome = Outcome {
@@ -66,6 +46,8 @@ fn Tree.scroll_from(edit self, innermost: Size, movement: Movement) -> Outcome {
     chain_is_ancestry(before, chain, 0)
   }
 
+  proof shares_carry_over(before, @nodes, chain, :x, tracks_x, movement.x, x)
+  proof shares_carry_over(before, @nodes, chain, :y, tracks_y, movement.y, y)
   outcome
 }
 
@@ -79,26 +61,13 @@ spec fn is_scrolled(
   movement: Movement,
   outcome: Outcome,
 ) -> Bool {
-  adds_up(movement, outcome) and reports(before, after, outcome.moves) and every at, node in after {
-    if encloses(before, at, innermost) {
-      takes_share(
-        node.member.range_x,
-        before[at].offset.x,
-        node.offset.x,
-        movement.x,
-        outcome.leftover.x,
-      )
-        and takes_share(
-          node.member.range_y,
-          before[at].offset.y,
-          node.offset.y,
-          movement.y,
-          outcome.leftover.y,
-        )
-    } else {
-      node.offset == before[at].offset
-    }
-  }
+  adds_up(movement, outcome)
+    and reports(before, after, outcome.moves)
+    and moves_only_around(before, after, innermost)
+    and takes_shares(before, after, innermost, :x, movement.x, outcome.leftover.x)
+    and takes_shares(before, after, innermost, :y, movement.y, outcome.leftover.y)
+    and takes_turns(before, after, innermost, :x, movement.x)
+    and takes_turns(before, after, innermost, :y, movement.y)
 }
 
 // What's consumed is what the moves come to, and the rest of the movement is left over.
@@ -112,7 +81,79 @@ pub spec fn adds_up(movement: Movement, outcome: Outcome) -> Bool {
 }
 
 // A member goes only the movement's way, and all the way to its end if anything is left over.
-spec fn takes_share(range: Range, from: Int, to: Int, amount: Int, leftover: Int) -> Bool {
-  is_part_of(to - from, amount)
-    and (leftover == 0 or to == if amount > 0 { range.max } else { range.min })
+spec fn takes_shares(
+  before: [Node],
+  after: [Node],
+  innermost: Int,
+  axis: Axis,
+  amount: Int,
+  leftover: Int,
+) -> Bool {
+  before.size == after.size and every at, node in after {
+    if encloses(before, at, innermost) {
+      is_part_of(along(node.offset, axis) - along(before[at].offset, axis), amount)
+        and (leftover == 0 or is_at_end(node, axis, amount))
+    }
+  }
+}
+
+// Of any two members that share the movement, the outer says which goes first.
+spec fn takes_turns(
+  before: [Node],
+  after: [Node],
+  innermost: Int,
+  axis: Axis,
+  amount: Int,
+) -> Bool {
+  before.size == after.size and every inner in 0..before.size {
+    every outer in 0..before.size {
+      if outer != inner and encloses(before, inner, innermost) and encloses(before, outer, inner) {
+        member = before[outer].member
+        match if amount > 0 { member.forward } else { member.backward } {
+          :before => waits_for(after[outer], before[inner], after[inner], axis, amount)
+          :after => waits_for(after[inner], before[outer], after[outer], axis, amount)
+        }
+      }
+    }
+  }
+}
+
+// Whether a node has stayed where it was, unless the one that goes first can go no farther.
+spec fn waits_for(first: Node, before: Node, after: Node, axis: Axis, amount: Int) -> Bool {
+  along(after.offset, axis) == along(before.offset, axis) or is_at_end(first, axis, amount)
+}
+
+spec fn is_at_end(node: Node, axis: Axis, amount: Int) -> Bool {
+  range = range_along(node.member, axis)
+  along(node.offset, axis) == if amount > 0 { range.max } else { range.min }
+}
+
+// What `share` claims of the tracks is true of their members.
+proof fn shares_carry_over(
+  before: [Node],
+  after: [Node],
+  chain: [Size],
+  axis: Axis,
+  tracks: [Track],
+  amount: Int,
+  shares: Shares,
+) {
+  require describes(tracks, before, chain, axis), same_layout(before, after)
+  require is_shared(tracks, amount, shares)
+  require every level, at in chain {
+    tracks[level].offset == along(before[at].offset, axis)
+      and shares.offsets[level] == along(after[at].offset, axis)
+  }
+
+  claim takes_shares(before, after, chain[0], axis, amount, shares.leftover)
+  claim takes_turns(before, after, chain[0], axis, amount)
+
+  chain_is_ancestry(before, chain, 0)
+  prove every level in 0..chain.size {
+    every at in 0..before.size {
+      encloses(before, at, chain[level]) == any outer in level..chain.size { chain[outer] == at }
+    }
+  } by {
+    chain_is_ancestry(before, chain, level)
+  }
 }

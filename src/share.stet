@@ -15,12 +15,7 @@ pub fn share(tracks: [Track], amount: Int) -> Shares {
   claim result.offsets.size == tracks.size
   claim result.offsets.sum() + result.leftover == tracks.sum(track => track.offset) + amount
   claim is_part_of(result.leftover, amount)
-  claim stays_in_bounds(tracks, result.offsets, amount)
-  claim if result.leftover != 0 {
-    every level, track in tracks { is_full(track, result.offsets[level], amount) }
-  }
-
-  claim keeps_turns(tracks, result.offsets, amount)
+  claim is_shared(tracks, amount, result)
 
   var offsets: List<Pixels> = tracks.map(track => track.offset), leftover = amount
   for level, track in reverse tracks {
@@ -75,6 +70,15 @@ fn intake(track: Track, amount: Int) -> Int {
 
 // Whether `part` goes the same way as `whole`, and no farther.
 pub spec fn is_part_of(part: Int, whole: Int) -> Bool { 0 <= part <= whole or whole <= part <= 0 }
+
+// The tracks stay in bounds and keep their turns, and something is left over only if all are full.
+pub spec fn is_shared(tracks: [Track], amount: Int, shares: Shares) -> Bool {
+  stays_in_bounds(tracks, shares.offsets, amount)
+    and keeps_turns(tracks, shares.offsets, amount)
+    and if shares.leftover != 0 {
+      every level, track in tracks { is_full(track, shares.offsets[level], amount) }
+    }
+}
 
 spec fn goes_before(track: Track, amount: Int) -> Bool {
   if amount > 0 { track.forward is :before } else { track.backward is :before }

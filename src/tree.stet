@@ -7,7 +7,7 @@ must only panic explicitly
 import ./geometry { Axis, Movement, Pixels, Point, Range, Rect, Span }
 import ./member { Member }
 import ./approach { Stretch, approach, most_shown, no_offsets_show_more, seen, shown_by }
-import ./share { is_part_of, share }
+import ./share { Shares, is_part_of, is_shared, share }
 import ./track { Track }
 
 // Why a call was refused. Each case holds the name of the member that it's about.
@@ -108,7 +108,9 @@ fn Tree.chain(self, innermost: Size) -> List<Size> {
 }
 
 fn Tree.tracks(self, chain: [Size], axis: Axis) -> List<Track> {
-  proved require every at in chain { at < @nodes.size }
+  proved require is_chain(@nodes, chain)
+  claim describes(result, @nodes, chain, axis)
+  claim every level, at in chain { result[level].offset == along(@nodes[at].offset, axis) }
 
   chain.map(at => Track.of(@nodes[at].member, @nodes[at].offset, axis))
 }
@@ -157,6 +159,14 @@ fn Tree.position(self, name: Str) -> Size {
 
 // The terms that the claims use.
 
+spec fn along(point: Point, axis: Axis) -> Int {
+  if axis is :x { point.x } else { point.y }
+}
+
+spec fn range_along(member: Member, axis: Axis) -> Range {
+  if axis is :x { member.range_x } else { member.range_y }
+}
+
 // A parent comes before its children, so there are no cycles.
 spec fn is_linked(nodes: [Node], roots: [Size]) -> Bool {
   (every root in roots { root < nodes.size })
@@ -196,6 +206,43 @@ spec fn leads_outward(nodes: [Node], chain: [Size]) -> Bool {
 
 spec fn is_chain(nodes: [Node], chain: [Size]) -> Bool {
   leads_outward(nodes, chain) and nodes[chain[chain.size - 1]].parent is none
+}
+
+// Whether the track has the member's range, turns and edges, whatever its offset.
+spec fn is_track_of(track: Track, member: Member, axis: Axis) -> Bool {
+  (origin, size, range) = if axis is :x {
+    (member.frame.x, member.frame.width, member.range_x)
+  } else {
+    (member.frame.y, member.frame.height, member.range_y)
+  }
+
+  track.range == range
+    and track.forward == member.forward
+    and track.backward == member.backward
+    and track.origin == origin
+    and track.window.end == origin + size
+    and match member.kind {
+      :pane => track.window.start == origin and track.content_start == range.min
+      :header(bar) => track.window.start == origin + (if axis is :y { bar } else { 0 })
+        and track.content_start == range.min
+      :sheet => track.window.start == origin - range.max and track.content_start == 0
+    }
+}
+
+spec fn describes(tracks: [Track], nodes: [Node], chain: [Size], axis: Axis) -> Bool {
+  is_chain(nodes, chain)
+    and tracks.size == chain.size
+    and every level, at in chain { is_track_of(tracks[level], nodes[at].member, axis) }
+}
+
+spec fn offsets_of(nodes: [Node], chain: [Size], axis: Axis) -> [Pixels] {
+  chain.map(at => if at >= nodes.size {
+    0
+  } else if axis is :x {
+    nodes[at].offset.x
+  } else {
+    nodes[at].offset.y
+  })
 }
 
 // Whether there's an offset for each node of the chain, within its range.
@@ -278,6 +325,13 @@ spec fn encloses(nodes: [Node], outer: Int, inner: Int) -> Bool {
   if not 0 <= inner < nodes.size { return false }
   outer == inner
     or (nodes[inner].parent is some(parent) and parent < inner and encloses(nodes, outer, parent))
+}
+
+// Whether every node has kept its offset, but for the one at `innermost` and its ancestors.
+spec fn moves_only_around(before: [Node], after: [Node], innermost: Int) -> Bool {
+  before.size == after.size and every at in 0..before.size {
+    encloses(before, at, innermost) or after[at].offset == before[at].offset
+  }
 }
 
 proof fn chain_is_ancestry(nodes: [Node], chain: [Size], level: Int) {
