@@ -12,32 +12,37 @@ pub data Plan { moves: List<Move>, visibility: Visibility }
 // If it can't all be shown, the plan shows as much as can be. If none of it can, nothing moves.
 pub fn Tree.plan_reveal(self, name: Str, target: Rect) -> Plan fails Problem {
   claim fails == not @positions.has(name)
+  claim if succeeds {
+    is_revealed(@nodes, followed(@nodes, result.moves), @positions[name], target, result)
+  }
+
   claim if succeeds and is_fully_visible(@nodes, @positions[name], target) {
     result.moves.is_empty() and result.visibility is :whole
   }
 
   chain = @chain(@position(name))
   aim = @aim(chain, target) else return Plan { moves: [], visibility: :hidden }
-  Plan { moves: @moves_to(chain, aim.xs, aim.ys), visibility: aim.visibility }
+  moves = @moves_to(chain, aim.xs, aim.ys)
+  spec after = followed(@nodes, moves)
+  proof changes_can_be_followed(@nodes, @positions, chain, aim.xs, aim.ys, moves)
+  proof changes_are_reported(@nodes, after, chain, aim.xs, aim.ys, moves)
+  proof chain_is_ancestry(@nodes, chain, 0)
+  Plan { moves, visibility: aim.visibility }
 }
 
 // Makes the moves that `plan_reveal` would plan.
 pub fn Tree.reveal(edit self, name: Str, target: Rect) -> Plan fails Problem {
   claim fails == not (old @positions).has(name)
-  claim if fails { identical(self, old self) } else { reports(old @nodes, @nodes, result.moves) }
+  claim if fails {
+    identical(self, old self)
+  } else {
+    is_revealed(old @nodes, @nodes, @positions[name], target, result)
+  }
+
+  claim if succeeds { result == (old self).plan_reveal(name, target) }
   claim if succeeds and is_fully_visible(old @nodes, @positions[name], target) {
     result.moves.is_empty()
   }
-
-  claim if succeeds {
-    (result.visibility is :whole) == is_fully_visible(@nodes, @positions[name], target)
-  }
-
-  claim if succeeds {
-    (result.visibility is :hidden) == not is_seen(@nodes, @positions[name], target)
-  }
-
-  claim if succeeds { is_best_view(@nodes, @positions[name], target) }
 
   spec before = @nodes
   chain = @chain(@position(name))
@@ -45,6 +50,7 @@ pub fn Tree.reveal(edit self, name: Str, target: Rect) -> Plan fails Problem {
   moves = @moves_to(chain, aim.xs, aim.ys)
   @move_to(chain, aim.xs, aim.ys)
   proof changes_are_reported(before, @nodes, chain, aim.xs, aim.ys, moves)
+  proof chain_is_ancestry(before, chain, 0)
   Plan { moves, visibility: aim.visibility }
 }
 
@@ -101,6 +107,23 @@ fn Tree.aim(self, chain: [Size], target: Rect) -> Aim? {
 }
 
 // The terms that the claims use.
+
+// All that's promised of a plan to reveal a target in the node at `innermost`. `after` is what its
+// moves make of `before`.
+spec fn is_revealed(
+  before: [Node],
+  after: [Node],
+  innermost: Int,
+  target: Rect,
+  plan: Plan,
+) -> Bool {
+  reports(before, after, plan.moves)
+    and moves_only_around(before, after, innermost)
+    and is_best_view(after, innermost, target)
+    and (plan.visibility is :whole) == is_fully_visible(after, innermost, target)
+    and (plan.visibility is :hidden) == not is_seen(after, innermost, target)
+    and if plan.visibility is :hidden { plan.moves.is_empty() }
+}
 
 // Where a stretch of a node's content appears in its parent's, once the node's edges have cut it.
 spec fn through(node: Node, axis: Axis, part: Stretch) -> Stretch {

@@ -318,6 +318,28 @@ proof fn changes_are_reported(
   claim reports(before, after, moves)
 }
 
+// The nodes as they'd be if a caller set each offset that the moves give.
+spec fn followed(nodes: [Node], moves: [Move]) -> [Node] {
+  nodes.map(node => with_move(node, moves))
+}
+
+spec fn with_move(node: Node, moves: [Move]) -> Node {
+  move = moves.first_where(each => each.member == node.member.name) else return node
+  if node.member.allows(move.to) { Node { ..node, offset: move.to } } else { node }
+}
+
+proof fn changes_can_be_followed(
+  nodes: [Node],
+  positions: Map<Text, Size>,
+  chain: [Size],
+  xs: [Pixels],
+  ys: [Pixels],
+  moves: [Move],
+) {
+  require is_indexed(nodes, positions), lists_changes(nodes, chain, xs, ys, chain.size, moves)
+  claim is_moved(nodes, followed(nodes, moves), chain, xs, ys)
+}
+
 // Whether `outer` is `inner` or one of its ancestors.
 spec fn encloses(nodes: [Node], outer: Int, inner: Int) -> Bool {
   decreases max(inner, 0)
