@@ -29,6 +29,8 @@ pub fn approach(tracks: [Track], target: Span) -> Approach? {
     found.offsets == current
   }
 
+  claim if result is some(found) { moves_least(tracks, found.offsets, target, best) }
+
   // It takes a pixel to be seen, unless the target has no length, as a caret may not.
   least = min(target.length(), 1)
 
@@ -62,10 +64,24 @@ pub fn approach(tracks: [Track], target: Span) -> Approach? {
     invariant part.end == min(seen(tracks, offsets, target).end, reach_of(tracks, level).end)
     invariant part.is_bounded() and part.end - part.start >= shown
     invariant if is_settled { offsets == current[..level] }
+    invariant moves_least(tracks, offsets, target, best)
 
     proof no_offsets_show_more(tracks, current, target, level + 1)
     opening = openings[level]
     offset = nearest_offset(track, part, opening, shown)
+
+    // Any offsets that show as much put this track between the two limits of `nearest_offset`.
+    prove every other: List<Pixels> {
+      if are_allowed(tracks, other) {
+        shown_by(tracks, other, target)
+          <= most_shown(tracks, level + 1, seen(tracks, other[..level + 1], target))
+      }
+    } by {
+      no_offsets_show_more(tracks, other, target, level + 1)
+    }
+
+    prove is_nearest(tracks, offsets, offset, target, best)
+
     offsets.push(offset)
     part = part.shifted(track.origin - offset).overlap(opening)
   }
@@ -109,6 +125,30 @@ pub spec fn seen(tracks: [Track], offsets: [Pixels], target: Span) -> Stretch {
 // How much of the target is on screen at these offsets.
 pub spec fn shown_by(tracks: [Track], offsets: [Pixels], target: Span) -> Int {
   seen(tracks, offsets, target).end - seen(tracks, offsets, target).start
+}
+
+// Whether each offset is as near to its track's own as it can be, given those inside it.
+pub spec fn moves_least(tracks: [Track], offsets: [Pixels], target: Span, shown: Int) -> Bool {
+  every level, offset in offsets { is_nearest(tracks, offsets[..level], offset, target, shown) }
+}
+
+// Whether every way to show this much, with these offsets for the inner tracks, moves the next
+// track at least as far as `offset` does.
+spec fn is_nearest(
+  tracks: [Track],
+  inner: [Pixels],
+  offset: Int,
+  target: Span,
+  shown: Int,
+) -> Bool {
+  level = inner.size
+  level < tracks.size and every other: List<Pixels> {
+    if are_allowed(tracks, other)
+        and other[..level] == inner
+        and shown_by(tracks, other, target) >= shown {
+      (offset - tracks[level].offset).abs() <= (other[level] - tracks[level].offset).abs()
+    }
+  }
 }
 
 // The part of a track's content that can be brought on screen.

@@ -78,6 +78,7 @@ fn Tree.aim(self, chain: [Size], target: Rect) -> Aim? {
       if is_moved(@nodes, after, chain, aim.xs, aim.ys) {
         is_seen(after, chain[0], target)
           and is_best_view(after, chain[0], target)
+          and is_least_move(@nodes, after, chain[0], target)
           and aim.visibility is not :hidden
           and (aim.visibility is :whole) == is_fully_visible(after, chain[0], target)
       }
@@ -102,6 +103,15 @@ fn Tree.aim(self, chain: [Size], target: Rect) -> Aim? {
 
   x = try approach(tracks_x, span_x)
   y = try approach(tracks_y, span_y)
+  prove every after: List<Node> {
+    if is_moved(@nodes, after, chain, x.offsets, y.offsets) {
+      is_least_move(@nodes, after, chain[0], target)
+    }
+  } by {
+    least_carries_over(@nodes, after, chain, :x, tracks_x, span_x, x.offsets, x.shown)
+    least_carries_over(@nodes, after, chain, :y, tracks_y, span_y, y.offsets, y.shown)
+  }
+
   is_whole = x.shown == target.width and y.shown == target.height
   Aim { xs: x.offsets, ys: y.offsets, visibility: if is_whole { :whole } else { :partial } }
 }
@@ -120,6 +130,7 @@ spec fn is_revealed(
   reports(before, after, plan.moves)
     and moves_only_around(before, after, innermost)
     and is_best_view(after, innermost, target)
+    and is_least_move(before, after, innermost, target)
     and (plan.visibility is :whole) == is_fully_visible(after, innermost, target)
     and (plan.visibility is :hidden) == not is_seen(after, innermost, target)
     and if plan.visibility is :hidden { plan.moves.is_empty() }
@@ -183,6 +194,53 @@ spec fn is_best_view(nodes: [Node], at: Int, target: Rect) -> Bool {
   }
 }
 
+// From the inside out, each member moves as little as it can.
+spec fn is_least_move(before: [Node], after: [Node], innermost: Int, target: Rect) -> Bool {
+  is_least_along(before, after, innermost, :x, Stretch {
+    start: target.x,
+    end: target.x + target.width,
+  })
+    and is_least_along(before, after, innermost, :y, Stretch {
+      start: target.y,
+      end: target.y + target.height,
+    })
+}
+
+// Any other offsets that show as much, and that move the members inside a node alike, move that
+// node at least as far.
+spec fn is_least_along(
+  before: [Node],
+  after: [Node],
+  innermost: Int,
+  axis: Axis,
+  target: Stretch,
+) -> Bool {
+  before.size == after.size and every other: List<Node> {
+    if same_layout(before, other)
+        and length_shown(other, innermost, axis, target)
+          >= length_shown(after, innermost, axis, target) {
+      every at, node in before {
+        if encloses(before, at, innermost) and are_alike_inside(after, other, at, innermost, axis) {
+          distance(node, after[at], axis) <= distance(node, other[at], axis)
+        }
+      }
+    }
+  }
+}
+
+// Whether the offsets are the same from the node at `innermost` out to, but not including, `outer`.
+spec fn are_alike_inside(a: [Node], b: [Node], outer: Int, innermost: Int, axis: Axis) -> Bool {
+  a.size == b.size and every at in 0..a.size {
+    if at != outer and encloses(a, outer, at) and encloses(a, at, innermost) {
+      along(a[at].offset, axis) == along(b[at].offset, axis)
+    }
+  }
+}
+
+spec fn distance(from: Node, to: Node, axis: Axis) -> Int {
+  (along(to.offset, axis) - along(from.offset, axis)).abs()
+}
+
 // Whether the tracks show what the nodes do, which is no more than their best.
 spec fn agrees(tracks: [Track], nodes: [Node], chain: [Size], axis: Axis, target: Span) -> Bool {
   whole = Stretch { start: target.start, end: target.end }
@@ -220,5 +278,49 @@ proof fn tracks_agree_from(
     == through(nodes[chain[level]], axis, seen(tracks, offsets[..level], target))
   if level + 1 < chain.size {
     tracks_agree_from(tracks, nodes, chain, axis, target, level + 1)
+  }
+}
+
+// If the tracks move as little as they can, so do their members.
+proof fn least_carries_over(
+  before: [Node],
+  after: [Node],
+  chain: [Size],
+  axis: Axis,
+  tracks: [Track],
+  target: Span,
+  offsets: [Pixels],
+  shown: Int,
+) {
+  require describes(tracks, before, chain, axis), same_layout(before, after)
+  require every level, at in chain { tracks[level].offset == along(before[at].offset, axis) }
+  require offsets == offsets_of(after, chain, axis), shown == shown_by(tracks, offsets, target)
+  require moves_least(tracks, offsets, target, shown)
+
+  spec whole = Stretch { start: target.start, end: target.end }
+  claim is_least_along(before, after, chain[0], axis, whole)
+
+  tracks_agree(tracks, after, chain, axis, target)
+  chain_is_ancestry(before, chain, 0)
+  prove every other: List<Node> {
+    if same_layout(before, other) and length_shown(other, chain[0], axis, whole) >= shown {
+      every at in chain {
+        if are_alike_inside(after, other, at, chain[0], axis) {
+          distance(before[at], after[at], axis) <= distance(before[at], other[at], axis)
+        }
+      }
+    }
+  } by {
+    tracks_agree(tracks, other, chain, axis, target)
+    chain_is_ancestry(after, chain, 0)
+    spec others = offsets_of(other, chain, axis)
+    prove are_allowed(tracks, others)
+    prove every level, at in chain {
+      if are_alike_inside(after, other, at, chain[0], axis) { others[..level] == offsets[..level] }
+    } by {
+      prove every inner in 0..level { others[inner] == offsets[inner] } by {
+        chain_is_ancestry(after, chain, inner)
+      }
+    }
   }
 }
