@@ -25,6 +25,16 @@ fn random_range(edit rng: random.Rng) -> Range {
   Range { min: low, max: low + between(edit rng, 0, 4) }
 }
 
+// One side in four has no length, as a caret's width hasn't.
+fn random_target(edit rng: random.Rng) -> Rect {
+  Rect {
+    x: between(edit rng, -2, 8),
+    y: between(edit rng, -2, 8),
+    width: if rng.below(4) == 0 { 0 } else { between(edit rng, 1, 5) },
+    height: if rng.below(4) == 0 { 0 } else { between(edit rng, 1, 5) },
+  }
+}
+
 fn random_turn(edit rng: random.Rng) -> Turn {
   if rng.below(2) == 0 { :before } else { :after }
 }
@@ -114,13 +124,14 @@ fn Model.cover(self, member: Member, axis: Int) -> (Int, Int) {
 }
 
 // Follows a pixel of the last member's content out to the screen, unless something cuts it off.
-fn Model.on_screen(self, path: [Member], axis: Int, pixel: Int) -> Int? {
+// A caret is the line just before its pixel, so it also shows on a far edge.
+fn Model.on_screen(self, path: [Member], axis: Int, pixel: Int, is_caret: Bool = false) -> Int? {
   member = path.last() else return pixel
   outside = pixels(member.frame, axis).0 + pixel - @offsets[member.name][axis]
   (start, end) = @cover(member, axis)
-  if not start <= outside < end { return none }
+  if not (start <= outside < end or (is_caret and start <= outside == end)) { return none }
   if member.kind is :header(bar) and axis == 1 and outside < start + bar { return none }
-  @on_screen(path[..path.size - 1], axis, outside)
+  @on_screen(path[..path.size - 1], axis, outside, is_caret)
 }
 
 // Paints each child of `parent` and then what's in it, and returns the last that colored the pixel.
@@ -143,19 +154,20 @@ fn Model.painted_at(self, parent: Str?, pointer: Pair) -> Text? {
   top
 }
 
+// Counts the target's pixels that show along one axis. A caret counts as one.
 fn Model.shown(self, path: [Member], axis: Int, target: Rect) -> Int {
   (start, end) = pixels(target, axis)
   var count = 0
-  for pixel in start..end {
-    if @on_screen(path, axis, pixel) is not none { count += 1 }
+  for pixel in start..max(end, start + 1) {
+    if @on_screen(path, axis, pixel, is_caret: start == end) is not none { count += 1 }
   }
 
   count
 }
 
-// Tries every combination of offsets for the members from `level` on.
+// Tries every combination of offsets for all but the innermost `level` members.
 fn most_shown(edit model: Model, path: [Member], level: Int, axis: Int, target: Rect) -> Int {
-  member = path.get(level) else return model.shown(path, axis, target)
+  member = path.get(path.size - 1 - level) else return model.shown(path, axis, target)
   var most = 0
   for offset in range(member, axis).min..=range(member, axis).max {
     model.offsets[member.name][axis] = offset
@@ -163,6 +175,31 @@ fn most_shown(edit model: Model, path: [Member], level: Int, axis: Int, target: 
   }
 
   most
+}
+
+// From the inside out, gives each member the nearest offset from which the members around it can
+// still show the most.
+fn Model.reveal(edit self, name: Str, target: Rect) {
+  path = @path(name)
+  var trial = copy self
+  most = [most_shown(edit trial, path, 0, 0, target), most_shown(edit trial, path, 0, 1, target)]
+  if most.has(0) { return }
+
+  for axis in 0..2 {
+    for level, member in reverse path {
+      var choices = List<Int>()
+      for offset in range(member, axis).min..=range(member, axis).max {
+        trial = copy self
+        trial.offsets[member.name][axis] = offset
+        if most_shown(edit trial, path, path.size - level, axis, target) == most[axis] {
+          choices.push(offset)
+        }
+      }
+
+      from = @offsets[member.name][axis]
+      @offsets[member.name][axis] = choices.min_by(to => (to - from).abs()) else panic("no choice")
+    }
+  }
 }
 
 // Makes the moves, each of which has to be a real change.
@@ -214,13 +251,7 @@ test "a reveal shows as much as any offsets would, and moves only if that shows 
   var rng = random.new(seed)
   var model = random_model(edit rng, 4), tree = model.tree()
   for member in copy model.members {
-    target = Rect {
-      x: between(edit rng, -2, 8),
-      y: between(edit rng, -2, 8),
-      width: between(edit rng, 1, 5),
-      height: between(edit rng, 1, 5),
-    }
-
+    target = random_target(edit rng)
     path = model.path(member.name)
     var trial = copy model
     most = most_shown(edit trial, path, 0, 0, target) * most_shown(edit trial, path, 0, 1, target)
@@ -232,8 +263,20 @@ test "a reveal shows as much as any offsets would, and moves only if that shows 
     expect model.matches(tree)
     expect model.shown(path, 0, target) * model.shown(path, 1, target) == most
     expect plan.moves.is_empty() == (before == most)
-    expect (plan.visibility is :whole) == (most == target.width * target.height)
+    expect (plan.visibility is :whole) == (most == max(target.width, 1) * max(target.height, 1))
     expect (plan.visibility is :hidden) == (most == 0)
     expect tree.plan_reveal(member.name, target).moves.is_empty()
+  }
+}
+
+test "a reveal moves each member as little as the model does" (seed: u64) {
+  var rng = random.new(seed)
+  var model = random_model(edit rng, 4), tree = model.tree()
+  for _ in 0..8 {
+    name = model.members[rng.below(model.members.size)].name
+    target = random_target(edit rng)
+    model.reveal(name, target)
+    _ = tree.reveal(name, target)
+    expect model.matches(tree)
   }
 }

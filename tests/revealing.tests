@@ -87,7 +87,17 @@ test "a caret with no width can be revealed" {
   expect tree.offset("page").y == 120
 }
 
+test "a point shows on any corner of a frame, but not a pixel beyond" {
+  tree = Tree.new([Member.pane("page", screen)])
+  corner = Rect { x: each(0, 400), y: each(0, 800), width: 0, height: 0 }
+  expect tree.plan_reveal("page", corner) == Plan { moves: [], visibility: :whole }
+
+  beyond = each(Rect { ..corner, x: each(-1, 401) }, Rect { ..corner, y: each(-1, 801) })
+  expect tree.plan_reveal("page", beyond) == Plan { moves: [], visibility: :hidden }
+}
+
 test "revealing in an unknown member is refused" {
   var tree = page()
   expect tree.reveal("pgae", row(0)) fails :unknown_member("pgae")
+  expect tree.plan_reveal("pgae", row(0)) fails :unknown_member("pgae")
 }
