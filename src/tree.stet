@@ -40,12 +40,26 @@ data Node { member: Member, parent: Size?, children: List<Size> = [], offset: Po
 pub type Tree { nodes: List<Node>, roots: List<Size>, positions: Map<Text, Size> }
   claim is_linked(@nodes, @roots)
   claim is_indexed(@nodes, @positions)
+  claim has_named_parents(@nodes)
+  claim has_all_children(@nodes, @roots)
 
 // List each parent before its children. Where siblings overlap, the later one is on top. Every
 // offset starts at zero, or as near as its range allows.
 pub fn Tree.new(members: [Member]) -> Tree fails Problem {
+  claim succeeds == is_tree(members)
+  claim if succeeds { has_members(result.nodes, members) }
+  claim if succeeds {
+    every node in result.nodes { is_nearest_allowed(node, Point {}) }
+  }
+
   var nodes = List<Node>(), roots = List<Size>(), positions = Map<Text, Size>()
-  for member in members {
+  for count, member in members {
+    invariant has_members(nodes, members[..count]) and is_tree(members[..count])
+    invariant is_linked(nodes, roots) and is_indexed(nodes, positions)
+    invariant has_named_parents(nodes)
+    invariant has_all_children(nodes, roots)
+    invariant every node in nodes { is_nearest_allowed(node, Point {}) }
+
     if positions.has(member.name) { fail Problem.duplicate_name(member.name) }
     parent = find_parent(member, positions)
     position = nodes.size
@@ -186,6 +200,55 @@ spec fn is_indexed(nodes: [Node], positions: Map<Text, Size>) -> Bool {
     and every at, node in nodes {
       positions.get(node.member.name) is some(found) and found == at
     }
+}
+
+// Each node is linked to the parent that its member names, and to none if it names none.
+spec fn has_named_parents(nodes: [Node]) -> Bool {
+  every node in nodes {
+    if node.parent is some(parent) {
+      parent < nodes.size and node.member.parent == nodes[parent].member.name
+    } else {
+      node.member.parent is none
+    }
+  }
+}
+
+// The links inward are just the links outward, reversed.
+spec fn has_all_children(nodes: [Node], roots: [Size]) -> Bool {
+  are_children(nodes, roots, none)
+    and every at, node in nodes { are_children(nodes, node.children, at) }
+}
+
+// Whether these are the nodes with this parent, in the order that they were listed.
+spec fn are_children(nodes: [Node], siblings: [Size], parent: Int?) -> Bool {
+  (every at in siblings { at < nodes.size and nodes[at].parent == parent })
+    and (every at, node in nodes {
+      if node.parent == parent { siblings.has(at) }
+    })
+    and every later in 0..siblings.size {
+      every earlier in 0..later { siblings[earlier] < siblings[later] }
+    }
+}
+
+// Whether no name is repeated, and each parent is listed before its children.
+spec fn is_tree(members: [Member]) -> Bool {
+  every at, member in members {
+    (every earlier in 0..at { members[earlier].name != member.name })
+      and if member.parent is some(name) {
+        any earlier in 0..at { members[earlier].name == name }
+      }
+  }
+}
+
+spec fn has_members(nodes: [Node], members: [Member]) -> Bool {
+  nodes.size == members.size and every at, node in nodes { node.member == members[at] }
+}
+
+// Whether the node's offset is as near to `wanted` as its ranges allow.
+spec fn is_nearest_allowed(node: Node, wanted: Point) -> Bool {
+  (range_x, range_y) = (node.member.range_x, node.member.range_y)
+  node.offset.x == min(max(wanted.x, range_x.min), range_x.max)
+    and node.offset.y == min(max(wanted.y, range_y.min), range_y.max)
 }
 
 // Whether nothing differs but offsets.
