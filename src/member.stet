@@ -74,6 +74,9 @@ pub fn Member.sheet(name: Str, frame: Rect, rises_by: Length, parent: Str? = non
 }
 
 internal fn Member.allows(self, offset: Point) -> Bool {
+  claim result
+    == (@range_x.min <= offset.x <= @range_x.max and @range_y.min <= offset.y <= @range_y.max)
+
   @range_x.has(offset.x) and @range_y.has(offset.y)
 }
 

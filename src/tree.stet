@@ -79,10 +79,23 @@ fn find_parent(member: Member, positions: Map<Text, Size>) -> Size? {
 // Replaces the description after a change of layout. A member that keeps its name keeps its offset,
 // or the nearest that its new range allows. Returns the offsets that had to change.
 pub fn Tree.update(edit self, members: [Member]) -> List<Move> fails Problem {
-  claim if fails { identical(self, old self) }
+  claim succeeds == is_tree(members)
+  claim if fails {
+    identical(self, old self)
+  } else {
+    has_members(@nodes, members) and are_carried_over(old self, @nodes, result)
+  }
 
   var updated = Tree.new(members), moves = List<Move>()
-  for edit node in updated.nodes {
+  spec fresh = updated.nodes
+  for count, edit node in updated.nodes {
+    invariant same_layout(fresh, updated.nodes)
+    invariant every later in count..fresh.size {
+      updated.nodes[later].offset == fresh[later].offset
+    }
+
+    invariant are_carried_over(self, updated.nodes[..count], moves)
+
     at = @positions.get(node.member.name) else continue
     from = @nodes[at].offset
     to = node.member.nearest_allowed(from)
@@ -94,11 +107,25 @@ pub fn Tree.update(edit self, members: [Member]) -> List<Move> fails Problem {
   moves
 }
 
-pub fn Tree.offset(self, name: Str) -> Point fails Problem { @nodes[@position(name)].offset }
+pub fn Tree.offset(self, name: Str) -> Point fails Problem {
+  claim succeeds == @nodes.any(node => node.member.name == name)
+  claim every node in @nodes {
+    if node.member.name == name { succeeds and result == node.offset }
+  }
+
+  @nodes[@position(name)].offset
+}
 
 // Moves one member and no other, as for a scroll bar or a frame of an animation.
 pub fn Tree.set_offset(edit self, name: Str, offset: Point) fails Problem {
+  claim succeeds
+    == (old @nodes).any(node => node.member.name == name and node.member.allows(offset))
   claim if fails { identical(self, old self) }
+  claim if succeeds {
+    same_layout(old @nodes, @nodes) and every at, node in @nodes {
+      node.offset == if node.member.name == name { offset } else { (old @nodes)[at].offset }
+    }
+  }
 
   edit node = @nodes[@position(name)]
   if not node.member.allows(offset) { fail Problem.out_of_range(name) }
@@ -360,6 +387,30 @@ spec fn reports(before: [Node], after: [Node], moves: [Move]) -> Bool {
       before[at].offset == after[at].offset
         or any move in moves { is_change(move, before[at], after[at].offset) }
     }
+}
+
+// Whether each node is as near as it can be to the offset that its name had before, or to zero if
+// it's new, and the moves are just the changes that this took.
+spec fn are_carried_over(before: Tree, nodes: [Node], moves: [Move]) -> Bool {
+  (every node in nodes {
+    if named(before, node.member.name) is some(earlier) {
+      is_nearest_allowed(node, earlier.offset)
+        and (node.offset == earlier.offset
+          or any move in moves { is_change(move, earlier, node.offset) })
+    } else {
+      is_nearest_allowed(node, Point {})
+    }
+  })
+    and every move in moves {
+      any node in nodes {
+        named(before, node.member.name) is some(earlier) and is_change(move, earlier, node.offset)
+      }
+    }
+}
+
+spec fn named(tree: Tree, name: Text) -> Node? {
+  at = try tree.positions.get(name)
+  try tree.nodes.get(at)
 }
 
 // Whether the chain's nodes have been given these offsets, and nothing else has changed.
