@@ -11,7 +11,11 @@ data Burst { grip: Grip, latest: Duration }
 pub type Wheel { pause: Duration, burst: Burst? }
 
 // A burst ends when no event has come for as long as `pause`.
-pub fn Wheel.new(pause: Duration = 500ms) -> Wheel { Wheel { pause, burst: none } }
+pub fn Wheel.new(pause: Duration = 500ms) -> Wheel {
+  claim result.pause == pause and result.burst is none
+
+  Wheel { pause, burst: none }
+}
 
 // Handles one wheel event. `pointer` is on the screen, and only matters if the event begins a
 // burst. `time` is the event's timestamp, counted from any fixed moment.
@@ -51,4 +55,8 @@ pub fn Wheel.scroll(
 }
 
 // Makes the next event begin a new burst, for a platform that says when a gesture is over.
-pub fn Wheel.end_burst(edit self) { @burst = none }
+pub fn Wheel.end_burst(edit self) {
+  claim @pause == old @pause and @burst is none
+
+  @burst = none
+}
