@@ -1,5 +1,5 @@
 // Compares the package with a slow model that works one pixel at a time, on small random trees.
-import handoff { Kind, Member, Move, Movement, Point, Range, Rect, Tree, Turn, Wheel }
+import handoff { Kind, Member, Move, Movement, Outcome, Point, Range, Rect, Tree, Turn, Wheel }
 import random
 
 // Positions are [x, y], and an axis is an index into one.
@@ -39,23 +39,45 @@ fn random_turn(edit rng: random.Rng) -> Turn {
   if rng.below(2) == 0 { :before } else { :after }
 }
 
+fn random_member(edit rng: random.Rng, name: Str, parent: Str?) -> Member {
+  kinds: List<Kind> = [:pane, :header(between(edit rng, 0, 3)), :sheet]
+  Member {
+    name,
+    parent,
+    kind: kinds[rng.below(3)],
+    frame: random_rect(edit rng, 12),
+    range_x: random_range(edit rng),
+    range_y: random_range(edit rng),
+    forward: random_turn(edit rng),
+    backward: random_turn(edit rng),
+  }
+}
+
+// Most members go inside the one before, so that the trees are deep.
+fn random_parent(edit rng: random.Rng, earlier: [Member]) -> Text? {
+  at = if rng.below(3) > 0 { earlier.size - 1 } else { between(edit rng, -1, earlier.size - 1) }
+  (try earlier.get(at)).name
+}
+
+// The names are few, so that a later layout keeps some, drops some and brings some back, each
+// perhaps with another parent.
+fn random_layout(edit rng: random.Rng) -> List<Member> {
+  var names: List<Text> = ["m0", "m1", "m2", "m3", "m4"], members = List<Member>()
+  if rng.below(2) == 0 { rng.shuffle(edit names) }
+  for name in names {
+    if rng.below(4) == 0 { continue }
+    parent = random_parent(edit rng, members)
+    members.push(random_member(edit rng, name, parent))
+  }
+
+  members
+}
+
 fn random_model(edit rng: random.Rng, size: Int) -> Model {
   var model = Model { members: [], offsets: Map() }
   for number in 0..size {
-    // Most members go inside the one before, so that the trees are deep.
-    parent = if rng.below(3) > 0 { number - 1 } else { between(edit rng, -1, number - 1) }
-    kinds: List<Kind> = [:pane, :header(between(edit rng, 0, 3)), :sheet]
-    member = Member {
-      name: "m{number}",
-      parent: if parent < 0 { none } else { "m{parent}" },
-      kind: kinds[rng.below(3)],
-      frame: random_rect(edit rng, 12),
-      range_x: random_range(edit rng),
-      range_y: random_range(edit rng),
-      forward: random_turn(edit rng),
-      backward: random_turn(edit rng),
-    }
-
+    parent = random_parent(edit rng, model.members)
+    member = random_member(edit rng, "m{number}", parent)
     model.offsets[member.name] = [
       between(edit rng, member.range_x.min, member.range_x.max),
       between(edit rng, member.range_y.min, member.range_y.max),
@@ -117,6 +139,26 @@ fn Model.scroll(edit self, name: Str?, movement: Pair) -> Pair {
   left
 }
 
+// Walks each offset into its new range, and returns the changes to members that were there before.
+fn Model.update(edit self, members: [Member]) -> List<Move> {
+  var offsets = Map<Text, Pair>(), moves = List<Move>()
+  for member in members {
+    var to: Pair = @offsets.get(member.name) else [0, 0]
+    for axis in 0..2 {
+      while to[axis] < range(member, axis).min { to[axis] += 1 }
+      while to[axis] > range(member, axis).max { to[axis] -= 1 }
+    }
+
+    offsets[member.name] = to
+    if @offsets.get(member.name) is some(from) and from != to {
+      moves.push(Move { member: member.name, from: point(from), to: point(to) })
+    }
+  }
+
+  self = Model { members, offsets }
+  moves
+}
+
 // Returns the pixels that a member covers in its parent's content.
 fn Model.cover(self, member: Member, axis: Int) -> (Int, Int) {
   (start, end) = pixels(member.frame, axis)
@@ -153,6 +195,8 @@ fn Model.painted_at(self, parent: Str?, pointer: Pair) -> Text? {
 
   top
 }
+
+fn Model.path_at(self, pointer: Pair) -> List<Member> { @path(@painted_at(none, pointer)) }
 
 // Counts the target's pixels that show along one axis. A caret counts as one.
 fn Model.shown(self, path: [Member], axis: Int, target: Rect) -> Int {
@@ -207,6 +251,25 @@ fn Model.follow(edit self, moves: [Move]) {
   for move in moves {
     expect move.from == point(@offsets[move.member]) and move.to != move.from
     @offsets[move.member] = [move.to.x, move.to.y]
+  }
+}
+
+// Shares a movement from the innermost member of a gesture's path that's still there, and returns
+// the outcome that the package should give.
+fn Model.drag(edit self, gesture: [Member], movement: Pair) -> Outcome {
+  name = gesture.last_where(member => @offsets.has(member.name))?.name
+  before = copy @offsets
+  left = @scroll(name, movement)
+  var moves = List<Move>()
+  for member in reverse @path(name) {
+    (from, to) = (point(before[member.name]), point(@offsets[member.name]))
+    if from != to { moves.push(Move { member: member.name, from, to }) }
+  }
+
+  Outcome {
+    moves,
+    consumed: Movement { x: movement[0] - left[0], y: movement[1] - left[1] },
+    leftover: Movement { x: left[0], y: left[1] },
   }
 }
 
@@ -277,6 +340,84 @@ test "a reveal moves each member as little as the model does" (seed: u64) {
     target = random_target(edit rng)
     model.reveal(name, target)
     _ = tree.reveal(name, target)
+    expect model.matches(tree)
+  }
+}
+
+type Step =
+  | turn_wheel
+  | pause
+  | end_burst
+  | touch(Finger)
+  | drag(Finger)
+  | update
+  | bad_update
+  | set_offset
+  | reveal
+
+type Finger = first | second
+
+test "a wheel and two fingers keep their members through updates and other calls" (
+  seed: u64,
+  steps: List<Step>,
+) {
+  var rng = random.new(seed)
+  var model = random_model(edit rng, 5), tree = model.tree(), wheel = Wheel.new(pause: 3ms)
+  var time = 0ms, grips = [tree.grab(Point { x: 2, y: 2 }), tree.grab(Point { x: 5, y: 5 })]
+
+  // The model keeps each gesture as the path that it began on.
+  var burst: List<Member>? = none
+  var touches = [model.path_at([2, 2]), model.path_at([5, 5])]
+
+  for step in steps {
+    pointer = [between(edit rng, -1, 9), between(edit rng, -1, 9)]
+    amounts = [between(edit rng, -9, 9), between(edit rng, -9, 9)]
+    movement = Movement { x: amounts[0], y: amounts[1] }
+    match step {
+      :turn_wheel => {
+        time += 2ms
+        gesture = burst else model.path_at(pointer)
+        expect wheel.scroll(edit tree, point(pointer), movement, time)
+          == model.drag(gesture, amounts)
+        burst = gesture
+      }
+      :pause => {
+        time += 1ms
+        burst = none
+      }
+      :end_burst => {
+        wheel.end_burst()
+        burst = none
+      }
+      :touch(finger) => {
+        grips[Int(finger)] = tree.grab(point(pointer))
+        touches[Int(finger)] = model.path_at(pointer)
+        expect grips[Int(finger)].member() == model.painted_at(none, pointer)
+      }
+      :drag(finger) =>
+        expect tree.drag(grips[Int(finger)], movement) == model.drag(touches[Int(finger)], amounts)
+      :update => {
+        members = random_layout(edit rng)
+        expect tree.update(members) == model.update(members)
+      }
+      :bad_update => {
+        members = random_layout(edit rng) + [random_member(edit rng, "stray", "nobody")]
+        expect tree.update(members) fails :parent_not_listed("stray")
+      }
+      :set_offset => if rng.choice(model.members) is some(member) {
+        offset = [between(edit rng, -2, 3), between(edit rng, -2, 3)]
+        if [0, 1].all(axis => range(member, axis).min <= offset[axis] <= range(member, axis).max) {
+          tree.set_offset(member.name, point(offset))
+          model.offsets[member.name] = offset
+        } else {
+          expect tree.set_offset(member.name, point(offset)) fails :out_of_range(_)
+        }
+      }
+      :reveal => if rng.choice(model.members) is some(member) {
+        model.follow(tree.reveal(member.name, random_target(edit rng)).moves)
+      }
+    }
+
     expect model.matches(tree)
   }
 }

@@ -48,3 +48,26 @@ test "a gesture whose member is removed carries on with what held it" {
   _ = tree.update([Member.pane("other", screen, content_height: 2000)])
   expect tree.drag(grip, Movement { y: 10 }).leftover == Movement { y: 10 }
 }
+
+test "a burst goes back to its member when that's listed again" {
+  var tree = Tree.new([feed(2000), row("a")]), wheel = Wheel.new()
+  _ = wheel.scroll(edit tree, Point {}, Movement { y: 10 }, 0ms)
+  _ = tree.update([feed(2000)])
+  _ = wheel.scroll(edit tree, Point {}, Movement { y: 20 }, 16ms)
+  _ = tree.update([feed(2000), row("a")])
+  _ = wheel.scroll(edit tree, Point {}, Movement { y: 30 }, 32ms)
+  expect tree.offset("feed").y == 20 and tree.offset("a").y == 30
+}
+
+test "a touch whose member is moved hands on to its new parent, and falls back on its first" {
+  var tree = Tree.new([feed(2000), row("a")])
+  grip = tree.grab(Point {})
+  tray = Member.pane("tray", screen, content_height: 2000)
+  _ = tree.update([feed(2000), tray, Member { ..row("a"), parent: "tray" }])
+  _ = tree.drag(grip, Movement { y: 810 })
+  expect tree.offset("tray").y == 10 and tree.offset("feed").y == 0
+
+  _ = tree.update([feed(2000), tray])
+  _ = tree.drag(grip, Movement { y: 5 })
+  expect tree.offset("tray").y == 10 and tree.offset("feed").y == 5
+}
