@@ -358,6 +358,7 @@ spec fn lists_changes(
 ) -> Bool {
   fits(nodes, chain, xs, ys)
     and levels <= chain.size
+    and is_innermost_first(nodes, moves)
     and (every move in moves {
       any level in 0..levels {
         is_change(move, nodes[chain[level]], Point { x: xs[level], y: ys[level] })
@@ -377,9 +378,21 @@ spec fn is_change(move: Move, node: Node, to: Point) -> Bool {
     and to != node.offset
 }
 
+// Whether each move's member was listed before that of the move ahead of it, as an ancestor is. So
+// no member comes twice.
+spec fn is_innermost_first(nodes: [Node], moves: [Move]) -> Bool {
+  every later in 1..moves.size {
+    any inner, node in nodes {
+      node.member.name == moves[later - 1].member
+        and any outer in 0..inner { nodes[outer].member.name == moves[later].member }
+    }
+  }
+}
+
 // Whether only offsets changed, each move is a real change, and each change is among the moves.
 spec fn reports(before: [Node], after: [Node], moves: [Move]) -> Bool {
   same_layout(before, after)
+    and is_innermost_first(before, moves)
     and (every move in moves {
       any at in 0..before.size { is_change(move, before[at], after[at].offset) }
     })
