@@ -1,4 +1,4 @@
-import handoff { Member, Point, Range, Tree }
+import handoff { Member, Point, Problem, Range, Tree }
 import ./screens { phone, phone_offsets, screen }
 
 test "offsets start at zero, or as near as the range allows" {
@@ -35,4 +35,11 @@ test "an unknown name is refused" {
   var tree = phone()
   expect tree.offset("lsit") fails :unknown_member("lsit")
   expect tree.set_offset("lsit", Point {}) fails :unknown_member("lsit")
+}
+
+test "a problem's message names the member" {
+  expect "{Problem.duplicate_name("a")}" == "two members are named a"
+  expect "{Problem.parent_not_listed("a")}" == "the parent of a isn't listed before it"
+  expect "{Problem.unknown_member("a")}" == "no member is named a"
+  expect "{Problem.out_of_range("a")}" == "the offset is outside the range of a"
 }
