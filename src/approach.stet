@@ -64,6 +64,8 @@ pub fn approach(tracks: [Track], target: Span) -> Approach? {
     invariant part.end == min(seen(tracks, offsets, target).end, reach_of(tracks, level).end)
     invariant part.is_bounded() and part.end - part.start >= shown
     invariant if is_settled { offsets == current[..level] }
+
+    // No track so far has moved farther than it had to.
     invariant moves_least(tracks, offsets, target, best)
 
     proof no_offsets_show_more(tracks, current, target, level + 1)

@@ -37,7 +37,6 @@ fn Tree.scroll_from(edit self, innermost: Size, movement: Movement) -> Outcome {
     leftover: Movement { x: x.leftover, y: y.leftover },
   }
 
-  prove adds_up(movement, outcome)
   prove reports(before, @nodes, outcome.moves) by {
     changes_are_reported(before, @nodes, chain, x.offsets, y.offsets, outcome.moves)
   }

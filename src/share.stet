@@ -23,6 +23,8 @@ pub fn share(tracks: [Track], amount: Int) -> Shares {
 
     // Each pixel is in an offset, or still left over.
     invariant offsets.sum() + leftover == tracks.sum(each => each.offset) + amount
+
+    // A track that has had its turn is full, unless the movement ran out. The rest haven't moved.
     invariant every at, each in tracks {
       if at >= level and goes_before(each, amount) {
         leftover == 0 or is_full(each, offsets[at], amount)

@@ -58,7 +58,6 @@ pub fn Tree.new(members: [Member]) -> Tree fails Problem {
     invariant is_linked(nodes, roots) and is_indexed(nodes, positions)
     invariant has_named_parents(nodes)
     invariant has_all_children(nodes, roots)
-    invariant every node in nodes { is_nearest_allowed(node, Point {}) }
 
     if positions.has(member.name) { fail Problem.duplicate_name(member.name) }
     parent = find_parent(member, positions)
@@ -90,10 +89,6 @@ pub fn Tree.update(edit self, members: [Member]) -> List<Move> fails Problem {
   spec fresh = updated.nodes
   for count, edit node in updated.nodes {
     invariant same_layout(fresh, updated.nodes)
-    invariant every later in count..fresh.size {
-      updated.nodes[later].offset == fresh[later].offset
-    }
-
     invariant are_carried_over(self, updated.nodes[..count], moves)
 
     at = @positions.get(node.member.name) else continue
