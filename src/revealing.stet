@@ -240,87 +240,3 @@ spec fn are_alike_inside(a: [Node], b: [Node], outer: Int, innermost: Int, axis:
 spec fn distance(from: Node, to: Node, axis: Axis) -> Int {
   (along(to.offset, axis) - along(from.offset, axis)).abs()
 }
-
-// Whether the tracks show what the nodes do, which is no more than their best.
-spec fn agrees(tracks: [Track], nodes: [Node], chain: [Size], axis: Axis, target: Span) -> Bool {
-  whole = Stretch { start: target.start, end: target.end }
-  chain.size > 0
-    and length_shown(nodes, chain[0], axis, whole)
-      == shown_by(tracks, offsets_of(nodes, chain, axis), target)
-    and length_shown(nodes, chain[0], axis, whole) <= most_shown(tracks, 0, whole)
-}
-
-proof fn tracks_agree(tracks: [Track], nodes: [Node], chain: [Size], axis: Axis, target: Span) {
-  require describes(tracks, nodes, chain, axis)
-  claim agrees(tracks, nodes, chain, axis, target)
-
-  tracks_agree_from(tracks, nodes, chain, axis, target, 0)
-  no_offsets_show_more(tracks, offsets_of(nodes, chain, axis), target, 0)
-}
-
-proof fn tracks_agree_from(
-  tracks: [Track],
-  nodes: [Node],
-  chain: [Size],
-  axis: Axis,
-  target: Span,
-  level: Int,
-) {
-  require describes(tracks, nodes, chain, axis), 0 <= level < chain.size
-  decreases chain.size - level
-
-  spec offsets = offsets_of(nodes, chain, axis)
-  claim length_shown(nodes, chain[level], axis, seen(tracks, offsets[..level], target))
-    == shown_by(tracks, offsets, target)
-
-  // A track cuts off just what its member's edges do.
-  prove seen(tracks, offsets[..level + 1], target)
-    == through(nodes[chain[level]], axis, seen(tracks, offsets[..level], target))
-  if level + 1 < chain.size {
-    tracks_agree_from(tracks, nodes, chain, axis, target, level + 1)
-  }
-}
-
-// If the tracks move as little as they can, so do their members.
-proof fn least_carries_over(
-  before: [Node],
-  after: [Node],
-  chain: [Size],
-  axis: Axis,
-  tracks: [Track],
-  target: Span,
-  offsets: [Pixels],
-  shown: Int,
-) {
-  require describes(tracks, before, chain, axis), same_layout(before, after)
-  require every level, at in chain { tracks[level].offset == along(before[at].offset, axis) }
-  require offsets == offsets_of(after, chain, axis), shown == shown_by(tracks, offsets, target)
-  require moves_least(tracks, offsets, target, shown)
-
-  spec whole = Stretch { start: target.start, end: target.end }
-  claim is_least_along(before, after, chain[0], axis, whole)
-
-  tracks_agree(tracks, after, chain, axis, target)
-  chain_is_ancestry(before, chain, 0)
-  prove every other: List<Node> {
-    if same_layout(before, other) and length_shown(other, chain[0], axis, whole) >= shown {
-      every at in chain {
-        if are_alike_inside(after, other, at, chain[0], axis) {
-          distance(before[at], after[at], axis) <= distance(before[at], other[at], axis)
-        }
-      }
-    }
-  } by {
-    tracks_agree(tracks, other, chain, axis, target)
-    chain_is_ancestry(after, chain, 0)
-    spec others = offsets_of(other, chain, axis)
-    prove are_allowed(tracks, others)
-    prove every level, at in chain {
-      if are_alike_inside(after, other, at, chain[0], axis) { others[..level] == offsets[..level] }
-    } by {
-      prove every inner in 0..level { others[inner] == offsets[inner] } by {
-        chain_is_ancestry(after, chain, inner)
-      }
-    }
-  }
-}

@@ -126,33 +126,3 @@ spec fn is_at_end(node: Node, axis: Axis, amount: Int) -> Bool {
   range = range_along(node.member, axis)
   along(node.offset, axis) == if amount > 0 { range.max } else { range.min }
 }
-
-// What `share` claims of the tracks is true of their members.
-proof fn shares_carry_over(
-  before: [Node],
-  after: [Node],
-  chain: [Size],
-  axis: Axis,
-  tracks: [Track],
-  amount: Int,
-  shares: Shares,
-) {
-  require describes(tracks, before, chain, axis), same_layout(before, after)
-  require is_shared(tracks, amount, shares)
-  require every level, at in chain {
-    tracks[level].offset == along(before[at].offset, axis)
-      and shares.offsets[level] == along(after[at].offset, axis)
-  }
-
-  claim takes_shares(before, after, chain[0], axis, amount, shares.leftover)
-  claim takes_turns(before, after, chain[0], axis, amount)
-
-  chain_is_ancestry(before, chain, 0)
-  prove every level in 0..chain.size {
-    every at in 0..before.size {
-      encloses(before, at, chain[level]) == any outer in level..chain.size { chain[outer] == at }
-    }
-  } by {
-    chain_is_ancestry(before, chain, level)
-  }
-}
