@@ -24,8 +24,12 @@
 - A gesture begins on the innermost member under the point, even one that can't scroll. A frame takes
   in its left and top edges, but not its right and bottom ones.
 - A gesture that begins outside every member stays outside, and all of its movement is left over.
-- If a gesture's member is removed, the nearest remaining ancestor takes over, until a member of that
-  name comes back.
+- If a gesture's member is given another parent, it hands movement on to the new one. If it's removed,
+  the nearest that remains of the ancestors that it had when the gesture began takes over, until a
+  member of that name comes back.
+- `set_offset` returns no move, since the only offset that it changes is the one that it's given.
+- `update` lists its moves in the order of the description, and has none for a member that's new or
+  removed. A member that's removed and later comes back counts as new.
 - A wheel event whose time is earlier than the last one's continues the burst.
 - An offset starts at zero, or at the end of its range that's nearest to zero.
 - A reveal ignores turns. From the inside out, each member moves as little as it can, so a rectangle

@@ -66,26 +66,56 @@ A movement or a reveal takes time in proportion to the depth, about 0.2 µs for 
 what's under a point also looks at the siblings on the way down.
 
 ## What's proved
+These hold for every tree and every input.
+
+**Sharing a movement,** by `scroll`, `drag` or a wheel:
 - The pixels consumed and left over add up to the movement, and what's consumed is what the reported
   moves come to.
-- A movement or a reveal reports every offset that it changes, and no others.
-- No offset leaves its range or moves against the movement. Movement is left over only when the member
-  that it was given to, and all those around it, are at their ends.
-- A touch or a burst moves only the member that it began on and those around it, wherever the pointer
-  goes, for as long as that member is in the tree.
+- Only the member that it's given to and those around it move. None leaves its range or moves against
+  the movement, and movement is left over only when they're all at their ends.
+- Every before and after turn is kept. Of any two of those members, the outer says which goes first,
+  and the other moves only once that one is at its end.
+
+**Gestures:**
+- A touch or a burst begins on the innermost, topmost member that shows at its point, or outside if
+  none does.
+- It stays with that member, wherever the pointer goes and through any update. While that member is
+  missing, it goes to the nearest that's left of the ancestors that it began with, or else nowhere.
+- A burst ends after its pause or at `end_burst`, and not otherwise.
+
+**Revealing,** by `reveal` or by following the moves of `plan_reveal`, which are the same:
 - Revealing something that's already fully visible moves nothing.
-- After a reveal, no other offsets would show more of the rectangle, and `:whole`, `:partial` or
-  `:hidden` is true of it. Visible means not cut off by a member that holds it: overlapping siblings
-  don't count.
-- The rule that divides a movement along one axis keeps every before and after turn.
+- No other offsets would show more of the rectangle, and `:whole`, `:partial` or `:hidden` is true of
+  it. Visible means not cut off by a member that holds it: overlapping siblings don't count.
+- Only the members that hold the rectangle move, and none does if it's `:hidden`.
+- Each moves as little as it can, given where those inside it have moved to. Their total may not be
+  the least.
+
+**The tree:**
+- `Tree.new` and `update` accept just the lists with no repeated name and each parent before its
+  children. The tree then has those members, each inside the parent that it names.
+- An offset starts as near to zero as its range allows. `update` keeps it by name, or as near as the
+  new range allows.
+- `set_offset` accepts just the offsets that are in a known member's range. It changes that offset and
+  no other, and `offset` reads it back.
+- A movement, a reveal or an update reports every offset that it changes, and no others. A movement or
+  a reveal lists each member once, innermost first.
 - A call that's refused changes nothing, and no index or sum in the package can fail.
 
-## What's only tested
-These are compared with a model that works a pixel at a time, on random trees: finding the member
-under a point, linking members to their parents by name, passing each member's turns to the dividing
-rule, and that `plan_reveal` gives the moves that `reveal` makes. The three constructors, `update`,
-`set_offset`, `end_burst`, an ancestor taking over from a removed member, and which edge a revealed
-rectangle comes to rest at have example tests.
+The proofs start from a `Member`'s fields and end at the offsets. They take it that you draw as
+"Describing the tree" says.
 
-The limits on `Point`, `Rect` and `Range` are checked at run time where you build one, unless the
-compiler can prove them there. Breaking one is a panic.
+## What's only tested
+- By examples: the fields that `Member.pane`, `Member.header` and `Member.sheet` fill in, the sign of
+  `Movement.of_finger`, the default pause of 500 ms, and which `Problem` a refusal gives and how it's
+  worded.
+- Against a model: that `Grip.member` gives the name of the member that was grabbed, and that `update`
+  lists each move once, in the order of the description.
+
+The model works a pixel at a time, on small random trees. It's also a second opinion on the proved
+rules, with carets among its rectangles, and with updates in the middle of a burst and two touches.
+The times under "Calls" were measured by hand.
+
+## What's checked at run time
+The limits on `Point`, `Rect` and `Range` are checked where you build one, unless the compiler can
+prove them there. Breaking one is a panic.
