@@ -47,6 +47,11 @@ test "the content follows the finger" {
   expect phone_offsets(tree) == [0, 150, 50, 0]
 }
 
+test "a finger that goes right or down makes offsets shrink" {
+  expect Movement.of_finger(Point { x: 1, y: 2 }, Point { x: 11, y: 22 })
+    == Movement { x: -10, y: -20 }
+}
+
 test "a touch stays where it began when the sheet slides under it" {
   var tree = phone()
   grip = tree.grab(Point { y: 500 })
