@@ -106,9 +106,10 @@ The proofs start from a `Member`'s fields and end at the offsets. They take it t
 "Describing the tree" says.
 
 ## What's only tested
-- By examples: the fields that `Member.pane`, `Member.header` and `Member.sheet` fill in, the sign of
-  `Movement.of_finger`, the default pause of 500 ms, and which `Problem` a refusal gives and how it's
-  worded.
+- On random frames and sizes: how far a `Member.pane`, `Member.header` or `Member.sheet` moves, and
+  what it then shows.
+- By examples: the turns that those three fill in, the sign of `Movement.of_finger`, the default pause
+  of 500 ms, and which `Problem` a refusal gives and how it's worded.
 - Against a model: that `Grip.member` gives the name of the member that was grabbed, and that `update`
   lists each move once, in the order of the description.
 

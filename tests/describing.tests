@@ -1,4 +1,4 @@
-import handoff { Member, Point, Problem, Range, Tree }
+import handoff { Member, Movement, Pixels, Plan, Point, Problem, Range, Rect, Tree, Visibility }
 import ./screens { phone, phone_offsets, screen }
 
 test "offsets start at zero, or as near as the range allows" {
@@ -42,4 +42,62 @@ test "a problem's message names the member" {
   expect "{Problem.parent_not_listed("a")}" == "the parent of a isn't listed before it"
   expect "{Problem.unknown_member("a")}" == "no member is named a"
   expect "{Problem.out_of_range("a")}" == "the offset is outside the range of a"
+}
+
+// The proofs start from a Member's fields, so these try the constructors by what a user would see.
+
+type Extent = Int where 1 <= it <= 2000
+
+data Place { x: i16, y: i16, width: Extent, height: Extent }
+
+fn Place.frame(self) -> Rect { Rect { x: @x, y: @y, width: @width, height: @height } }
+
+fn visibility(tree: Tree, name: Str, x: Pixels, y: Pixels) -> Visibility {
+  tree.plan_reveal(name, Rect { x, y, width: 1, height: 1 }).visibility
+}
+
+const everything = Movement { x: 1_000_000, y: 1_000_000 }
+
+test "a pane can show all of its content, and scrolls no farther" (
+  place: Place,
+  width: Extent,
+  height: Extent,
+) {
+  tree = Tree.new([Member.pane("a", place.frame(), content_width: width, content_height: height)])
+  expect visibility(tree, "a", 0, 0) == :whole
+  expect visibility(tree, "a", width - 1, height - 1) == :whole
+
+  // Past the content, there's only what the frame shows without scrolling.
+  expect visibility(tree, "a", -1, 0) == :hidden and visibility(tree, "a", 0, -1) == :hidden
+  expect visibility(tree, "a", max(width, place.width), 0) == :hidden
+  expect visibility(tree, "a", 0, max(height, place.height)) == :hidden
+}
+
+test "a header collapses until its body meets its bar" (
+  place: Place,
+  bar: Extent,
+  shrinks_by: Extent,
+) {
+  frame = Rect { ..place.frame(), height: bar + place.height }
+  body = Rect { y: bar + shrinks_by, width: place.width, height: place.height }
+  var tree = Tree.new([
+    Member.header("header", frame, bar, shrinks_by),
+    Member.pane("body", body, parent: "header"),
+  ])
+
+  expect tree.scroll("body", everything).consumed == Movement { y: shrinks_by }
+  expect tree.grab(Point { x: frame.x, y: frame.y + bar }).member() == "body"
+
+  // The bar covers what has slid beneath it, and nothing more.
+  expect tree.plan_reveal("header", body) == Plan { moves: [], visibility: :whole }
+  expect tree.plan_reveal("header", Rect { ..body, y: body.y - 1, height: 1 }).moves.size == 1
+}
+
+test "a sheet's top edge rises by as much as it's told to" (place: Place, rises_by: Extent) {
+  var tree = Tree.new([Member.sheet("sheet", place.frame(), rises_by)])
+  expect tree.scroll("sheet", everything).consumed == Movement { y: rises_by }
+
+  (top, bottom) = (Int(place.y) - rises_by, Int(place.y) + place.height)
+  y = each(top - 1, top, bottom - 1, bottom)
+  expect (tree.grab(Point { x: place.x, y }).member() == "sheet") == (top <= y < bottom)
 }
