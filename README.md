@@ -81,15 +81,22 @@ These hold for every tree and every input.
   none does.
 - It stays with that member, wherever the pointer goes and through any update. While that member is
   missing, it goes to the nearest that's left of the ancestors that it began with, or else nowhere.
-- A burst ends after its pause or at `end_burst`, and not otherwise.
+- A burst ends at `end_burst`, or when an event's time is at least a pause later than that of the
+  event before it, and not otherwise. So give times in order, from a clock that never goes back: one
+  stale time can split a burst, and a clock that's set back can join two.
 
 **Revealing,** by `reveal` or by following the moves of `plan_reveal`, which are the same:
 - Revealing something that's already fully visible moves nothing.
 - No other offsets would show more of the rectangle, and `:whole`, `:partial` or `:hidden` is true of
-  it. Visible means not cut off by a member that holds it: overlapping siblings don't count.
+  it.
 - Only the members that hold the rectangle move, and none does if it's `:hidden`.
 - Each moves as little as it can, given where those inside it have moved to. Their total may not be
   the least.
+
+Here "visible" only means not cut off by the named member or those around it. So `:whole` can be said
+of a row that lies behind a sheet, of one that a member with no parent holds beyond the screen's edge,
+and of a caret with no width on the very edge of a frame. Add a margin to the rectangle to keep it
+clear of a sheet or an edge, and put whatever overhangs the screen in a pane of the screen's size.
 
 **The tree:**
 - `Tree.new` and `update` accept just the lists with no repeated name and each parent before its
@@ -118,5 +125,6 @@ rules, with carets among its rectangles, and with updates in the middle of a bur
 The times under "Calls" were measured by hand.
 
 ## What's checked at run time
-The limits on `Point`, `Rect` and `Range` are checked where you build one, unless the compiler can
-prove them there. Breaking one is a panic.
+The limits on `Point`, `Rect` and `Range`, and on the lengths that you give a `Member`, are checked
+where you build one, unless the compiler can prove them there. Breaking one, as a negative width does,
+is a panic.
