@@ -101,7 +101,7 @@ proof fn tracks_agree_from(
 
   // A track cuts off just what its member's edges do.
   prove seen(tracks, offsets[..level + 1], target)
-    == through(nodes[chain[level]], axis, seen(tracks, offsets[..level], target))
+    == through(nodes, chain[level], axis, seen(tracks, offsets[..level], target))
   if level + 1 < chain.size {
     tracks_agree_from(tracks, nodes, chain, axis, target, level + 1)
   }

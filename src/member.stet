@@ -96,3 +96,21 @@ internal fn Member.lies_under(self, offset: Point, x: Int, y: Int) -> Bool {
 internal fn Member.bar_lies_under(self, y: Int) -> Bool {
   @kind is :header(bar) and y < @frame.y + bar
 }
+
+// The terms that the claims use.
+
+// Whether a sheet spans a member's whole width, at every offset that either can have, and reaches
+// down at least as far.
+internal spec fn spans(sheet: Member, member: Member) -> Bool {
+  sheet.frame.x + sheet.frame.width >= member.frame.x + member.frame.width
+    and sheet.frame.y + sheet.frame.height >= member.frame.y + member.frame.height
+    and every sheet_x in sheet.range_x.min..=sheet.range_x.max {
+      every member_x in member.range_x.min..=member.range_x.max {
+        left_edge(sheet, sheet_x) <= left_edge(member, member_x)
+      }
+    }
+}
+
+spec fn left_edge(member: Member, offset: Int) -> Int {
+  if member.kind is :sheet { member.frame.x - offset } else { member.frame.x }
+}

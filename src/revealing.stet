@@ -136,19 +136,47 @@ spec fn is_revealed(
     and if plan.visibility is :hidden { plan.moves.is_empty() }
 }
 
-// Where a stretch of a node's content appears in its parent's, once the node's edges have cut it.
-spec fn through(node: Node, axis: Axis, part: Stretch) -> Stretch {
+// Whether the node at `sheet` is a sheet that covers the node at `at`.
+spec fn is_cover(nodes: [Node], sheet: Int, at: Int) -> Bool {
+  0 <= at < sheet < nodes.size
+    and nodes[sheet].member.kind is :sheet
+    and nodes[sheet].parent == nodes[at].parent
+    and spans(nodes[sheet].member, nodes[at].member)
+}
+
+// The sheet's present top edge, in its parent's content.
+spec fn top_of(sheet: Node) -> Int { sheet.member.frame.y - sheet.offset.y }
+
+// The highest of a node's bottom edge and the top edges of the sheets that cover it, among the
+// first `count` nodes.
+spec fn foot_of(nodes: [Node], at: Int, count: Int) -> Int {
+  decreases max(count, 0)
+
+  if not 0 <= at < nodes.size { return 0 }
+  if count <= 0 {
+    return nodes[at].member.frame.y + nodes[at].member.frame.height
+  }
+
+  foot = foot_of(nodes, at, count - 1)
+  if is_cover(nodes, count - 1, at) { min(foot, top_of(nodes[count - 1])) } else { foot }
+}
+
+// Where a stretch of a node's content appears in its parent's, once the node's edges and the sheets
+// that cover it have cut it.
+spec fn through(nodes: [Node], at: Int, axis: Axis, part: Stretch) -> Stretch {
+  node = nodes.get(at) else return part
   (frame, offset) = (node.member.frame, along(node.offset, axis))
-  (origin, size) = if axis is :x { (frame.x, frame.width) } else { (frame.y, frame.height) }
-  edge = match node.member.kind {
+  origin = if axis is :x { frame.x } else { frame.y }
+  near_edge = match node.member.kind {
     :pane => origin
     :header(bar) => if axis is :y { origin + bar } else { origin }
     :sheet => origin - offset
   }
 
+  far_edge = if axis is :x { frame.x + frame.width } else { foot_of(nodes, at, nodes.size) }
   Stretch {
-    start: max(origin + part.start - offset, edge),
-    end: min(origin + part.end - offset, origin + size),
+    start: max(origin + part.start - offset, near_edge),
+    end: min(origin + part.end - offset, far_edge),
   }
 }
 
@@ -158,7 +186,7 @@ spec fn length_shown(nodes: [Node], at: Int, axis: Axis, part: Stretch) -> Int {
   claim result <= part.end - part.start
 
   if not 0 <= at < nodes.size { return part.end - part.start }
-  outer = through(nodes[at], axis, part)
+  outer = through(nodes, at, axis, part)
   if nodes[at].parent is some(parent) and parent < at {
     length_shown(nodes, parent, axis, outer)
   } else {

@@ -5,7 +5,7 @@ part scrolling, gestures, revealing, terms, lemmas
 must only panic explicitly
 
 import ./geometry { Axis, Movement, Pixels, Point, Range, Rect, Span }
-import ./member { Member }
+import ./member { Member, spans }
 import ./approach {
   Stretch, approach, are_allowed, most_shown, moves_least, no_offsets_show_more, seen, shown_by,
 }

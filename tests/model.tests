@@ -78,12 +78,47 @@ fn random_model(edit rng: random.Rng, size: Int) -> Model {
   for number in 0..size {
     parent = random_parent(edit rng, model.members)
     member = random_member(edit rng, "m{number}", parent)
-    model.offsets[member.name] = [
-      between(edit rng, member.range_x.min, member.range_x.max),
-      between(edit rng, member.range_y.min, member.range_y.max),
-    ]
-
+    model.offsets[member.name] = random_offset(edit rng, member)
     model.members.push(member)
+  }
+
+  model
+}
+
+fn random_offset(edit rng: random.Rng, member: Member) -> Pair {
+  [
+    between(edit rng, member.range_x.min, member.range_x.max),
+    between(edit rng, member.range_y.min, member.range_y.max),
+  ]
+}
+
+// How far one edge of a sheet reaches past that of a member. Now and then it's a pixel short.
+fn random_overhang(edit rng: random.Rng) -> Int {
+  if rng.below(10) == 0 { -1 } else { rng.below(2) }
+}
+
+// A sheet beside a member, which covers it or only just fails to.
+fn random_sheet_over(edit rng: random.Rng, name: Str, below: Member) -> Member {
+  (range_x, range_y) = (random_range(edit rng), random_range(edit rng))
+  slide = if below.kind is :sheet { below.range_x.max } else { 0 }
+  x = below.frame.x - slide + range_x.min - random_overhang(edit rng)
+  width = max(below.frame.x + below.frame.width + random_overhang(edit rng) - x, 0)
+  height = between(edit rng, 0, 5)
+  y = below.frame.y + below.frame.height + random_overhang(edit rng) - height
+  kind: Kind = if rng.below(10) == 0 { :pane } else { :sheet }
+  Member { name, parent: below.parent, kind, frame: Rect { x, y, width, height }, range_x, range_y }
+}
+
+// A sheet hardly ever covers a member by chance, so this adds some that are made to fit. Most are
+// listed somewhere after their member, and the rest just before it.
+fn random_model_with_sheets(edit rng: random.Rng) -> Model {
+  var model = random_model(edit rng, between(edit rng, 1, 3))
+  for number in 0..between(edit rng, 1, 3) {
+    below = rng.below(model.members.size)
+    sheet = random_sheet_over(edit rng, "s{number}", model.members[below])
+    at = if rng.below(10) == 0 { below } else { between(edit rng, below + 1, model.members.size) }
+    model.offsets[sheet.name] = random_offset(edit rng, sheet)
+    model.members.insert(at, sheet)
   }
 
   model
@@ -198,12 +233,50 @@ fn Model.painted_at(self, parent: Str?, pointer: Pair) -> Text? {
 
 fn Model.path_at(self, pointer: Pair) -> List<Member> { @path(@painted_at(none, pointer)) }
 
+// Returns the sheets that cover a member.
+fn Model.sheets_over(self, member: Member) -> List<Member> {
+  at = @members.find(member) else panic("no such member")
+  @members[at + 1..].filter(
+    each => each.kind is :sheet and each.parent == member.parent and spans(each, member)
+  )
+}
+
+fn spans(sheet: Member, member: Member) -> Bool {
+  (left, right) = pixels(sheet.frame, 0)
+  (start, end) = pixels(member.frame, 0)
+  for sheet_x in sheet.range_x.min..=sheet.range_x.max {
+    for member_x in member.range_x.min..=member.range_x.max {
+      edge = if member.kind is :sheet { start - member_x } else { start }
+      if left - sheet_x > edge or right < end { return false }
+    }
+  }
+
+  pixels(sheet.frame, 1).1 >= pixels(member.frame, 1).1
+}
+
+// Whether a row of the last member's content is behind a sheet that covers any member of the path.
+// A caret still shows on a sheet's top edge.
+fn Model.is_behind_sheet(self, path: [Member], row: Int, is_caret: Bool) -> Bool {
+  var y = row
+  for member in reverse path {
+    y += member.frame.y - @offsets[member.name][1]
+    for sheet in @sheets_over(member) {
+      top = @cover(sheet, 1).0
+      if y > top or (y == top and not is_caret) { return true }
+    }
+  }
+
+  false
+}
+
 // Counts the target's pixels that show along one axis. A caret counts as one.
 fn Model.shown(self, path: [Member], axis: Int, target: Rect) -> Int {
   (start, end) = pixels(target, axis)
+  is_caret = start == end
   var count = 0
   for pixel in start..max(end, start + 1) {
-    if @on_screen(path, axis, pixel, is_caret: start == end) is not none { count += 1 }
+    if @on_screen(path, axis, pixel, is_caret) is none { continue }
+    if axis == 0 or not @is_behind_sheet(path, pixel, is_caret) { count += 1 }
   }
 
   count
@@ -312,7 +385,13 @@ test "a movement is shared as in the model, however deep it starts" (seed: u64) 
 
 test "a reveal shows as much as any offsets would, and moves only if that shows more" (seed: u64) {
   var rng = random.new(seed)
-  var model = random_model(edit rng, 4), tree = model.tree()
+  var model = if each(false, true) {
+    random_model_with_sheets(edit rng)
+  } else {
+    random_model(edit rng, 4)
+  }
+
+  var tree = model.tree()
   for member in copy model.members {
     target = random_target(edit rng)
     path = model.path(member.name)
@@ -334,7 +413,13 @@ test "a reveal shows as much as any offsets would, and moves only if that shows 
 
 test "a reveal moves each member as little as the model does" (seed: u64) {
   var rng = random.new(seed)
-  var model = random_model(edit rng, 4), tree = model.tree()
+  var model = if each(false, true) {
+    random_model_with_sheets(edit rng)
+  } else {
+    random_model(edit rng, 4)
+  }
+
+  var tree = model.tree()
   for _ in 0..8 {
     name = model.members[rng.below(model.members.size)].name
     target = random_target(edit rng)
