@@ -97,6 +97,16 @@ internal fn Member.bar_lies_under(self, y: Int) -> Bool {
   @kind is :header(bar) and y < @frame.y + bar
 }
 
+// Whether this sheet is wide enough and low enough to cover a member beside it.
+internal fn Member.can_cover(self, member: Member) -> Bool {
+  claim if @kind is :sheet { result == spans(self, member) }
+
+  slide = if member.kind is :sheet { member.range_x.max } else { 0 }
+  @frame.x - @range_x.min <= member.frame.x - slide
+    and @frame.x + @frame.width >= member.frame.x + member.frame.width
+    and @frame.y + @frame.height >= member.frame.y + member.frame.height
+}
+
 // The terms that the claims use.
 
 // Whether a sheet spans a member's whole width, at every offset that either can have, and reaches

@@ -85,7 +85,7 @@ fn Tree.aim(self, chain: [Size], target: Rect) -> Aim? {
     }
   }
 
-  (tracks_x, tracks_y) = (@tracks(chain, :x), @tracks(chain, :y))
+  (tracks_x, tracks_y) = (@tracks(chain, :x), @tracks_under(chain, @covers(chain)))
   (span_x, span_y) = (target.span(:x), target.span(:y))
   prove every other: List<Node> {
     if same_layout(@nodes, other) {

@@ -57,6 +57,24 @@ spec fn are_children(nodes: [Node], siblings: [Size], parent: Int?) -> Bool {
     }
 }
 
+spec fn has_all_sheets(nodes: [Node], root_sheets: [Size]) -> Bool {
+  are_sheets(nodes, root_sheets, none)
+    and every at, node in nodes { are_sheets(nodes, node.sheets, at) }
+}
+
+// Whether these are the sheets with this parent, in the order that they were listed.
+spec fn are_sheets(nodes: [Node], sheets: [Size], parent: Int?) -> Bool {
+  (every at in sheets {
+    at < nodes.size and nodes[at].parent == parent and nodes[at].member.kind is :sheet
+  })
+    and (every at, node in nodes {
+      if node.parent == parent and node.member.kind is :sheet { sheets.has(at) }
+    })
+    and every later in 0..sheets.size {
+      every earlier in 0..later { sheets[earlier] < sheets[later] }
+    }
+}
+
 // Whether no name is repeated, and each parent is listed before its children.
 spec fn is_tree(members: [Member]) -> Bool {
   every at, member in members {
@@ -84,6 +102,7 @@ spec fn same_layout(a: [Node], b: [Node]) -> Bool {
     a[at].member == b[at].member
       and a[at].parent == b[at].parent
       and a[at].children == b[at].children
+      and a[at].sheets == b[at].sheets
   }
 }
 

@@ -1,6 +1,6 @@
 // The members, how they nest, and their offsets.
 
-part scrolling, gestures, revealing, terms, lemmas
+part scrolling, gestures, revealing, covering, terms, lemmas
 
 must only panic explicitly
 
@@ -33,15 +33,27 @@ Problem is Shown {
 // A change to one member's offset.
 pub data Move { member: Text, from: Point, to: Point }
 
-// `parent` and `children` are positions in the tree's nodes.
-data Node { member: Member, parent: Size?, children: List<Size> = [], offset: Point }
-  where member.allows(offset)
+// `parent`, `children` and `sheets` are positions in the tree's nodes. `sheets` has the children
+// that are sheets, so that a reveal needn't look through the rest.
+data Node {
+  member: Member,
+  parent: Size?,
+  children: List<Size> = [],
+  sheets: List<Size> = [],
+  offset: Point,
+} where member.allows(offset)
 
-pub type Tree { nodes: List<Node>, roots: List<Size>, positions: Map<Text, Size> }
+pub type Tree {
+  nodes: List<Node>,
+  roots: List<Size>,
+  root_sheets: List<Size>,
+  positions: Map<Text, Size>,
+}
   claim is_linked(@nodes, @roots)
   claim is_indexed(@nodes, @positions)
   claim has_named_parents(@nodes)
   claim has_all_children(@nodes, @roots)
+  claim has_all_sheets(@nodes, @root_sheets)
 
 // List each parent before its children. Where siblings overlap, the later one is on top. Every
 // offset starts at zero, or as near as its range allows.
@@ -52,22 +64,28 @@ pub fn Tree.new(members: [Member]) -> Tree fails Problem {
     every node in result.nodes { is_nearest_allowed(node, Point {}) }
   }
 
-  var nodes = List<Node>(), roots = List<Size>(), positions = Map<Text, Size>()
+  var nodes = List<Node>(), roots = List<Size>(), root_sheets = List<Size>()
+  var positions = Map<Text, Size>()
   for count, member in members {
     invariant has_members(nodes, members[..count]) and is_tree(members[..count])
     invariant is_linked(nodes, roots) and is_indexed(nodes, positions)
     invariant has_named_parents(nodes)
     invariant has_all_children(nodes, roots)
+    invariant has_all_sheets(nodes, root_sheets)
 
     if positions.has(member.name) { fail Problem.duplicate_name(member.name) }
     parent = find_parent(member, positions)
     position = nodes.size
     if parent is some(at) { nodes[at].children.push(position) } else { roots.push(position) }
+    if member.kind is :sheet {
+      if parent is some(at) { nodes[at].sheets.push(position) } else { root_sheets.push(position) }
+    }
+
     positions[member.name] = position
     nodes.push(Node { member, parent, offset: member.nearest_allowed(Point {}) })
   }
 
-  Tree { nodes, roots, positions }
+  Tree { nodes, roots, root_sheets, positions }
 }
 
 fn find_parent(member: Member, positions: Map<Text, Size>) -> Size? {

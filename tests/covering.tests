@@ -1,5 +1,5 @@
 // Reveals in a member that has a sheet over it.
-import handoff { Member, Move, Plan, Point, Rect, Tree }
+import handoff { Member, Move, Plan, Point, Range, Rect, Tree }
 import ./screens { screen }
 
 const foot = Rect { y: 700, width: 400, height: 100 }
@@ -36,4 +36,74 @@ test "a row is scrolled clear of a sheet" {
   expect revealed(page_with_sheet_at(0), "page", row(1500)) == whole([moved("page", 0, 850)])
   expect revealed(page_with_sheet_at(0), "page", row(720)) == whole([moved("page", 0, 70)])
   expect revealed(page_with_sheet_at(0), "page", row(650)) == whole([])
+}
+
+test "a sheet stays where it is if scrolling is enough" {
+  expect revealed(page_with_sheet_at(400), "page", row(1500)) == whole([moved("page", 0, 1250)])
+}
+
+test "a row that no offsets would bring out from behind a sheet is hidden, and nothing moves" {
+  expect revealed(page_with_sheet_at(400), "page", row(2950))
+    == Plan { moves: [], visibility: :hidden }
+}
+
+test "what doesn't cover the page is left out of account" {
+  members: List<Member> = each(
+    [sheet(), page()],
+    [page(), sheet(Rect { ..foot, width: 200 })],
+    [page(), sheet(Rect { ..foot, y: 600 })],
+    [page(), Member { ..sheet(), range_x: Range { min: -1 } }],
+    [page(), Member.pane("toolbar", foot)],
+    [page(), Member { ..sheet(), parent: "page" }],
+  )
+
+  expect revealed(Tree.new(members), "page", row(1500)) == whole([moved("page", 0, 750)])
+}
+
+fn header_with_sheet_at(offset: i32) -> Tree {
+  body = Rect { y: 200, width: 400, height: 750 }
+  var tree = Tree.new([
+    Member.header("header", screen, bar: 50, shrinks_by: 150),
+    Member.pane("list", body, content_height: 2000, parent: "header"),
+    sheet(),
+  ])
+
+  tree.set_offset("sheet", Point { y: offset })
+  tree
+}
+
+test "a sheet covers all that its member holds" {
+  expect revealed(header_with_sheet_at(0), "list", row(1800))
+    == whole([moved("list", 0, 1200), moved("header", 0, 150)])
+}
+
+test "a sheet doesn't cover what it holds itself" {
+  var tree = page_with_sheet_at(400)
+  _ = tree.update([
+    page(),
+    sheet(),
+    Member.pane("list", screen, content_height: 2000, parent: "sheet"),
+  ])
+  expect revealed(tree, "list", row(300)) == whole([])
+}
+
+test "a sheet can cover another" {
+  tree =
+    Tree.new([sheet(), Member.sheet("second", Rect { ..foot, y: 750, height: 50 }, rises_by: 700)])
+  expect revealed(tree, "sheet", row(30)) == whole([moved("sheet", 0, 30)])
+}
+
+test "a caret shows on a sheet's top edge, but not a pixel below" {
+  caret = Rect { y: 300, width: 400, height: 0 }
+  expect revealed(page_with_sheet_at(400), "page", caret) == whole([])
+  expect revealed(page_with_sheet_at(400), "page", Rect { ..caret, y: 301 })
+    == whole([moved("page", 0, 1)])
+}
+
+test "a sheet covers the page from the update that adds it until the one that removes it" {
+  var tree = Tree.new([page()])
+  _ = tree.update([page(), sheet()])
+  expect revealed(tree, "page", row(720)) == whole([moved("page", 0, 70)])
+  _ = tree.update([page()])
+  expect revealed(tree, "page", row(720)) == whole([])
 }

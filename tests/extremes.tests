@@ -30,3 +30,23 @@ test "a reveal is exact at the ends of the coordinates" {
   expect tree.offset("outer") == Point { x: -far + 399, y: far - 799 }
   expect tree.offset("inner") == Point { x: far - 399, y: -far }
 }
+
+// If each reveal looked through the siblings, this would take ten billion steps.
+test "a reveal doesn't look through the siblings that aren't sheets" {
+  count = 100_000
+  parent: Str? = each(none, "frame")
+  var members: List<Member> = [Member.pane("frame", screen)]
+  for n in 0..count {
+    members.push(Member.pane("{n}", screen, content_height: 3000, parent: parent))
+  }
+
+  members.push(
+    Member.sheet("sheet", Rect { y: 700, width: 400, height: 100 }, rises_by: 700, parent: parent)
+  )
+
+  var tree = Tree.new(members)
+  for n in 0..count {
+    _ = tree.reveal("{n}", Rect { y: 1500, width: 400, height: 50 })
+    expect tree.offset("{n}").y == 850
+  }
+}
