@@ -7,7 +7,7 @@
 
 must only panic explicitly
 
-import ./geometry { Pixels, Span }
+import ./geometry { Coordinate, Pixels, Span }
 import ./track { Track }
 
 // `offsets` has the new offset of each track, and `shown` is how much of the target they show.
@@ -31,32 +31,8 @@ pub fn approach(tracks: [Track], target: Span) -> Approach? {
 
   claim if result is some(found) { moves_least(tracks, found.offsets, target, best) }
 
-  // It takes a pixel to be seen, unless the target has no length, as a caret may not.
-  least = min(target.length(), 1)
-
-  // `openings[level]` is the part of that track's window that the tracks outside it can show.
-  var openings = tracks.map(track => track.window)
-  var reach = tracks[tracks.size - 1].window, shown = target.length()
-  for level, track in reverse tracks {
-    invariant reach.start == reach_of(tracks, level).start
-      and reach.end == reach_of(tracks, level).end
-    invariant shown == min(narrowest(tracks, level), target.end - target.start) and shown >= least
-    invariant every at in level..tracks.size {
-      is_opening(tracks, at, openings[at]) and openings[at].end - openings[at].start >= shown
-    }
-
-    opening = track.window.overlap(reach)
-    shown = min(shown, opening.length())
-    if shown < least { return none }
-    openings[level] = opening
-    reach = track.reach(opening)
-  }
-
-  var part = target.overlap(reach)
-  shown = min(shown, part.length())
-  if shown < least { return none }
-
-  var offsets = List<Pixels>()
+  Survey { openings, reachable, shown } = try survey(tracks, target)
+  var offsets = List<Pixels>(), part = reachable
   spec is_settled = shown_by(tracks, current, target) >= best
   for level, track in tracks {
     invariant every at in 0..level { tracks[at].range.min <= offsets[at] <= tracks[at].range.max }
@@ -90,6 +66,57 @@ pub fn approach(tracks: [Track], target: Span) -> Approach? {
 
   proof no_offsets_show_more(tracks, offsets, target, 0)
   Approach { offsets, shown }
+}
+
+// `openings[level]` is the part of that track's window that the tracks outside it can show.
+// `reachable` is the part of the target that can be brought on screen, and `shown` is how much of
+// it can be there at once.
+data Survey { openings: List<Span>, reachable: Span, shown: Int }
+
+// The pass that works inward. Returns none if the target is out of reach.
+fn survey(tracks: [Track], target: Span) -> Survey? {
+  require not tracks.is_empty(), target.is_bounded() and target.start <= target.end
+
+  // It takes a pixel to be seen, unless the target has no length, as a caret may not.
+  least = min(target.length(), 1)
+
+  var openings = tracks.map(track => track.window)
+  var reach = tracks[tracks.size - 1].window, shown = target.length()
+  for level, track in reverse tracks {
+    invariant reach.start == reach_of(tracks, level).start
+      and reach.end == reach_of(tracks, level).end
+    invariant shown == min(narrowest(tracks, level), target.end - target.start) and shown >= least
+    invariant every at in level..tracks.size {
+      is_opening(tracks, at, openings[at]) and openings[at].end - openings[at].start >= shown
+    }
+
+    opening = track.window.overlap(reach)
+    shown = min(shown, opening.length())
+    if shown < least { return none }
+    openings[level] = opening
+    reach = track.reach(opening)
+  }
+
+  reachable = target.overlap(reach)
+  shown = min(shown, reachable.length())
+  if shown < least { return none }
+  Survey { openings, reachable, shown }
+}
+
+// Returns how soon each track's window could end, if as much of the target is still to be shown, or
+// none if the target is out of reach. The same offsets bring the target as early as it can be in
+// every window, so cutting one short never makes another need more room.
+pub fn least_ends(tracks: [Track], target: Span) -> List<Coordinate>? {
+  require not tracks.is_empty(), target.is_bounded() and target.start <= target.end
+
+  Survey { openings, reachable, shown } = try survey(tracks, target)
+  var ends = List<Coordinate>(), start = reachable.start
+  for level, track in tracks {
+    start = max(start + track.origin - track.range.max, openings[level].start)
+    ends.push(start + shown)
+  }
+
+  ends
 }
 
 // Returns the offset nearest to the track's own that puts `shown` pixels of `part` in `opening`.

@@ -5,11 +5,13 @@ part of tree
 // How much of a rectangle can be brought into view.
 pub type Visibility = whole | partial | hidden
 
-// The moves that reveal a rectangle, innermost first, and how much of it they show.
+// The moves that reveal a rectangle, and how much of it they show. The members that hold it come
+// innermost first, and then the sheets that are lowered, in the order of the description.
 pub data Plan { moves: List<Move>, visibility: Visibility }
 
 // Works out how to bring a rectangle in the named member's content into view, and changes nothing.
-// If it can't all be shown, the plan shows as much as can be. If none of it can, nothing moves.
+// If it can't all be shown, the plan shows as much as can be. If none of it can, nothing moves. A
+// sheet that covers one of its holders is lowered only if scrolling alone would show less.
 pub fn Tree.plan_reveal(self, name: Str, target: Rect) -> Plan fails Problem {
   claim fails == not @positions.has(name)
   claim if succeeds {
@@ -22,7 +24,7 @@ pub fn Tree.plan_reveal(self, name: Str, target: Rect) -> Plan fails Problem {
 
   chain = @chain(@position(name))
   aim = @aim(chain, target) else return Plan { moves: [], visibility: :hidden }
-  moves = @moves_to(chain, aim.xs, aim.ys)
+  moves = @moves_to(chain, aim.xs, aim.ys) + @lowerings(aim.covers)
   spec after = followed(@nodes, moves)
   proof changes_can_be_followed(@nodes, @positions, chain, aim.xs, aim.ys, moves)
   proof changes_are_reported(@nodes, after, chain, aim.xs, aim.ys, moves)
@@ -47,15 +49,17 @@ pub fn Tree.reveal(edit self, name: Str, target: Rect) -> Plan fails Problem {
   spec before = @nodes
   chain = @chain(@position(name))
   aim = @aim(chain, target) else return Plan { moves: [], visibility: :hidden }
-  moves = @moves_to(chain, aim.xs, aim.ys)
+  moves = @moves_to(chain, aim.xs, aim.ys) + @lowerings(aim.covers)
+  @lower(aim.covers)
   @move_to(chain, aim.xs, aim.ys)
   proof changes_are_reported(before, @nodes, chain, aim.xs, aim.ys, moves)
   proof chain_is_ancestry(before, chain, 0)
   Plan { moves, visibility: aim.visibility }
 }
 
-// The offsets to give a chain's nodes, and how much of the target they show.
-data Aim { xs: List<Pixels>, ys: List<Pixels>, visibility: Visibility }
+// The offsets to give a chain's nodes and the sheets that cover them, and how much of the target
+// they show.
+data Aim { xs: List<Pixels>, ys: List<Pixels>, covers: List<Cover>, visibility: Visibility }
 
 // Returns none if the target is out of reach.
 fn Tree.aim(self, chain: [Size], target: Rect) -> Aim? {
@@ -85,8 +89,9 @@ fn Tree.aim(self, chain: [Size], target: Rect) -> Aim? {
     }
   }
 
-  (tracks_x, tracks_y) = (@tracks(chain, :x), @tracks_under(chain, @covers(chain)))
   (span_x, span_y) = (target.span(:x), target.span(:y))
+  covers = try @covers_for(chain, span_y)
+  (tracks_x, tracks_y) = (@tracks(chain, :x), @tracks_under(chain, covers))
   prove every other: List<Node> {
     if same_layout(@nodes, other) {
       agrees(tracks_x, other, chain, :x, span_x) and agrees(tracks_y, other, chain, :y, span_y)
@@ -113,7 +118,7 @@ fn Tree.aim(self, chain: [Size], target: Rect) -> Aim? {
   }
 
   is_whole = x.shown == target.width and y.shown == target.height
-  Aim { xs: x.offsets, ys: y.offsets, visibility: if is_whole { :whole } else { :partial } }
+  Aim { xs: x.offsets, ys: y.offsets, covers, visibility: if is_whole { :whole } else { :partial } }
 }
 
 // The terms that the claims use.

@@ -7,7 +7,8 @@ must only panic explicitly
 import ./geometry { Axis, Movement, Pixels, Point, Range, Rect, Span }
 import ./member { Member, spans }
 import ./approach {
-  Stretch, approach, are_allowed, most_shown, moves_least, no_offsets_show_more, seen, shown_by,
+  Stretch, approach, are_allowed, least_ends, most_shown, moves_least, no_offsets_show_more, seen,
+  shown_by,
 }
 import ./share { Shares, is_part_of, is_shared, share }
 import ./track { Track }

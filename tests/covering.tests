@@ -10,6 +10,10 @@ fn page() -> Member { Member.pane("page", screen, content_height: 3000) }
 
 fn sheet(frame: Rect = foot) -> Member { Member.sheet("sheet", frame, rises_by: 700) }
 
+fn second_sheet() -> Member {
+  Member.sheet("second", Rect { ..foot, y: 750, height: 50 }, rises_by: 700)
+}
+
 fn page_with_sheet_at(offset: i32) -> Tree {
   var tree = Tree.new([page(), sheet()])
   tree.set_offset("sheet", Point { y: offset })
@@ -88,9 +92,8 @@ test "a sheet doesn't cover what it holds itself" {
 }
 
 test "a sheet can cover another" {
-  tree =
-    Tree.new([sheet(), Member.sheet("second", Rect { ..foot, y: 750, height: 50 }, rises_by: 700)])
-  expect revealed(tree, "sheet", row(30)) == whole([moved("sheet", 0, 30)])
+  expect revealed(Tree.new([sheet(), second_sheet()]), "sheet", row(30))
+    == whole([moved("sheet", 0, 30)])
 }
 
 test "a caret shows on a sheet's top edge, but not a pixel below" {
@@ -106,4 +109,42 @@ test "a sheet covers the page from the update that adds it until the one that re
   expect revealed(tree, "page", row(720)) == whole([moved("page", 0, 70)])
   _ = tree.update([page()])
   expect revealed(tree, "page", row(720)) == whole([])
+}
+
+test "a sheet is lowered just as far as scrolling falls short" {
+  expect revealed(page_with_sheet_at(700), "page", row(1500))
+    == whole([moved("page", 0, 1500), moved("sheet", 700, 650)])
+  expect revealed(page_with_sheet_at(400), "page", row(2700))
+    == whole([moved("page", 0, 2200), moved("sheet", 400, 150)])
+  expect revealed(header_with_sheet_at(400), "list", row(1800))
+    == whole([moved("list", 0, 1250), moved("header", 0, 150), moved("sheet", 400, 50)])
+}
+
+test "a sheet goes all the way down to show part of a row" {
+  moves: List<Move> = [moved("page", 0, 2200), moved("sheet", 400, 0)]
+  expect revealed(page_with_sheet_at(400), "page", row(2880))
+    == Plan { moves, visibility: :partial }
+}
+
+test "each sheet that's in the way is lowered" {
+  var tree = page_with_sheet_at(400)
+  _ = tree.update([page(), sheet(), second_sheet()])
+  tree.set_offset("second", Point { y: 600 })
+  expect revealed(tree, "page", row(2700))
+    == whole([moved("page", 0, 2200), moved("sheet", 400, 150), moved("second", 600, 200)])
+}
+
+test "sheets at different depths are reported in the order of the description" {
+  (outer, inner) = (sheet(), Member { ..second_sheet(), parent: "frame" })
+  sheets: List<Member> = each([outer, inner], [inner, outer])
+  holders: List<Member> = [Member.pane("frame", screen), Member { ..page(), parent: "frame" }]
+  var tree = Tree.new(holders + sheets)
+  for each in sheets { tree.set_offset(each.name, Point { y: 400 }) }
+  expect revealed(tree, "page", row(2700)).moves.map(move => move.member)
+    == ["page", sheets[0].name, sheets[1].name]
+}
+
+test "no sheet is lowered for a rectangle that's out of reach sideways" {
+  expect revealed(page_with_sheet_at(700), "page", Rect { ..row(1500), x: 400 })
+    == Plan { moves: [], visibility: :hidden }
 }

@@ -50,3 +50,18 @@ test "a reveal doesn't look through the siblings that aren't sheets" {
     expect tree.offset("{n}").y == 850
   }
 }
+
+test "a sheet is lowered exactly, from one end of the coordinates to the other" {
+  far = 1 << 53
+  sheet = Member {
+    name: "sheet",
+    kind: :sheet,
+    frame: Rect { ..screen, y: 1 - far, height: far },
+    range_y: Range { min: -far, max: far },
+  }
+
+  var tree = Tree.new([Member.pane("page", Rect { ..screen, y: -799 }), sheet])
+  tree.set_offset("sheet", Point { y: far })
+  expect tree.reveal("page", screen).visibility == :whole
+  expect tree.offset("sheet") == Point { y: -far }
+}

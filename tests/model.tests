@@ -282,33 +282,49 @@ fn Model.shown(self, path: [Member], axis: Int, target: Rect) -> Int {
   count
 }
 
-// Tries every combination of offsets for all but the innermost `level` members.
-fn most_shown(edit model: Model, path: [Member], level: Int, axis: Int, target: Rect) -> Int {
-  member = path.get(path.size - 1 - level) else return model.shown(path, axis, target)
+// Returns the members that a reveal may move along an axis, in the order that it chooses their
+// offsets: the sheets that cover the holders, and then the holders from the inside out.
+fn Model.movers(self, path: [Member], axis: Int) -> List<Member> {
+  (if axis == 1 { @sheets_over_path(path) } else { [] }) + path.reversed()
+}
+
+fn Model.sheets_over_path(self, path: [Member]) -> List<Member> {
+  @members.filter(each => path.any(holder => @sheets_over(holder).has(each)))
+}
+
+// Tries every combination of offsets for the members that are free to move.
+fn most_shown(edit model: Model, path: [Member], free: [Member], axis: Int, target: Rect) -> Int {
+  member = free.first() else return model.shown(path, axis, target)
   var most = 0
   for offset in range(member, axis).min..=range(member, axis).max {
     model.offsets[member.name][axis] = offset
-    most = max(most, most_shown(edit model, path, level + 1, axis, target))
+    most = max(most, most_shown(edit model, path, free[1..], axis, target))
   }
 
   most
 }
 
-// From the inside out, gives each member the nearest offset from which the members around it can
-// still show the most.
-fn Model.reveal(edit self, name: Str, target: Rect) {
-  path = @path(name)
+fn Model.best(self, path: [Member], axis: Int, target: Rect) -> Int {
   var trial = copy self
-  most = [most_shown(edit trial, path, 0, 0, target), most_shown(edit trial, path, 0, 1, target)]
-  if most.has(0) { return }
+  most_shown(edit trial, path, @movers(path, axis), axis, target)
+}
 
+// Gives each member in turn the nearest offset from which the rest can still show the most, and
+// returns the moves that the package should report.
+fn Model.reveal(edit self, name: Str, target: Rect) -> List<Move> {
+  path = @path(name)
+  most = [@best(path, 0, target), @best(path, 1, target)]
+  if most.has(0) { return [] }
+
+  before = copy @offsets
   for axis in 0..2 {
-    for level, member in reverse path {
+    movers = @movers(path, axis)
+    for turn, member in movers {
       var choices = List<Int>()
       for offset in range(member, axis).min..=range(member, axis).max {
-        trial = copy self
+        var trial = copy self
         trial.offsets[member.name][axis] = offset
-        if most_shown(edit trial, path, path.size - level, axis, target) == most[axis] {
+        if most_shown(edit trial, path, movers[turn + 1..], axis, target) == most[axis] {
           choices.push(offset)
         }
       }
@@ -317,6 +333,18 @@ fn Model.reveal(edit self, name: Str, target: Rect) {
       @offsets[member.name][axis] = choices.min_by(to => (to - from).abs()) else panic("no choice")
     }
   }
+
+  @moves_since(before, path.reversed() + @sheets_over_path(path))
+}
+
+fn Model.moves_since(self, before: Map<Text, Pair>, members: [Member]) -> List<Move> {
+  var moves = List<Move>()
+  for member in members {
+    (from, to) = (point(before[member.name]), point(@offsets[member.name]))
+    if from != to { moves.push(Move { member: member.name, from, to }) }
+  }
+
+  moves
 }
 
 // Makes the moves, each of which has to be a real change.
@@ -333,14 +361,8 @@ fn Model.drag(edit self, gesture: [Member], movement: Pair) -> Outcome {
   name = gesture.last_where(member => @offsets.has(member.name))?.name
   before = copy @offsets
   left = @scroll(name, movement)
-  var moves = List<Move>()
-  for member in reverse @path(name) {
-    (from, to) = (point(before[member.name]), point(@offsets[member.name]))
-    if from != to { moves.push(Move { member: member.name, from, to }) }
-  }
-
   Outcome {
-    moves,
+    moves: @moves_since(before, @path(name).reversed()),
     consumed: Movement { x: movement[0] - left[0], y: movement[1] - left[1] },
     leftover: Movement { x: left[0], y: left[1] },
   }
@@ -395,8 +417,7 @@ test "a reveal shows as much as any offsets would, and moves only if that shows 
   for member in copy model.members {
     target = random_target(edit rng)
     path = model.path(member.name)
-    var trial = copy model
-    most = most_shown(edit trial, path, 0, 0, target) * most_shown(edit trial, path, 0, 1, target)
+    most = model.best(path, 0, target) * model.best(path, 1, target)
     before = model.shown(path, 0, target) * model.shown(path, 1, target)
 
     plan = tree.plan_reveal(member.name, target)
@@ -423,9 +444,28 @@ test "a reveal moves each member as little as the model does" (seed: u64) {
   for _ in 0..8 {
     name = model.members[rng.below(model.members.size)].name
     target = random_target(edit rng)
-    model.reveal(name, target)
-    _ = tree.reveal(name, target)
+    expect tree.reveal(name, target).moves == model.reveal(name, target)
     expect model.matches(tree)
+  }
+}
+
+// Few of the targets above are both in reach and behind a sheet. These are drawn until one is.
+test "a reveal lowers each sheet as little as the model does" (seed: u64) {
+  var rng = random.new(seed)
+  for _ in 0..100 {
+    var model = random_model_with_sheets(edit rng)
+    name = model.members[rng.below(model.members.size)].name
+    target = random_target(edit rng)
+    path = model.path(name)
+    if model.best(path, 0, target) == 0 { continue }
+
+    var trial = copy model
+    if most_shown(edit trial, path, path, 1, target) == model.best(path, 1, target) { continue }
+
+    var tree = model.tree()
+    expect tree.reveal(name, target).moves == model.reveal(name, target)
+    expect model.matches(tree)
+    return
   }
 }
 
