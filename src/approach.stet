@@ -77,6 +77,19 @@ data Survey { openings: List<Span>, reachable: Span, shown: Int }
 fn survey(tracks: [Track], target: Span) -> Survey? {
   require not tracks.is_empty(), target.is_bounded() and target.start <= target.end
 
+  spec best = most_shown(tracks, 0, Stretch { start: target.start, end: target.end })
+
+  claim (result is none) == (best < min(target.end - target.start, 1))
+  claim if result is some(found) {
+    found.shown == best
+      and found.reachable.start == max(target.start, reach_of(tracks, 0).start)
+      and found.reachable.end == min(target.end, reach_of(tracks, 0).end)
+      and found.openings.size == tracks.size
+      and every level, opening in found.openings {
+        is_opening(tracks, level, opening) and opening.end - opening.start >= best
+      }
+  }
+
   // It takes a pixel to be seen, unless the target has no length, as a caret may not.
   least = min(target.length(), 1)
 
@@ -109,11 +122,32 @@ fn survey(tracks: [Track], target: Span) -> Survey? {
 pub fn least_ends(tracks: [Track], target: Span) -> List<Coordinate>? {
   require not tracks.is_empty(), target.is_bounded() and target.start <= target.end
 
+  spec whole = Stretch { start: target.start, end: target.end }
+  spec best = most_shown(tracks, 0, whole)
+
+  claim (result is none) == (best < min(target.end - target.start, 1))
+  claim if result is some(ends) { are_least_ends(tracks, whole, ends) }
+
   Survey { openings, reachable, shown } = try survey(tracks, target)
+  proof room_decides(tracks, whole, shown, 0)
   var ends = List<Coordinate>(), start = reachable.start
   for level, track in tracks {
+    invariant start == earliest(tracks, whole, level) and -(1 << 54) <= start <= 1 << 54
+    invariant ends.size == level
+    invariant every at, end in ends { end == earliest(tracks, whole, at + 1) + shown }
+
     start = max(start + track.origin - track.range.max, openings[level].start)
     ends.push(start + shown)
+  }
+
+  prove every other: List<Track> {
+    if differ_only_in_ends(tracks, other) {
+      (most_shown(other, 0, whole) >= best)
+        == every level, end in ends { other[level].window.end >= end }
+    }
+  } by {
+    starts_ignore_ends(tracks, other, whole, tracks.size)
+    room_decides(other, whole, best, 0)
   }
 
   ends
@@ -209,6 +243,7 @@ spec fn is_opening(tracks: [Track], level: Int, opening: Span) -> Bool {
 // The length of the narrowest opening from this level outward.
 spec fn narrowest(tracks: [Track], level: Int) -> Int {
   decreases max(tracks.size - level, 0)
+  claim result <= 1 << 60
 
   if not 0 <= level < tracks.size { return 1 << 60 }
   (window, outer) = (tracks[level].window, reach_of(tracks, level + 1))
@@ -230,4 +265,76 @@ pub proof fn no_offsets_show_more(tracks: [Track], offsets: [Pixels], target: Sp
     <= most_shown(tracks, level, seen(tracks, offsets[..level], target))
 
   if level < tracks.size { no_offsets_show_more(tracks, offsets, target, level + 1) }
+}
+
+pub spec fn differ_only_in_ends(a: [Track], b: [Track]) -> Bool {
+  a.size == b.size and every level in 0..a.size {
+    a[level].range == b[level].range
+      and a[level].origin == b[level].origin
+      and a[level].window.start == b[level].window.start
+      and a[level].content_start == b[level].content_start
+  }
+}
+
+// Whether other windows can show as much of the target just if none ends sooner than these.
+pub spec fn are_least_ends(tracks: [Track], target: Stretch, ends: [Coordinate]) -> Bool {
+  ends.size == tracks.size and every other: List<Track> {
+    if differ_only_in_ends(tracks, other) {
+      (most_shown(other, 0, target) >= most_shown(tracks, 0, target))
+        == every level, end in ends { other[level].window.end >= end }
+    }
+  }
+}
+
+// The earliest that what's shown of the target can start, once it has passed through `count`
+// tracks.
+spec fn earliest(tracks: [Track], target: Stretch, count: Int) -> Int {
+  decreases max(count, 0)
+
+  if not 0 < count <= tracks.size { return max(target.start, reach_of(tracks, 0).start) }
+  track = tracks[count - 1]
+  max(
+    earliest(tracks, target, count - 1) + track.origin - track.range.max,
+    max(track.window.start, reach_of(tracks, count).start),
+  )
+}
+
+// A length can be shown just if each window has room for it after its earliest start.
+proof fn room_decides(tracks: [Track], target: Stretch, length: Int, level: Int) {
+  require 0 <= level < tracks.size, length <= 1 << 60
+  decreases tracks.size - level
+  claim (reach_of(tracks, level).end - earliest(tracks, target, level) >= length
+      and narrowest(tracks, level) >= length)
+    == every at in level..tracks.size {
+      tracks[at].window.end - earliest(tracks, target, at + 1) >= length
+    }
+
+  if level + 1 < tracks.size { room_decides(tracks, target, length, level + 1) }
+}
+
+proof fn reach_ignores_ends(a: [Track], b: [Track], level: Int) {
+  require differ_only_in_ends(a, b), 0 <= level <= a.size
+  decreases a.size - level
+  claim reach_of(a, level).start == reach_of(b, level).start
+
+  if level < a.size { reach_ignores_ends(a, b, level + 1) }
+}
+
+proof fn starts_ignore_ends(a: [Track], b: [Track], target: Stretch, count: Int) {
+  require differ_only_in_ends(a, b), 0 <= count <= a.size
+  decreases count
+  claim every at in 0..=count { earliest(a, target, at) == earliest(b, target, at) }
+
+  reach_ignores_ends(a, b, count)
+  if count > 0 { starts_ignore_ends(a, b, target, count - 1) }
+}
+
+pub proof fn shorter_windows_show_no_more(tracks: [Track], cut: [Track], target: Stretch) {
+  require not tracks.is_empty(), differ_only_in_ends(tracks, cut)
+  require every level, track in cut { track.window.end <= tracks[level].window.end }
+  claim most_shown(cut, 0, target) <= most_shown(tracks, 0, target)
+
+  starts_ignore_ends(tracks, cut, target, tracks.size)
+  room_decides(cut, target, most_shown(cut, 0, target), 0)
+  room_decides(tracks, target, most_shown(cut, 0, target), 0)
 }
