@@ -27,12 +27,50 @@ fn Tree.covers_for(self, chain: [Size], target: Span) -> List<Cover>? {
 // down.
 fn Tree.lowest_covers(self, chain: [Size]) -> List<Cover> {
   proved require is_chain(@nodes, chain)
+  claim lists_covers(@nodes, chain, result)
+  claim every cover in result { cover.offset == @nodes[cover.sheet].member.range_y.min }
 
   var covers = List<Cover>()
   for level, at in chain {
+    invariant are_covers(@nodes, chain, covers) and covers.all_distinct(cover => cover.sheet)
+    invariant every cover in covers {
+      cover.level < level and cover.offset == @nodes[cover.sheet].member.range_y.min
+    }
+
+    invariant every done in 0..level {
+      every sheet in 0..@nodes.size {
+        if is_cover(@nodes, sheet, chain[done]) {
+          any cover in covers { cover.sheet == sheet and cover.level == done }
+        }
+      }
+    }
+
     node = @nodes[at]
     sheets = if node.parent is some(parent) { @nodes[parent].sheets[..] } else { @root_sheets[..] }
-    for sheet in reverse sheets {
+    prove are_sheets(@nodes, sheets, node.parent)
+    prove every inner in 0..level { @nodes[chain[inner]].parent != node.parent }
+    for count, sheet in reverse sheets {
+      invariant are_covers(@nodes, chain, covers) and covers.all_distinct(cover => cover.sheet)
+      invariant every cover in covers {
+        cover.offset == @nodes[cover.sheet].member.range_y.min
+          and (cover.level < level
+            or (cover.level == level and count < sheets.size and cover.sheet >= sheets[count]))
+      }
+
+      invariant every done in 0..level {
+        every each in 0..@nodes.size {
+          if is_cover(@nodes, each, chain[done]) {
+            any cover in covers { cover.sheet == each and cover.level == done }
+          }
+        }
+      }
+
+      invariant every later in count..sheets.size {
+        if is_cover(@nodes, sheets[later], at) {
+          any cover in covers { cover.sheet == sheets[later] and cover.level == level }
+        }
+      }
+
       if sheet <= at { break }
       member = @nodes[sheet].member
       if member.can_cover(node.member) {
@@ -47,10 +85,15 @@ fn Tree.lowest_covers(self, chain: [Size]) -> List<Cover> {
 
 // Returns a chain's vertical tracks, with each window cut short where a sheet begins.
 fn Tree.tracks_under(self, chain: [Size], covers: [Cover]) -> List<Track> {
-  proved require is_chain(@nodes, chain)
+  proved require are_covers(@nodes, chain, covers)
+  claim are_under(result, @nodes, chain, covers)
+  claim every level, at in chain { result[level].offset == @nodes[at].offset.y }
 
   var tracks = @tracks(chain, :y)
-  for cover in covers {
+  for count, cover in covers {
+    invariant are_under(tracks, @nodes, chain, covers[..count])
+    invariant every level, at in chain { tracks[level].offset == @nodes[at].offset.y }
+
     top = @nodes[cover.sheet].member.frame.y - cover.offset
     edit track = tracks[cover.level]
     track.window.end = min(track.window.end, top)
@@ -61,8 +104,13 @@ fn Tree.tracks_under(self, chain: [Size], covers: [Cover]) -> List<Track> {
 
 // Lists what would change if the sheets had these offsets.
 fn Tree.lowerings(self, covers: [Cover]) -> List<Move> {
+  proved require are_in_order(@nodes, covers)
+  claim lists_lowerings(@nodes, covers, result)
+
   var moves = List<Move>()
-  for cover in covers {
+  for count, cover in covers {
+    invariant lists_lowerings(@nodes, covers[..count], moves)
+
     node = @nodes[cover.sheet]
     to = Point { ..node.offset, y: cover.offset }
     if to != node.offset {
@@ -74,5 +122,148 @@ fn Tree.lowerings(self, covers: [Cover]) -> List<Move> {
 }
 
 fn Tree.lower(edit self, covers: [Cover]) {
-  for cover in covers { @nodes[cover.sheet].offset.y = cover.offset }
+  proved require are_in_order(@nodes, covers)
+  claim is_lowered(old @nodes, @nodes, covers)
+
+  for count, cover in covers {
+    invariant is_lowered(old @nodes, @nodes, covers[..count])
+
+    @nodes[cover.sheet].offset.y = cover.offset
+  }
+}
+
+// The terms that the claims use.
+
+// Whether the node at `sheet` is a sheet that covers the node at `at`.
+spec fn is_cover(nodes: [Node], sheet: Int, at: Int) -> Bool {
+  0 <= at < sheet < nodes.size
+    and nodes[sheet].member.kind is :sheet
+    and nodes[sheet].parent == nodes[at].parent
+    and spans(nodes[sheet].member, nodes[at].member)
+}
+
+// The sheet's present top edge, in its parent's content.
+spec fn top_of(sheet: Node) -> Int { sheet.member.frame.y - sheet.offset.y }
+
+spec fn bottom_of(node: Node) -> Int { node.member.frame.y + node.member.frame.height }
+
+// The highest of a node's bottom edge and the top edges of the sheets that cover it, among the
+// first `count` nodes.
+spec fn foot_of(nodes: [Node], at: Int, count: Int) -> Int {
+  decreases max(count, 0)
+  claim -(1 << 54) <= result <= 1 << 54
+  claim if nodes.get(at) is some(node) {
+    result <= bottom_of(node)
+      and (every sheet in 0..count {
+        if is_cover(nodes, sheet, at) { result <= top_of(nodes[sheet]) }
+      })
+      and (result == bottom_of(node) or any sheet in 0..count {
+        is_cover(nodes, sheet, at) and result == top_of(nodes[sheet])
+      })
+  }
+
+  if not 0 <= at < nodes.size { return 0 }
+  if count <= 0 { return bottom_of(nodes[at]) }
+
+  foot = foot_of(nodes, at, count - 1)
+  if is_cover(nodes, count - 1, at) { min(foot, top_of(nodes[count - 1])) } else { foot }
+}
+
+// Where a node stops showing, in its parent's content.
+spec fn far_edge(nodes: [Node], at: Int, axis: Axis) -> Int {
+  node = nodes.get(at) else return 0
+  if axis is :x {
+    node.member.frame.x + node.member.frame.width
+  } else {
+    foot_of(nodes, at, nodes.size)
+  }
+}
+
+// Whether each of these sheets covers the node at its level.
+spec fn are_covers(nodes: [Node], chain: [Size], covers: [Cover]) -> Bool {
+  is_chain(nodes, chain) and every cover in covers {
+    cover.level < chain.size and is_cover(nodes, cover.sheet, chain[cover.level])
+  }
+}
+
+// Whether these are just the sheets that cover the chain's nodes, in the order of the description.
+spec fn lists_covers(nodes: [Node], chain: [Size], covers: [Cover]) -> Bool {
+  are_covers(nodes, chain, covers)
+    and (every level, at in chain {
+      every sheet in 0..nodes.size {
+        if is_cover(nodes, sheet, at) {
+          any cover in covers { cover.sheet == sheet and cover.level == level }
+        }
+      }
+    })
+    and are_in_order(nodes, covers)
+}
+
+// Whether the sheets are in the order of the description, and each offset is within its range.
+spec fn are_in_order(nodes: [Node], covers: [Cover]) -> Bool {
+  (every cover in covers {
+    cover.sheet < nodes.size
+      and nodes[cover.sheet].member.range_y.min
+        <= cover.offset
+        <= nodes[cover.sheet].member.range_y.max
+  })
+    and every later in 0..covers.size {
+      every earlier in 0..later { covers[earlier].sheet < covers[later].sheet }
+    }
+}
+
+// Whether these are the chain's vertical tracks, with each window ending at the highest of its
+// frame's bottom edge and the top edges that its sheets are to have.
+spec fn are_under(tracks: [Track], nodes: [Node], chain: [Size], covers: [Cover]) -> Bool {
+  describes(tracks, nodes, chain, :y)
+    and are_covers(nodes, chain, covers)
+    and (every cover in covers {
+      tracks[cover.level].window.end <= nodes[cover.sheet].member.frame.y - cover.offset
+    })
+    and every level, track in tracks {
+      track.window.end <= bottom_of(nodes[chain[level]])
+        and (track.window.end == bottom_of(nodes[chain[level]]) or any cover in covers {
+          cover.level == level
+            and track.window.end == nodes[cover.sheet].member.frame.y - cover.offset
+        })
+    }
+}
+
+// Whether the moves are just the changes that these offsets would make to the sheets, in order.
+spec fn lists_lowerings(nodes: [Node], covers: [Cover], moves: [Move]) -> Bool {
+  (every cover in covers { cover.sheet < nodes.size })
+    and is_in_listed_order(nodes, moves)
+    and (every move in moves {
+      any cover in covers {
+        is_change(move, nodes[cover.sheet], lowered(nodes[cover.sheet], cover))
+      }
+    })
+    and every cover in covers {
+      nodes[cover.sheet].offset.y == cover.offset or any move in moves {
+        is_change(move, nodes[cover.sheet], lowered(nodes[cover.sheet], cover))
+      }
+    }
+}
+
+spec fn lowered(sheet: Node, cover: Cover) -> Point { Point { x: sheet.offset.x, y: cover.offset } }
+
+// Whether each move's member was listed after that of the move ahead of it. So none comes twice.
+spec fn is_in_listed_order(nodes: [Node], moves: [Move]) -> Bool {
+  every later in 1..moves.size {
+    any second, node in nodes {
+      node.member.name == moves[later].member
+        and any first in 0..second { nodes[first].member.name == moves[later - 1].member }
+    }
+  }
+}
+
+// Whether the sheets have been given these offsets, and nothing else has changed.
+spec fn is_lowered(before: [Node], after: [Node], covers: [Cover]) -> Bool {
+  same_layout(before, after)
+    and (every cover in covers {
+      cover.sheet < after.size and after[cover.sheet].offset == lowered(before[cover.sheet], cover)
+    })
+    and every at in 0..after.size {
+      after[at].offset == before[at].offset or any cover in covers { cover.sheet == at }
+    }
 }

@@ -141,31 +141,6 @@ spec fn is_revealed(
     and if plan.visibility is :hidden { plan.moves.is_empty() }
 }
 
-// Whether the node at `sheet` is a sheet that covers the node at `at`.
-spec fn is_cover(nodes: [Node], sheet: Int, at: Int) -> Bool {
-  0 <= at < sheet < nodes.size
-    and nodes[sheet].member.kind is :sheet
-    and nodes[sheet].parent == nodes[at].parent
-    and spans(nodes[sheet].member, nodes[at].member)
-}
-
-// The sheet's present top edge, in its parent's content.
-spec fn top_of(sheet: Node) -> Int { sheet.member.frame.y - sheet.offset.y }
-
-// The highest of a node's bottom edge and the top edges of the sheets that cover it, among the
-// first `count` nodes.
-spec fn foot_of(nodes: [Node], at: Int, count: Int) -> Int {
-  decreases max(count, 0)
-
-  if not 0 <= at < nodes.size { return 0 }
-  if count <= 0 {
-    return nodes[at].member.frame.y + nodes[at].member.frame.height
-  }
-
-  foot = foot_of(nodes, at, count - 1)
-  if is_cover(nodes, count - 1, at) { min(foot, top_of(nodes[count - 1])) } else { foot }
-}
-
 // Where a stretch of a node's content appears in its parent's, once the node's edges and the sheets
 // that cover it have cut it.
 spec fn through(nodes: [Node], at: Int, axis: Axis, part: Stretch) -> Stretch {
@@ -178,10 +153,9 @@ spec fn through(nodes: [Node], at: Int, axis: Axis, part: Stretch) -> Stretch {
     :sheet => origin - offset
   }
 
-  far_edge = if axis is :x { frame.x + frame.width } else { foot_of(nodes, at, nodes.size) }
   Stretch {
     start: max(origin + part.start - offset, near_edge),
-    end: min(origin + part.end - offset, far_edge),
+    end: min(origin + part.end - offset, far_edge(nodes, at, axis)),
   }
 }
 

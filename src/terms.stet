@@ -119,19 +119,14 @@ spec fn is_chain(nodes: [Node], chain: [Size]) -> Bool {
   leads_outward(nodes, chain) and nodes[chain[chain.size - 1]].parent is none
 }
 
-// Whether the track has the member's range, turns and edges, whatever its offset.
+// Whether the track has the member's range, turns and near edge, whatever its offset.
 spec fn is_track_of(track: Track, member: Member, axis: Axis) -> Bool {
-  (origin, size, range) = if axis is :x {
-    (member.frame.x, member.frame.width, member.range_x)
-  } else {
-    (member.frame.y, member.frame.height, member.range_y)
-  }
-
+  (origin, range) =
+    (if axis is :x { member.frame.x } else { member.frame.y }, range_along(member, axis))
   track.range == range
     and track.forward == member.forward
     and track.backward == member.backward
     and track.origin == origin
-    and track.window.end == origin + size
     and match member.kind {
       :pane => track.window.start == origin and track.content_start == range.min
       :header(bar) => track.window.start == origin + (if axis is :y { bar } else { 0 })

@@ -168,6 +168,10 @@ fn Tree.tracks(self, chain: [Size], axis: Axis) -> List<Track> {
   proved require is_chain(@nodes, chain)
   claim describes(result, @nodes, chain, axis)
   claim every level, at in chain { result[level].offset == along(@nodes[at].offset, axis) }
+  claim every level, at in chain {
+    result[level].window.end
+      == if axis is :x { far_edge(@nodes, at, :x) } else { bottom_of(@nodes[at]) }
+  }
 
   chain.map(at => Track.of(@nodes[at].member, @nodes[at].offset, axis))
 }
