@@ -9,15 +9,69 @@ data Cover { sheet: Size, level: Size, offset: Pixels }
 // Returns the sheets that cover a chain's nodes, each lowered just far enough to let the most of
 // the target show. It may return none if the target is out of reach.
 fn Tree.covers_for(self, chain: [Size], target: Span) -> List<Cover>? {
-  proved require is_chain(@nodes, chain)
+  proved require is_chain(@nodes, chain), target.is_bounded() and target.start <= target.end
+
+  spec whole = Stretch { start: target.start, end: target.end }
+
+  claim if result is none {
+    every other: List<Node> {
+      if same_layout(@nodes, other) {
+        length_shown(other, chain[0], :y, whole) < min(target.end - target.start, 1)
+      }
+    }
+  }
+
+  claim if result is some(covers) {
+    lists_covers(@nodes, chain, covers)
+      and (every cover in covers { cover.offset <= @nodes[cover.sheet].offset.y })
+      and every tracks: List<Track> {
+        if are_under(tracks, @nodes, chain, covers) {
+          is_best_lowering(@nodes, chain[0], covers, whole, most_shown(tracks, 0, whole))
+        }
+      }
+  }
 
   var covers = @lowest_covers(chain)
+  spec lowest = covers
+  prove every tracks: List<Track> {
+    if are_under(tracks, @nodes, chain, lowest) {
+      every other: List<Node> {
+        if same_layout(@nodes, other) {
+          length_shown(other, chain[0], :y, whole) <= most_shown(tracks, 0, whole)
+        }
+      }
+    }
+  } by {
+    lowest_shows_most(tracks, @nodes, chain, lowest, target)
+  }
+
   if covers.is_empty() { return covers }
 
-  ends = try least_ends(@tracks_under(chain, covers), target)
-  for edit cover in covers {
+  tracks = @tracks_under(chain, covers)
+  ends = try least_ends(tracks, target)
+  prove every level, end in ends { end <= tracks[level].window.end }
+  for count, edit cover in covers {
+    invariant covers.size == lowest.size and every at, each in covers {
+      each.sheet == lowest[at].sheet
+        and each.level == lowest[at].level
+        and if at < count {
+          is_clear_of(@nodes, each, ends)
+        } else {
+          each.offset == lowest[at].offset
+        }
+    }
+
     sheet = @nodes[cover.sheet]
     cover.offset = min(sheet.offset.y, sheet.member.frame.y - ends[cover.level])
+  }
+
+  prove lists_covers(@nodes, chain, covers)
+  prove every cut: List<Track> {
+    if are_under(cut, @nodes, chain, covers) {
+      is_best_lowering(@nodes, chain[0], covers, whole, most_shown(cut, 0, whole))
+    }
+  } by {
+    least_ends_lower_least(tracks, cut, @nodes, chain, lowest, covers, target, ends)
   }
 
   covers
@@ -266,4 +320,32 @@ spec fn is_lowered(before: [Node], after: [Node], covers: [Cover]) -> Bool {
     and every at in 0..after.size {
       after[at].offset == before[at].offset or any cover in covers { cover.sheet == at }
     }
+}
+
+// Whether no offsets show more than `shown` of a target's height, and any that show as much have
+// each sheet that's lowered at least as low.
+spec fn is_best_lowering(
+  nodes: [Node],
+  innermost: Int,
+  covers: [Cover],
+  target: Stretch,
+  shown: Int,
+) -> Bool {
+  (every cover in covers { cover.sheet < nodes.size }) and every other: List<Node> {
+    if same_layout(nodes, other) {
+      length_shown(other, innermost, :y, target) <= shown
+        and if length_shown(other, innermost, :y, target) == shown {
+          every cover in covers {
+            cover.offset >= min(nodes[cover.sheet].offset.y, other[cover.sheet].offset.y)
+          }
+        }
+    }
+  }
+}
+
+// Whether the sheet has gone down just until it's clear of the end for its level.
+spec fn is_clear_of(nodes: [Node], cover: Cover, ends: [Coordinate]) -> Bool {
+  nodes.get(cover.sheet) is some(sheet)
+    and ends.get(cover.level) is some(end)
+    and cover.offset == min(sheet.offset.y, sheet.member.frame.y - end)
 }

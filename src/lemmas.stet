@@ -15,16 +15,100 @@ proof fn changes_are_reported(
   claim reports(before, after, moves)
 }
 
-proof fn changes_can_be_followed(
+// `scrolls` are the moves of the chain's nodes, and `lowerings` those of the sheets.
+proof fn moves_can_be_joined(
   nodes: [Node],
   positions: Map<Text, Size>,
   chain: [Size],
-  xs: [Pixels],
-  ys: [Pixels],
+  aim: Aim,
+  scrolls: [Move],
+  lowerings: [Move],
+) {
+  require is_indexed(nodes, positions), lists_covers(nodes, chain, aim.covers)
+  require lists_changes(nodes, chain, aim.xs, aim.ys, chain.size, scrolls)
+  require lists_lowerings(nodes, aim.covers, lowerings)
+
+  spec moves = scrolls + lowerings
+  claim lists_aim(nodes, chain, aim, moves)
+  claim has_holders_first(nodes, chain[0], moves)
+
+  covers_are_apart(nodes, chain, aim.covers)
+  chain_is_ancestry(nodes, chain, 0)
+  prove moves[..scrolls.size] == scrolls and moves[scrolls.size..] == lowerings
+  prove is_split_at(nodes, chain[0], moves, scrolls.size)
+}
+
+proof fn moves_can_be_followed(
+  nodes: [Node],
+  positions: Map<Text, Size>,
+  chain: [Size],
+  aim: Aim,
   moves: [Move],
 ) {
-  require is_indexed(nodes, positions), lists_changes(nodes, chain, xs, ys, chain.size, moves)
-  claim is_moved(nodes, followed(nodes, moves), chain, xs, ys)
+  require is_indexed(nodes, positions), lists_aim(nodes, chain, aim, moves)
+  claim is_aimed(nodes, followed(nodes, moves), chain, aim)
+
+  covers_are_apart(nodes, chain, aim.covers)
+  prove every level, at in chain {
+    every move in moves {
+      if move.member == nodes[at].member.name {
+        move.to == Point { x: aim.xs[level], y: aim.ys[level] }
+      }
+    }
+  }
+
+  prove every cover in aim.covers {
+    every move in moves {
+      if move.member == nodes[cover.sheet].member.name {
+        move.to == lowered(nodes[cover.sheet], cover)
+      }
+    }
+  }
+
+  prove every level, at in chain {
+    with_move(nodes[at], moves).offset == Point { x: aim.xs[level], y: aim.ys[level] }
+  }
+
+  prove every cover in aim.covers {
+    with_move(nodes[cover.sheet], moves).offset == lowered(nodes[cover.sheet], cover)
+  }
+
+  prove every at, node in nodes {
+    with_move(node, moves).offset == node.offset
+      or chain.has(at)
+      or any cover in aim.covers { cover.sheet == at }
+  }
+}
+
+proof fn aim_is_reported(before: [Node], after: [Node], chain: [Size], aim: Aim, moves: [Move]) {
+  require lists_aim(before, chain, aim, moves), is_aimed(before, after, chain, aim)
+  claim reports(before, after, moves)
+}
+
+// What's claimed of the covers is true of the sheets.
+proof fn lowering_carries_over(
+  before: [Node],
+  after: [Node],
+  chain: [Size],
+  aim: Aim,
+  target: Rect,
+) {
+  require is_aimed(before, after, chain, aim), are_covers(before, chain, aim.covers)
+  require every cover in aim.covers { cover.offset <= before[cover.sheet].offset.y }
+  require is_best_lowering(
+    before,
+    chain[0],
+    aim.covers,
+    Stretch { start: target.y, end: target.y + target.height },
+    height_shown(after, chain[0], target),
+  )
+  claim moves_only_holders_and_covers(before, after, chain[0])
+  claim is_least_lowering(before, after, chain[0], target)
+
+  chain_is_ancestry(before, chain, 0)
+  prove every cover in aim.covers { covers_holder(before, cover.sheet, chain[0]) } by {
+    prove encloses(before, chain[cover.level], chain[0])
+  }
 }
 
 proof fn chain_is_ancestry(nodes: [Node], chain: [Size], level: Int) {
@@ -67,6 +151,12 @@ proof fn shares_carry_over(
   }
 }
 
+// Whether each window ends where its node stops showing, with the sheets at these nodes' offsets.
+spec fn has_far_edges(tracks: [Track], nodes: [Node], chain: [Size], axis: Axis) -> Bool {
+  tracks.size == chain.size
+    and every level, at in chain { tracks[level].window.end == far_edge(nodes, at, axis) }
+}
+
 // Whether the tracks show what the nodes do, which is no more than their best.
 spec fn agrees(tracks: [Track], nodes: [Node], chain: [Size], axis: Axis, target: Span) -> Bool {
   whole = Stretch { start: target.start, end: target.end }
@@ -77,7 +167,7 @@ spec fn agrees(tracks: [Track], nodes: [Node], chain: [Size], axis: Axis, target
 }
 
 proof fn tracks_agree(tracks: [Track], nodes: [Node], chain: [Size], axis: Axis, target: Span) {
-  require describes(tracks, nodes, chain, axis)
+  require describes(tracks, nodes, chain, axis), has_far_edges(tracks, nodes, chain, axis)
   claim agrees(tracks, nodes, chain, axis, target)
 
   tracks_agree_from(tracks, nodes, chain, axis, target, 0)
@@ -92,7 +182,8 @@ proof fn tracks_agree_from(
   target: Span,
   level: Int,
 ) {
-  require describes(tracks, nodes, chain, axis), 0 <= level < chain.size
+  require describes(tracks, nodes, chain, axis), has_far_edges(tracks, nodes, chain, axis)
+  require 0 <= level < chain.size
   decreases chain.size - level
 
   spec offsets = offsets_of(nodes, chain, axis)
@@ -121,7 +212,7 @@ proof fn least_carries_over(
   require describes(tracks, before, chain, axis), same_layout(before, after)
   require every level, at in chain { tracks[level].offset == along(before[at].offset, axis) }
   require offsets == offsets_of(after, chain, axis), shown == shown_by(tracks, offsets, target)
-  require moves_least(tracks, offsets, target, shown)
+  require moves_least(tracks, offsets, target, shown), has_far_edges(tracks, after, chain, axis)
 
   spec whole = Stretch { start: target.start, end: target.end }
   claim is_least_along(before, after, chain[0], axis, whole)
@@ -129,7 +220,9 @@ proof fn least_carries_over(
   tracks_agree(tracks, after, chain, axis, target)
   chain_is_ancestry(before, chain, 0)
   prove every other: List<Node> {
-    if same_layout(before, other) and length_shown(other, chain[0], axis, whole) >= shown {
+    if same_layout(before, other)
+        and (axis is :x or are_covered_alike(after, other, chain[0]))
+        and length_shown(other, chain[0], axis, whole) >= shown {
       every at in chain {
         if are_alike_inside(after, other, at, chain[0], axis) {
           distance(before[at], after[at], axis) <= distance(before[at], other[at], axis)
@@ -137,8 +230,9 @@ proof fn least_carries_over(
       }
     }
   } by {
-    tracks_agree(tracks, other, chain, axis, target)
     chain_is_ancestry(after, chain, 0)
+    prove has_far_edges(tracks, other, chain, axis)
+    tracks_agree(tracks, other, chain, axis, target)
     spec others = offsets_of(other, chain, axis)
     prove are_allowed(tracks, others)
     prove every level, at in chain {
@@ -149,4 +243,109 @@ proof fn least_carries_over(
       }
     }
   }
+}
+
+// The tracks, with each window ending where these nodes' sheets make it end.
+spec fn cut_by(tracks: [Track], nodes: [Node], chain: [Size]) -> [Track] {
+  range_list(0, min(tracks.size, chain.size)).map(level => Track {
+    ..tracks[level],
+    window: Span {
+      start: tracks[level].window.start,
+      end: foot_of(nodes, chain[level], nodes.size),
+    },
+  })
+}
+
+proof fn cut_tracks_agree(tracks: [Track], nodes: [Node], chain: [Size], target: Span) {
+  require describes(tracks, nodes, chain, :y)
+
+  spec cut = cut_by(tracks, nodes, chain)
+  claim differ_only_in_ends(tracks, cut) and has_far_edges(cut, nodes, chain, :y)
+  claim agrees(cut, nodes, chain, :y, target)
+
+  tracks_agree(cut, nodes, chain, :y, target)
+}
+
+// No offsets show more than the tracks can with every sheet all the way down.
+proof fn lowest_shows_most(
+  tracks: [Track],
+  nodes: [Node],
+  chain: [Size],
+  lowest: [Cover],
+  target: Span,
+) {
+  require are_under(tracks, nodes, chain, lowest)
+  require every cover in lowest { cover.offset == nodes[cover.sheet].member.range_y.min }
+
+  spec whole = Stretch { start: target.start, end: target.end }
+  claim every other: List<Node> {
+    if same_layout(nodes, other) {
+      length_shown(other, chain[0], :y, whole) <= most_shown(tracks, 0, whole)
+    }
+  } by {
+    cut_tracks_agree(tracks, other, chain, target)
+    prove every cover in lowest { is_cover(other, cover.sheet, chain[cover.level]) }
+    shorter_windows_show_no_more(tracks, cut_by(tracks, other, chain), whole)
+  }
+}
+
+// `tracks` lie under the sheets at their lowest, and `cut` under the sheets as they're to be.
+proof fn least_ends_lower_least(
+  tracks: [Track],
+  cut: [Track],
+  nodes: [Node],
+  chain: [Size],
+  lowest: [Cover],
+  covers: [Cover],
+  target: Span,
+  ends: [Coordinate],
+) {
+  spec whole = Stretch { start: target.start, end: target.end }
+
+  require are_under(tracks, nodes, chain, lowest), are_under(cut, nodes, chain, covers)
+  require every cover in lowest { cover.offset == nodes[cover.sheet].member.range_y.min }
+  require are_least_ends(tracks, whole, ends),
+    every cover in covers { is_clear_of(nodes, cover, ends) }
+
+  claim is_best_lowering(nodes, chain[0], covers, whole, most_shown(cut, 0, whole))
+
+  lowest_shows_most(tracks, nodes, chain, lowest, target)
+  prove every level, end in ends { end <= tracks[level].window.end }
+  prove differ_only_in_ends(tracks, cut)
+  prove most_shown(cut, 0, whole) >= most_shown(tracks, 0, whole)
+  prove every other: List<Node> {
+    if same_layout(nodes, other)
+        and length_shown(other, chain[0], :y, whole) >= most_shown(tracks, 0, whole) {
+      every cover in covers { top_of(other[cover.sheet]) >= ends[cover.level] }
+    }
+  } by {
+    cut_tracks_agree(tracks, other, chain, target)
+    prove every level, end in ends { far_edge(other, chain[level], :y) >= end }
+    prove every cover in covers { is_cover(other, cover.sheet, chain[cover.level]) }
+  }
+}
+
+// Once the sheets have their offsets, the windows that were cut for them end where the nodes do.
+proof fn covers_cut_alike(
+  tracks: [Track],
+  before: [Node],
+  after: [Node],
+  chain: [Size],
+  covers: [Cover],
+) {
+  require lists_covers(before, chain, covers),
+    are_under(tracks, before, chain, covers),
+    same_layout(before, after)
+  require every cover in covers { after[cover.sheet].offset.y == cover.offset }
+  claim has_far_edges(tracks, after, chain, :y)
+
+  prove every at in chain {
+    every sheet in 0..after.size { is_cover(after, sheet, at) == is_cover(before, sheet, at) }
+  }
+}
+
+// A sheet that covers one of a chain's nodes isn't itself one of them.
+proof fn covers_are_apart(nodes: [Node], chain: [Size], covers: [Cover]) {
+  require are_covers(nodes, chain, covers)
+  claim every cover in covers { not chain.has(cover.sheet) }
 }

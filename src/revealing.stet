@@ -24,11 +24,9 @@ pub fn Tree.plan_reveal(self, name: Str, target: Rect) -> Plan fails Problem {
 
   chain = @chain(@position(name))
   aim = @aim(chain, target) else return Plan { moves: [], visibility: :hidden }
-  moves = @moves_to(chain, aim.xs, aim.ys) + @lowerings(aim.covers)
-  spec after = followed(@nodes, moves)
-  proof changes_can_be_followed(@nodes, @positions, chain, aim.xs, aim.ys, moves)
-  proof changes_are_reported(@nodes, after, chain, aim.xs, aim.ys, moves)
-  proof chain_is_ancestry(@nodes, chain, 0)
+  moves = @moves_for(chain, aim)
+  proof moves_can_be_followed(@nodes, @positions, chain, aim, moves)
+  proof aim_is_reported(@nodes, followed(@nodes, moves), chain, aim, moves)
   Plan { moves, visibility: aim.visibility }
 }
 
@@ -49,11 +47,12 @@ pub fn Tree.reveal(edit self, name: Str, target: Rect) -> Plan fails Problem {
   spec before = @nodes
   chain = @chain(@position(name))
   aim = @aim(chain, target) else return Plan { moves: [], visibility: :hidden }
-  moves = @moves_to(chain, aim.xs, aim.ys) + @lowerings(aim.covers)
+  moves = @moves_for(chain, aim)
   @lower(aim.covers)
   @move_to(chain, aim.xs, aim.ys)
-  proof changes_are_reported(before, @nodes, chain, aim.xs, aim.ys, moves)
-  proof chain_is_ancestry(before, chain, 0)
+  proof covers_are_apart(before, chain, aim.covers)
+  prove is_aimed(before, @nodes, chain, aim)
+  proof aim_is_reported(before, @nodes, chain, aim, moves)
   Plan { moves, visibility: aim.visibility }
 }
 
@@ -64,11 +63,17 @@ data Aim { xs: List<Pixels>, ys: List<Pixels>, covers: List<Cover>, visibility: 
 // Returns none if the target is out of reach.
 fn Tree.aim(self, chain: [Size], target: Rect) -> Aim? {
   proved require is_chain(@nodes, chain)
-  claim if result is some(aim) { fits(@nodes, chain, aim.xs, aim.ys) }
+  claim if result is some(aim) {
+    fits(@nodes, chain, aim.xs, aim.ys) and lists_covers(@nodes, chain, aim.covers)
+  }
+
   claim if is_fully_visible(@nodes, chain[0], target) {
-    result is some(aim) and aim.visibility is :whole and every level, at in chain {
-      @nodes[at].offset == Point { x: aim.xs[level], y: aim.ys[level] }
-    }
+    result is some(aim)
+      and aim.visibility is :whole
+      and (every level, at in chain {
+        @nodes[at].offset == Point { x: aim.xs[level], y: aim.ys[level] }
+      })
+      and every cover in aim.covers { @nodes[cover.sheet].offset.y == cover.offset }
   }
 
   claim if result is none {
@@ -79,9 +84,11 @@ fn Tree.aim(self, chain: [Size], target: Rect) -> Aim? {
 
   claim if result is some(aim) {
     every after: List<Node> {
-      if is_moved(@nodes, after, chain, aim.xs, aim.ys) {
+      if is_aimed(@nodes, after, chain, aim) {
         is_seen(after, chain[0], target)
           and is_best_view(after, chain[0], target)
+          and moves_only_holders_and_covers(@nodes, after, chain[0])
+          and is_least_lowering(@nodes, after, chain[0], target)
           and is_least_move(@nodes, after, chain[0], target)
           and aim.visibility is not :hidden
           and (aim.visibility is :whole) == is_fully_visible(after, chain[0], target)
@@ -93,32 +100,77 @@ fn Tree.aim(self, chain: [Size], target: Rect) -> Aim? {
   covers = try @covers_for(chain, span_y)
   (tracks_x, tracks_y) = (@tracks(chain, :x), @tracks_under(chain, covers))
   prove every other: List<Node> {
-    if same_layout(@nodes, other) {
-      agrees(tracks_x, other, chain, :x, span_x) and agrees(tracks_y, other, chain, :y, span_y)
-    }
+    if same_layout(@nodes, other) { agrees(tracks_x, other, chain, :x, span_x) }
   } by {
-    if same_layout(@nodes, other) {
-      // Whatever the offsets, each axis's tracks show just what the members do.
-      tracks_agree(tracks_x, other, chain, :x, span_x)
+    tracks_agree(tracks_x, other, chain, :x, span_x)
+  }
 
-      // The same goes for y.
-      tracks_agree(tracks_y, other, chain, :y, span_y)
+  spec whole_y = Stretch { start: span_y.start, end: span_y.end }
+  prove is_best_lowering(@nodes, chain[0], covers, whole_y, most_shown(tracks_y, 0, whole_y))
+  x = try approach(tracks_x, span_x)
+  y = try approach(tracks_y, span_y)
+  prove every other: List<Node> {
+    if same_layout(@nodes, other) {
+      width_shown(other, chain[0], target) <= x.shown
+        and height_shown(other, chain[0], target) <= y.shown
     }
   }
 
-  x = try approach(tracks_x, span_x)
-  y = try approach(tracks_y, span_y)
-  prove every after: List<Node> {
-    if is_moved(@nodes, after, chain, x.offsets, y.offsets) {
-      is_least_move(@nodes, after, chain[0], target)
-    }
+  prove if is_fully_visible(@nodes, chain[0], target) {
+    (every cover in covers { @nodes[cover.sheet].offset.y == cover.offset })
+      and x.offsets == offsets_of(@nodes, chain, :x)
+      and y.offsets == offsets_of(@nodes, chain, :y)
   } by {
-    least_carries_over(@nodes, after, chain, :x, tracks_x, span_x, x.offsets, x.shown)
-    least_carries_over(@nodes, after, chain, :y, tracks_y, span_y, y.offsets, y.shown)
+    prove y.shown == target.height and x.shown == target.width
+    covers_cut_alike(tracks_y, @nodes, @nodes, chain, covers)
+    tracks_agree(tracks_y, @nodes, chain, :y, span_y)
+    prove tracks_x.map(track => track.offset) == offsets_of(@nodes, chain, :x)
+    prove tracks_y.map(track => track.offset) == offsets_of(@nodes, chain, :y)
   }
 
   is_whole = x.shown == target.width and y.shown == target.height
-  Aim { xs: x.offsets, ys: y.offsets, covers, visibility: if is_whole { :whole } else { :partial } }
+  spec (width, height) = (x.shown, y.shown)
+  aim = Aim {
+    xs: x.offsets,
+    ys: y.offsets,
+    covers,
+    visibility: if is_whole { :whole } else { :partial },
+  }
+
+  prove every after: List<Node> {
+    if is_aimed(@nodes, after, chain, aim) {
+      width_shown(after, chain[0], target) == width
+        and height_shown(after, chain[0], target) == height
+        and is_best_view(after, chain[0], target)
+        and moves_only_holders_and_covers(@nodes, after, chain[0])
+        and is_least_lowering(@nodes, after, chain[0], target)
+        and is_least_move(@nodes, after, chain[0], target)
+    }
+  } by {
+    covers_cut_alike(tracks_y, @nodes, after, chain, aim.covers)
+    tracks_agree(tracks_y, after, chain, :y, span_y)
+    prove offsets_of(after, chain, :x) == aim.xs and offsets_of(after, chain, :y) == aim.ys
+    prove every other: List<Node> {
+      if same_layout(after, other) { same_layout(@nodes, other) }
+    }
+
+    lowering_carries_over(@nodes, after, chain, aim, target)
+    least_carries_over(@nodes, after, chain, :x, tracks_x, span_x, aim.xs, width)
+    least_carries_over(@nodes, after, chain, :y, tracks_y, span_y, aim.ys, height)
+  }
+
+  aim
+}
+
+// Lists what would change if the aim's offsets were set.
+fn Tree.moves_for(self, chain: [Size], aim: Aim) -> List<Move> {
+  proved require fits(@nodes, chain, aim.xs, aim.ys) and lists_covers(@nodes, chain, aim.covers)
+  claim lists_aim(@nodes, chain, aim, result)
+  claim has_holders_first(@nodes, chain[0], result)
+
+  (scrolls, lowerings) = (@moves_to(chain, aim.xs, aim.ys), @lowerings(aim.covers))
+  proof moves_can_be_joined(@nodes, @positions, chain, aim, scrolls, lowerings)
+  scrolls + lowerings
 }
 
 // The terms that the claims use.
@@ -133,12 +185,88 @@ spec fn is_revealed(
   plan: Plan,
 ) -> Bool {
   reports(before, after, plan.moves)
-    and moves_only_around(before, after, innermost)
+    and has_holders_first(before, innermost, plan.moves)
+    and moves_only_holders_and_covers(before, after, innermost)
     and is_best_view(after, innermost, target)
+    and is_least_lowering(before, after, innermost, target)
     and is_least_move(before, after, innermost, target)
     and (plan.visibility is :whole) == is_fully_visible(after, innermost, target)
     and (plan.visibility is :hidden) == not is_seen(after, innermost, target)
     and if plan.visibility is :hidden { plan.moves.is_empty() }
+}
+
+// Whether the holders' moves come first, from the inside out, and then the rest as they were
+// listed.
+spec fn has_holders_first(nodes: [Node], innermost: Int, moves: [Move]) -> Bool {
+  any count in 0..=moves.size { is_split_at(nodes, innermost, moves, count) }
+}
+
+spec fn is_split_at(nodes: [Node], innermost: Int, moves: [Move], count: Int) -> Bool {
+  0 <= count <= moves.size
+    and is_innermost_first(nodes, moves[..count])
+    and is_in_listed_order(nodes, moves[count..])
+    and every index, move in moves {
+      every at, node in nodes {
+        if node.member.name == move.member { encloses(nodes, at, innermost) == (index < count) }
+      }
+    }
+}
+
+// Nothing moves but the target's holders and the sheets that cover them, which only go down.
+spec fn moves_only_holders_and_covers(before: [Node], after: [Node], innermost: Int) -> Bool {
+  before.size == after.size and every at in 0..before.size {
+    (from, to) = (before[at].offset, after[at].offset)
+    to == from
+      or encloses(before, at, innermost)
+      or (covers_holder(before, at, innermost) and to.x == from.x and to.y < from.y)
+  }
+}
+
+// Whether the node at `sheet` covers the one at `innermost` or one of its ancestors.
+spec fn covers_holder(nodes: [Node], sheet: Int, innermost: Int) -> Bool {
+  any at in 0..nodes.size {
+    encloses(nodes, at, innermost) and is_cover(nodes, sheet, at)
+  }
+}
+
+// Whether the moves are just the changes that the aim would make.
+spec fn lists_aim(nodes: [Node], chain: [Size], aim: Aim, moves: [Move]) -> Bool {
+  fits(nodes, chain, aim.xs, aim.ys)
+    and lists_covers(nodes, chain, aim.covers)
+    and (every move in moves {
+      (any level, at in chain {
+        is_change(move, nodes[at], Point { x: aim.xs[level], y: aim.ys[level] })
+      })
+        or any cover in aim.covers {
+          is_change(move, nodes[cover.sheet], lowered(nodes[cover.sheet], cover))
+        }
+    })
+    and (every level, at in chain {
+      to = Point { x: aim.xs[level], y: aim.ys[level] }
+      nodes[at].offset == to or any move in moves { is_change(move, nodes[at], to) }
+    })
+    and every cover in aim.covers {
+      sheet = nodes[cover.sheet]
+      sheet.offset.y == cover.offset
+        or any move in moves { is_change(move, sheet, lowered(sheet, cover)) }
+    }
+}
+
+// Whether the aim's offsets have been set, and nothing else has changed.
+spec fn is_aimed(before: [Node], after: [Node], chain: [Size], aim: Aim) -> Bool {
+  fits(before, chain, aim.xs, aim.ys)
+    and same_layout(before, after)
+    and (every level, at in chain {
+      after[at].offset == Point { x: aim.xs[level], y: aim.ys[level] }
+    })
+    and (every cover in aim.covers {
+      cover.sheet < after.size and after[cover.sheet].offset == lowered(before[cover.sheet], cover)
+    })
+    and every at in 0..after.size {
+      after[at].offset == before[at].offset
+        or chain.has(at)
+        or any cover in aim.covers { cover.sheet == at }
+    }
 }
 
 // Where a stretch of a node's content appears in its parent's, once the node's edges and the sheets
@@ -201,7 +329,21 @@ spec fn is_best_view(nodes: [Node], at: Int, target: Rect) -> Bool {
   }
 }
 
-// From the inside out, each member moves as little as it can.
+// Any other offsets that show as much have each sheet that was lowered at least as low.
+spec fn is_least_lowering(before: [Node], after: [Node], innermost: Int, target: Rect) -> Bool {
+  before.size == after.size and every other: List<Node> {
+    if same_layout(before, other)
+        and height_shown(other, innermost, target) >= height_shown(after, innermost, target) {
+      every at, node in after {
+        if node.offset.y < before[at].offset.y and not encloses(before, at, innermost) {
+          other[at].offset.y <= node.offset.y
+        }
+      }
+    }
+  }
+}
+
+// From the inside out, each holder moves as little as it can.
 spec fn is_least_move(before: [Node], after: [Node], innermost: Int, target: Rect) -> Bool {
   is_least_along(before, after, innermost, :x, Stretch {
     start: target.x,
@@ -213,8 +355,8 @@ spec fn is_least_move(before: [Node], after: [Node], innermost: Int, target: Rec
     })
 }
 
-// Any other offsets that show as much, and that move the members inside a node alike, move that
-// node at least as far.
+// Any other offsets that show as much, and that move the covering sheets and the members inside a
+// node alike, move that node at least as far.
 spec fn is_least_along(
   before: [Node],
   after: [Node],
@@ -224,6 +366,7 @@ spec fn is_least_along(
 ) -> Bool {
   before.size == after.size and every other: List<Node> {
     if same_layout(before, other)
+        and (axis is :x or are_covered_alike(after, other, innermost))
         and length_shown(other, innermost, axis, target)
           >= length_shown(after, innermost, axis, target) {
       every at, node in before {
@@ -232,6 +375,13 @@ spec fn is_least_along(
         }
       }
     }
+  }
+}
+
+// Whether each sheet that covers a holder is at the same height in both.
+spec fn are_covered_alike(a: [Node], b: [Node], innermost: Int) -> Bool {
+  a.size == b.size and every sheet in 0..a.size {
+    if covers_holder(a, sheet, innermost) { a[sheet].offset.y == b[sheet].offset.y }
   }
 }
 

@@ -62,6 +62,7 @@ spec fn is_scrolled(
 ) -> Bool {
   adds_up(movement, outcome)
     and reports(before, after, outcome.moves)
+    and is_innermost_first(before, outcome.moves)
     and moves_only_around(before, after, innermost)
     and takes_shares(before, after, innermost, :x, movement.x, outcome.leftover.x)
     and takes_shares(before, after, innermost, :y, movement.y, outcome.leftover.y)

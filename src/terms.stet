@@ -206,7 +206,6 @@ spec fn is_innermost_first(nodes: [Node], moves: [Move]) -> Bool {
 // Whether only offsets changed, each move is a real change, and each change is among the moves.
 spec fn reports(before: [Node], after: [Node], moves: [Move]) -> Bool {
   same_layout(before, after)
-    and is_innermost_first(before, moves)
     and (every move in moves {
       any at in 0..before.size { is_change(move, before[at], after[at].offset) }
     })

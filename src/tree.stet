@@ -4,11 +4,11 @@ part scrolling, gestures, revealing, covering, terms, lemmas
 
 must only panic explicitly
 
-import ./geometry { Axis, Movement, Pixels, Point, Range, Rect, Span }
+import ./geometry { Axis, Coordinate, Movement, Pixels, Point, Range, Rect, Span }
 import ./member { Member, spans }
 import ./approach {
-  Stretch, approach, are_allowed, least_ends, most_shown, moves_least, no_offsets_show_more, seen,
-  shown_by,
+  Stretch, approach, are_allowed, are_least_ends, differ_only_in_ends, least_ends,
+  shorter_windows_show_no_more, most_shown, moves_least, no_offsets_show_more, seen, shown_by,
 }
 import ./share { Shares, is_part_of, is_shared, share }
 import ./track { Track }
