@@ -35,7 +35,6 @@ pub fn approach(tracks: [Track], target: Span) -> Approach? {
   var offsets = List<Pixels>(), part = reachable
   spec is_settled = shown_by(tracks, current, target) >= best
   for level, track in tracks {
-    invariant every at in 0..level { tracks[at].range.min <= offsets[at] <= tracks[at].range.max }
     invariant part.start == max(seen(tracks, offsets, target).start, reach_of(tracks, level).start)
     invariant part.end == min(seen(tracks, offsets, target).end, reach_of(tracks, level).end)
     invariant part.is_bounded() and part.end - part.start >= shown
@@ -44,7 +43,6 @@ pub fn approach(tracks: [Track], target: Span) -> Approach? {
     // No track so far has moved farther than it had to.
     invariant moves_least(tracks, offsets, target, best)
 
-    proof no_offsets_show_more(tracks, current, target, level + 1)
     opening = openings[level]
     offset = nearest_offset(track, part, opening, shown)
 
@@ -55,6 +53,7 @@ pub fn approach(tracks: [Track], target: Span) -> Approach? {
           <= most_shown(tracks, level + 1, seen(tracks, other[..level + 1], target))
       }
     } by {
+      // The outer tracks can show no more than is left once it has passed through this one.
       no_offsets_show_more(tracks, other, target, level + 1)
     }
 

@@ -33,6 +33,8 @@ fn Tree.covers_for(self, chain: [Size], target: Span) -> List<Cover>? {
 
   var covers = @lowest_covers(chain)
   spec lowest = covers
+
+  // No offsets show more than the holders can with every sheet all the way down.
   prove every tracks: List<Track> {
     if are_under(tracks, @nodes, chain, lowest) {
       every other: List<Node> {
@@ -49,23 +51,12 @@ fn Tree.covers_for(self, chain: [Size], target: Span) -> List<Cover>? {
 
   tracks = @tracks_under(chain, covers)
   ends = try least_ends(tracks, target)
-  prove every level, end in ends { end <= tracks[level].window.end }
-  for count, edit cover in covers {
-    invariant covers.size == lowest.size and every at, each in covers {
-      each.sheet == lowest[at].sheet
-        and each.level == lowest[at].level
-        and if at < count {
-          is_clear_of(@nodes, each, ends)
-        } else {
-          each.offset == lowest[at].offset
-        }
-    }
-
+  for edit cover in covers {
     sheet = @nodes[cover.sheet]
     cover.offset = min(sheet.offset.y, sheet.member.frame.y - ends[cover.level])
   }
 
-  prove lists_covers(@nodes, chain, covers)
+  // The sheets now leave room for just as much, and wouldn't if any that moved were higher.
   prove every cut: List<Track> {
     if are_under(cut, @nodes, chain, covers) {
       is_best_lowering(@nodes, chain[0], covers, whole, most_shown(cut, 0, whole))
@@ -102,9 +93,10 @@ fn Tree.lowest_covers(self, chain: [Size]) -> List<Cover> {
     node = @nodes[at]
     sheets = if node.parent is some(parent) { @nodes[parent].sheets[..] } else { @root_sheets[..] }
     prove are_sheets(@nodes, sheets, node.parent)
+
+    // Each level has a parent of its own, so no sheet is found twice.
     prove every inner in 0..level { @nodes[chain[inner]].parent != node.parent }
     for count, sheet in reverse sheets {
-      invariant are_covers(@nodes, chain, covers) and covers.all_distinct(cover => cover.sheet)
       invariant every cover in covers {
         cover.offset == @nodes[cover.sheet].member.range_y.min
           and (cover.level < level
@@ -146,7 +138,6 @@ fn Tree.tracks_under(self, chain: [Size], covers: [Cover]) -> List<Track> {
   var tracks = @tracks(chain, :y)
   for count, cover in covers {
     invariant are_under(tracks, @nodes, chain, covers[..count])
-    invariant every level, at in chain { tracks[level].offset == @nodes[at].offset.y }
 
     top = @nodes[cover.sheet].member.frame.y - cover.offset
     edit track = tracks[cover.level]

@@ -34,7 +34,6 @@ proof fn moves_can_be_joined(
 
   covers_are_apart(nodes, chain, aim.covers)
   chain_is_ancestry(nodes, chain, 0)
-  prove moves[..scrolls.size] == scrolls and moves[scrolls.size..] == lowerings
   prove is_split_at(nodes, chain[0], moves, scrolls.size)
 }
 
@@ -67,10 +66,6 @@ proof fn moves_can_be_followed(
 
   prove every level, at in chain {
     with_move(nodes[at], moves).offset == Point { x: aim.xs[level], y: aim.ys[level] }
-  }
-
-  prove every cover in aim.covers {
-    with_move(nodes[cover.sheet], moves).offset == lowered(nodes[cover.sheet], cover)
   }
 
   prove every at, node in nodes {
@@ -106,9 +101,6 @@ proof fn lowering_carries_over(
   claim is_least_lowering(before, after, chain[0], target)
 
   chain_is_ancestry(before, chain, 0)
-  prove every cover in aim.covers { covers_holder(before, cover.sheet, chain[0]) } by {
-    prove encloses(before, chain[cover.level], chain[0])
-  }
 }
 
 proof fn chain_is_ancestry(nodes: [Node], chain: [Size], level: Int) {
@@ -310,7 +302,6 @@ proof fn least_ends_lower_least(
   claim is_best_lowering(nodes, chain[0], covers, whole, most_shown(cut, 0, whole))
 
   lowest_shows_most(tracks, nodes, chain, lowest, target)
-  prove every level, end in ends { end <= tracks[level].window.end }
   prove differ_only_in_ends(tracks, cut)
   prove most_shown(cut, 0, whole) >= most_shown(tracks, 0, whole)
   prove every other: List<Node> {
@@ -321,7 +312,6 @@ proof fn least_ends_lower_least(
   } by {
     cut_tracks_agree(tracks, other, chain, target)
     prove every level, end in ends { far_edge(other, chain[level], :y) >= end }
-    prove every cover in covers { is_cover(other, cover.sheet, chain[cover.level]) }
   }
 }
 
@@ -338,10 +328,6 @@ proof fn covers_cut_alike(
     same_layout(before, after)
   require every cover in covers { after[cover.sheet].offset.y == cover.offset }
   claim has_far_edges(tracks, after, chain, :y)
-
-  prove every at in chain {
-    every sheet in 0..after.size { is_cover(after, sheet, at) == is_cover(before, sheet, at) }
-  }
 }
 
 // A sheet that covers one of a chain's nodes isn't itself one of them.

@@ -50,8 +50,6 @@ pub fn Tree.reveal(edit self, name: Str, target: Rect) -> Plan fails Problem {
   moves = @moves_for(chain, aim)
   @lower(aim.covers)
   @move_to(chain, aim.xs, aim.ys)
-  proof covers_are_apart(before, chain, aim.covers)
-  prove is_aimed(before, @nodes, chain, aim)
   proof aim_is_reported(before, @nodes, chain, aim, moves)
   Plan { moves, visibility: aim.visibility }
 }
@@ -116,12 +114,12 @@ fn Tree.aim(self, chain: [Size], target: Rect) -> Aim? {
     }
   }
 
+  // What's fully visible is shown as well by the present offsets as by any, so they're kept.
   prove if is_fully_visible(@nodes, chain[0], target) {
     (every cover in covers { @nodes[cover.sheet].offset.y == cover.offset })
       and x.offsets == offsets_of(@nodes, chain, :x)
       and y.offsets == offsets_of(@nodes, chain, :y)
   } by {
-    prove y.shown == target.height and x.shown == target.width
     covers_cut_alike(tracks_y, @nodes, @nodes, chain, covers)
     tracks_agree(tracks_y, @nodes, chain, :y, span_y)
     prove tracks_x.map(track => track.offset) == offsets_of(@nodes, chain, :x)
@@ -137,6 +135,7 @@ fn Tree.aim(self, chain: [Size], target: Rect) -> Aim? {
     visibility: if is_whole { :whole } else { :partial },
   }
 
+  // What's claimed of the tracks and the covers is true of the members, once they have moved.
   prove every after: List<Node> {
     if is_aimed(@nodes, after, chain, aim) {
       width_shown(after, chain[0], target) == width
@@ -150,9 +149,6 @@ fn Tree.aim(self, chain: [Size], target: Rect) -> Aim? {
     covers_cut_alike(tracks_y, @nodes, after, chain, aim.covers)
     tracks_agree(tracks_y, after, chain, :y, span_y)
     prove offsets_of(after, chain, :x) == aim.xs and offsets_of(after, chain, :y) == aim.ys
-    prove every other: List<Node> {
-      if same_layout(after, other) { same_layout(@nodes, other) }
-    }
 
     lowering_carries_over(@nodes, after, chain, aim, target)
     least_carries_over(@nodes, after, chain, :x, tracks_x, span_x, aim.xs, width)

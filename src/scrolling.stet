@@ -24,6 +24,8 @@ fn Tree.scroll_from(edit self, innermost: Size, movement: Movement) -> Outcome {
   spec before = @nodes
   chain = @chain(innermost)
   (tracks_x, tracks_y) = (@tracks(chain, :x), @tracks(chain, :y))
+
+  // On each axis, the tracks' offsets add up to the members'.
   prove tracks_x.sum(track => track.offset) == chain.sum(at => before[at].offset.x)
   prove tracks_y.sum(track => track.offset) == chain.sum(at => before[at].offset.y)
 
