@@ -62,8 +62,29 @@ such as 1/64 of a pixel, and use it everywhere. A positive movement makes offset
 Each movement returns an `Outcome`, with `moves` (each changed member, its old offset and its new
 one), `consumed` and `leftover`. An unknown name fails with a `Problem`.
 
-A movement or a reveal takes time in proportion to the depth, about 0.2 µs for four levels. Finding
-what's under a point also looks at the siblings on the way down.
+A movement or a reveal takes time in proportion to the depth, about 0.2 µs for four levels. A reveal
+also looks at the sheets that are listed after each holder under the same parent, and sorts those
+that cover one. It looks at no other siblings. Finding what's under a point looks at the siblings on
+the way down.
+
+## Revealing under a sheet
+A sheet *covers* a member when all of these are true:
+- They have the same parent, or neither has one, and the sheet is listed later.
+- The sheet spans the member's whole width, at every offset that either can have.
+- The sheet's bottom edge is at or below the member's.
+
+In a covered member, and in all that it holds, nothing is visible from the sheet's present top edge
+down. A rectangle's *holders* are the named member and those around it. Any of them may be covered,
+by one sheet or several. A reveal chooses its offsets in this order:
+1. It shows as much of the rectangle as any offsets would, counting those of the covering sheets.
+2. It lowers each of those sheets as little as it can, so not at all if scrolling shows as much.
+3. It moves the holders from the inside out, each as little as it can.
+
+The holders' moves are listed first, and then the lowered sheets', in the order of the description.
+
+**Anything else that's drawn over the rectangle is left out of account:** a narrower sheet, one that
+stops short of the member's foot, a pane, or the named member's own children. So `:whole` can be said
+of a row behind one of those. Add a margin to the rectangle to keep it clear.
 
 ## What's proved
 These hold for every tree and every input.
@@ -86,17 +107,19 @@ These hold for every tree and every input.
   stale time can split a burst, and a clock that's set back can join two.
 
 **Revealing,** by `reveal` or by following the moves of `plan_reveal`, which are the same:
-- Revealing something that's already fully visible moves nothing.
+- Revealing something that's already fully visible moves nothing, not even a sheet.
 - No other offsets would show more of the rectangle, and `:whole`, `:partial` or `:hidden` is true of
-  it.
-- Only the members that hold the rectangle move, and none does if it's `:hidden`.
-- Each moves as little as it can, given where those inside it have moved to. Their total may not be
-  the least.
+  it. So what's called whole is neither cut off nor behind a sheet that covers it.
+- Only its holders and the sheets that cover them move, and nothing does if it's `:hidden`.
+- A covering sheet is never raised or moved sideways. If it's lowered, no offsets that show as much
+  would have it higher.
+- Each holder moves as little as it can, given where the sheets and the holders inside it have moved
+  to. Their total may not be the least.
 
-Here "visible" only means not cut off by the named member or those around it. So `:whole` can be said
-of a row that lies behind a sheet, of one that a member with no parent holds beyond the screen's edge,
-and of a caret with no width on the very edge of a frame. Add a margin to the rectangle to keep it
-clear of a sheet or an edge, and put whatever overhangs the screen in a pane of the screen's size.
+Here "visible" only means not cut off by a holder, and not behind a sheet that covers one. So `:whole`
+can also be said of a row that a member with no parent holds beyond the screen's edge, and of a caret
+with no width or height on the very edge of a frame or on a covering sheet's top edge. Give a caret a
+size to have it seen, and put whatever overhangs the screen in a pane of the screen's size.
 
 **The tree:**
 - `Tree.new` and `update` accept just the lists with no repeated name and each parent before its
@@ -106,7 +129,8 @@ clear of a sheet or an edge, and put whatever overhangs the screen in a pane of 
 - `set_offset` accepts just the offsets that are in a known member's range. It changes that offset and
   no other, and `offset` reads it back.
 - A movement, a reveal or an update reports every offset that it changes, and no others. A movement or
-  a reveal lists each member once, innermost first.
+  a reveal lists each member once, innermost first, except that lowered sheets come last, in the
+  order of the description.
 - A call that's refused changes nothing, and no index or sum in the package can fail.
 
 The proofs start from a `Member`'s fields and end at the offsets. They take it that you draw as
@@ -121,8 +145,9 @@ The proofs start from a `Member`'s fields and end at the offsets. They take it t
   lists each move once, in the order of the description.
 
 The model works a pixel at a time, on small random trees. It's also a second opinion on the proved
-rules, with carets among its rectangles, and with updates in the middle of a burst and two touches.
-The times under "Calls" were measured by hand.
+rules, with carets among its rectangles, with sheets that cover a member or miss by a pixel, and with
+updates in the middle of a burst and two touches. The times under "Calls" were measured by hand, and
+a test makes a reveal in each of 100,000 siblings.
 
 ## What's checked at run time
 The limits on `Point`, `Rect` and `Range`, and on the lengths that you give a `Member`, are checked
