@@ -4,15 +4,21 @@
 None.
 
 ## Rules that must always hold
-1. No pixel is lost or invented: what's consumed and what's left over add up to the movement.
-2. Nothing scrolls outside its range, against the movement, or out of its turn.
-3. Scrolling never sticks: movement is left over only when every member involved is at its end.
+1. No pixel is lost or invented: what's consumed and what's left over add up to the movement or the
+   throw. The moves come to what's consumed, plus any settling.
+2. Nothing scrolls outside its range, or against the movement or the throw. Nothing takes a share of
+   either out of its turn.
+3. Scrolling never sticks: movement is left over only when every member involved is at its end. The
+   same goes for a throw, unless a paged member took some of it.
 4. A burst of wheel events, or a touch, stays where it began, whatever slides under the pointer.
 5. Revealing something that's already fully visible moves nothing, and that includes the sheets.
-6. A reveal shows as much of the rectangle as any offsets would, and lowers no sheet farther than
-   that needs.
+6. A reveal shows as much of the rectangle as any offsets would, stops or not. It lowers no sheet
+   farther than that needs, or if the sheet has stops, than the highest stop that's low enough.
 7. What's called whole is neither cut off nor behind a sheet that covers it.
 8. Every offset that changes is reported, and a call that's refused changes nothing.
+9. After letting go, every involved member that has stops is on one, and letting go again with no
+   throw moves nothing.
+10. A member that was on a stop, and still has stops on that axis, is on one after an update.
 
 ## Other rules
 - The two axes are shared separately. A diagonal movement isn't locked to one of them.
@@ -40,4 +46,11 @@ None.
 - A reveal that could show none of its rectangle moves nothing, on either axis.
 - A header's pinned bar isn't part of its content. Revealing the header's own top rows can expand it,
   or give `:hidden`, so reveal an item in the bar through the header's parent, if it has one.
-- Nothing bounces, snaps or coasts by itself. The caller does that, with what's left over.
+- Nothing bounces or coasts by itself, and a gesture settles only when the caller lets go of it.
+- Letting go of a wheel takes no time. It settles the latest burst however long ago its last event
+  was, so a caller can let go from a timer. After `end_burst` there's no burst, and nothing settles.
+- Letting go of a touch doesn't use up its grip, and takes no account of other fingers. A member that
+  two touches share settles when the caller lets go of either.
+- Stops have to rise as they're listed. Several beyond the same end of the range are allowed.
+- An end of the range that isn't listed has no place in the list. So after an update, a member that
+  was there goes to the stop nearest its old offset, which may not be the new end.
