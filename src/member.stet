@@ -5,7 +5,7 @@
 
 must only panic explicitly
 
-import ./geometry { Length, Point, Range, Rect }
+import ./geometry { Length, Pixels, Point, Range, Rect }
 
 // Decides which part of the content can be seen.
 // - A pane shows what's in its frame.
@@ -28,6 +28,10 @@ pub data Member {
   // Its turn for movement that makes offsets grow, and for movement that makes them shrink.
   forward: Turn = :after,
   backward: Turn = :after,
+  // The offsets where it rests, in strictly rising order. If it lists any on an axis, both ends of
+  // its range are stops too. One that's beyond the range counts as the nearer end.
+  stops_x: List<Pixels> = [],
+  stops_y: List<Pixels> = [],
 }
 
 // A pane whose content has the given size. It takes what its children leave.
@@ -84,6 +88,24 @@ internal fn Member.nearest_allowed(self, offset: Point) -> Point {
   Point { x: @range_x.nearest(offset.x), y: @range_y.nearest(offset.y) }
 }
 
+internal fn Member.has_rising_stops(self) -> Bool {
+  claim result == (is_rising(@stops_x) and is_rising(@stops_y))
+
+  rises(@stops_x) and rises(@stops_y)
+}
+
+fn rises(stops: [Pixels]) -> Bool {
+  claim result == is_rising(stops)
+
+  for at in 1..stops.size {
+    invariant is_rising(stops.first_items(at))
+
+    if stops[at - 1] >= stops[at] { return false }
+  }
+
+  true
+}
+
 // Whether the member lies under a point in its parent's content. The right and bottom edges are
 // left out, so that members that meet don't share a pixel.
 internal fn Member.lies_under(self, offset: Point, x: Int, y: Int) -> Bool {
@@ -108,6 +130,12 @@ internal fn Member.can_cover(self, member: Member) -> Bool {
 }
 
 // The terms that the claims use.
+
+internal spec fn is_rising(stops: [Pixels]) -> Bool {
+  every later in 0..stops.size {
+    every earlier in 0..later { stops[earlier] < stops[later] }
+  }
+}
 
 // Whether a sheet spans a member's whole width, at every offset that either can have, and reaches
 // down at least as far.

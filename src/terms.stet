@@ -75,10 +75,13 @@ spec fn are_sheets(nodes: [Node], sheets: [Size], parent: Int?) -> Bool {
     }
 }
 
-// Whether no name is repeated, and each parent is listed before its children.
+// Whether no name is repeated, each list of stops rises, and each parent is listed before its
+// children.
 spec fn is_tree(members: [Member]) -> Bool {
   every at, member in members {
     (every earlier in 0..at { members[earlier].name != member.name })
+      and is_rising(member.stops_x)
+      and is_rising(member.stops_y)
       and if member.parent is some(name) {
         any earlier in 0..at { members[earlier].name == name }
       }

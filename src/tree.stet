@@ -5,7 +5,7 @@ part scrolling, gestures, revealing, covering, terms, lemmas
 must only panic explicitly
 
 import ./geometry { Axis, Coordinate, Movement, Pixels, Point, Range, Rect, Span }
-import ./member { Member, spans }
+import ./member { Member, is_rising, spans }
 import ./approach {
   Stretch, approach, are_allowed, are_least_ends, differ_only_in_ends, least_ends,
   shorter_windows_show_no_more, most_shown, moves_least, no_offsets_show_more, seen, shown_by,
@@ -17,6 +17,7 @@ import ./track { Track }
 pub type Problem =
   | duplicate_name(Text)
   | parent_not_listed(Text)
+  | stops_not_rising(Text)
   | unknown_member(Text)
   | out_of_range(Text)
 
@@ -25,6 +26,7 @@ Problem is Shown {
     match self {
       :duplicate_name(name) => "two members are named {name}"
       :parent_not_listed(name) => "the parent of {name} isn't listed before it"
+      :stops_not_rising(name) => "the stops of {name} don't rise strictly"
       :unknown_member(name) => "no member is named {name}"
       :out_of_range(name) => "the offset is outside the range of {name}"
     }
@@ -55,6 +57,9 @@ pub type Tree {
   claim has_named_parents(@nodes)
   claim has_all_children(@nodes, @roots)
   claim has_all_sheets(@nodes, @root_sheets)
+  claim every node in @nodes {
+    is_rising(node.member.stops_x) and is_rising(node.member.stops_y)
+  }
 
 // List each parent before its children. Where siblings overlap, the later one is on top. Every
 // offset starts at zero, or as near as its range allows.
@@ -76,6 +81,7 @@ pub fn Tree.new(members: [Member]) -> Tree fails Problem {
 
     if positions.has(member.name) { fail Problem.duplicate_name(member.name) }
     parent = find_parent(member, positions)
+    if not member.has_rising_stops() { fail Problem.stops_not_rising(member.name) }
     position = nodes.size
     if parent is some(at) { nodes[at].children.push(position) } else { roots.push(position) }
     if member.kind is :sheet {

@@ -40,6 +40,7 @@ test "an unknown name is refused" {
 test "a problem's message names the member" {
   expect "{Problem.duplicate_name("a")}" == "two members are named a"
   expect "{Problem.parent_not_listed("a")}" == "the parent of a isn't listed before it"
+  expect "{Problem.stops_not_rising("a")}" == "the stops of a don't rise strictly"
   expect "{Problem.unknown_member("a")}" == "no member is named a"
   expect "{Problem.out_of_range("a")}" == "the offset is outside the range of a"
 }
