@@ -5,7 +5,8 @@
 
 must only panic explicitly
 
-import ./geometry { Length, Pixels, Point, Range, Rect }
+import ./geometry { Axis, Length, Pixels, Point, Range, Rect }
+import ./stops { Stops }
 
 // Decides which part of the content can be seen.
 // - A pane shows what's in its frame.
@@ -86,6 +87,13 @@ internal fn Member.allows(self, offset: Point) -> Bool {
 
 internal fn Member.nearest_allowed(self, offset: Point) -> Point {
   Point { x: @range_x.nearest(offset.x), y: @range_y.nearest(offset.y) }
+}
+
+internal fn Member.stops(self, axis: Axis) -> Stops {
+  match axis {
+    :x => Stops { listed: @stops_x, range: @range_x }
+    :y => Stops { listed: @stops_y, range: @range_y }
+  }
 }
 
 internal fn Member.has_rising_stops(self) -> Bool {

@@ -101,7 +101,8 @@ fn find_parent(member: Member, positions: Map<Text, Size>) -> Size? {
 }
 
 // Replaces the description after a change of layout. A member that keeps its name keeps its offset,
-// or the nearest that its new range allows. Returns the offsets that had to change.
+// or the nearest that its new range allows. But one that was on a stop goes to the stop at the same
+// place in its new list, or failing that to the nearest. Returns the offsets that changed.
 pub fn Tree.update(edit self, members: [Member]) -> List<Move> fails Problem {
   claim succeeds == is_tree(members)
   claim if fails {
@@ -117,8 +118,13 @@ pub fn Tree.update(edit self, members: [Member]) -> List<Move> fails Problem {
     invariant are_carried_over(self, updated.nodes[..count], moves)
 
     at = @positions.get(node.member.name) else continue
+    earlier = @nodes[at].member
     from = @nodes[at].offset
-    to = node.member.nearest_allowed(from)
+    to = Point {
+      x: node.member.stops(:x).carry_over(earlier.stops(:x), from.x),
+      y: node.member.stops(:y).carry_over(earlier.stops(:y), from.y),
+    }
+
     node.offset = to
     if to != from { moves.push(Move { member: node.member.name, from, to }) }
   }

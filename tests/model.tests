@@ -1,5 +1,7 @@
 // Compares the package with a slow model that works one pixel at a time, on small random trees.
-import handoff { Kind, Member, Move, Movement, Outcome, Point, Range, Rect, Tree, Turn, Wheel }
+import handoff {
+  Kind, Member, Move, Movement, Outcome, Pixels, Point, Range, Rect, Tree, Turn, Wheel,
+}
 import random
 
 // Positions are [x, y], and an axis is an index into one.
@@ -23,6 +25,28 @@ fn random_rect(edit rng: random.Rng, longest: Int) -> Rect {
 fn random_range(edit rng: random.Rng) -> Range {
   low = between(edit rng, -2, 1)
   Range { min: low, max: low + between(edit rng, 0, 4) }
+}
+
+// Half of the lists are empty, and the rest may reach beyond any range.
+fn random_stops(edit rng: random.Rng) -> List<Pixels> {
+  var stops = List<Pixels>()
+  if rng.below(2) == 0 { return stops }
+  for stop in -3..=9 {
+    if rng.below(4) == 0 { stops.push(stop) }
+  }
+
+  stops
+}
+
+// Gives stops to some of the members. Their ranges grow, to leave room between the stops.
+fn with_stops(edit rng: random.Rng, take members: List<Member>) -> List<Member> {
+  for edit member in members {
+    (member.stops_x, member.stops_y) = (random_stops(edit rng), random_stops(edit rng))
+    member.range_x.max += rng.below(3)
+    member.range_y.max += rng.below(3)
+  }
+
+  members
 }
 
 // One side in four has no length, as a caret's width hasn't.
@@ -85,6 +109,11 @@ fn random_model(edit rng: random.Rng, size: Int) -> Model {
   model
 }
 
+fn Model.add_stops(edit self, edit rng: random.Rng) {
+  @members = with_stops(edit rng, @members)
+  for member in @members { @offsets[member.name] = random_offset(edit rng, member) }
+}
+
 fn random_offset(edit rng: random.Rng, member: Member) -> Pair {
   [
     between(edit rng, member.range_x.min, member.range_x.max),
@@ -127,6 +156,25 @@ fn random_model_with_sheets(edit rng: random.Rng) -> Model {
 fn point(pair: Pair) -> Point { Point { x: pair[0], y: pair[1] } }
 
 fn range(member: Member, axis: Int) -> Range { [member.range_x, member.range_y][axis] }
+
+fn listed(member: Member, axis: Int) -> [Pixels] {
+  if axis == 0 { member.stops_x } else { member.stops_y }
+}
+
+// Walks an offset into a member's range.
+fn counted_as(member: Member, axis: Int, offset: Int) -> Int {
+  var within = offset
+  while within < range(member, axis).min { within += 1 }
+  while within > range(member, axis).max { within -= 1 }
+  within
+}
+
+// Returns all of a member's stops, lowest first. Some may be repeated.
+fn stops(member: Member, axis: Int) -> List<Int> {
+  if listed(member, axis).is_empty() { return [] }
+  ends: List<Int> = [range(member, axis).min, range(member, axis).max]
+  (ends + listed(member, axis).map(stop => counted_as(member, axis, stop))).sorted()
+}
 
 fn pixels(rect: Rect, axis: Int) -> (Int, Int) {
   if axis == 0 { (rect.x, rect.x + rect.width) } else { (rect.y, rect.y + rect.height) }
@@ -174,14 +222,27 @@ fn Model.scroll(edit self, name: Str?, movement: Pair) -> Pair {
   left
 }
 
-// Walks each offset into its new range, and returns the changes to members that were there before.
+// Returns the stop that a member goes to in a new layout, if it was on one and still has any.
+fn Model.next_stop(self, member: Member, axis: Int) -> Int? {
+  earlier = try @members.first_where(each => each.name == member.name)
+  from = @offsets[member.name][axis]
+  if not stops(earlier, axis).has(from) { return none }
+
+  place = listed(earlier, axis).find_where(stop => counted_as(earlier, axis, stop) == from)
+  if place is some(at) and at < listed(member, axis).size {
+    return counted_as(member, axis, listed(member, axis)[at])
+  }
+
+  try stops(member, axis).min_by(stop => ((stop - from).abs(), stop))
+}
+
+// Carries each offset over, and returns the changes to members that were there before.
 fn Model.update(edit self, members: [Member]) -> List<Move> {
   var offsets = Map<Text, Pair>(), moves = List<Move>()
   for member in members {
     var to: Pair = @offsets.get(member.name) else [0, 0]
     for axis in 0..2 {
-      while to[axis] < range(member, axis).min { to[axis] += 1 }
-      while to[axis] > range(member, axis).max { to[axis] -= 1 }
+      to[axis] = @next_stop(member, axis) else counted_as(member, axis, to[axis])
     }
 
     offsets[member.name] = to
@@ -466,6 +527,18 @@ test "a reveal lowers each sheet as little as the model does" (seed: u64) {
     expect tree.reveal(name, target).moves == model.reveal(name, target)
     expect model.matches(tree)
     return
+  }
+}
+
+test "an update keeps members on their stops as the model does" (seed: u64) {
+  var rng = random.new(seed)
+  var model = random_model(edit rng, 5)
+  model.add_stops(edit rng)
+  var tree = model.tree()
+  for _ in 0..4 {
+    members = with_stops(edit rng, random_layout(edit rng))
+    expect tree.update(members) == model.update(members)
+    expect model.matches(tree)
   }
 }
 
