@@ -24,6 +24,8 @@ pub type Grip = tree.Grip
 pub type Wheel = wheel.Wheel
 pub type Move = tree.Move
 pub type Outcome = tree.Outcome
+pub type Landing = tree.Landing
+pub type Settling = tree.Settling
 pub type Plan = tree.Plan
 pub type Visibility = tree.Visibility
 pub type Problem = tree.Problem

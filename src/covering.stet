@@ -51,6 +51,7 @@ fn Tree.covers_for(self, chain: [Size], target: Span) -> List<Cover>? {
 
   tracks = @tracks_under(chain, covers)
   ends = try least_ends(tracks, target)
+  spec uncut = tracks
   for edit cover in covers {
     sheet = @nodes[cover.sheet]
     cover.offset = min(sheet.offset.y, sheet.member.frame.y - ends[cover.level])
@@ -62,7 +63,7 @@ fn Tree.covers_for(self, chain: [Size], target: Span) -> List<Cover>? {
       is_best_lowering(@nodes, chain[0], covers, whole, most_shown(cut, 0, whole))
     }
   } by {
-    least_ends_lower_least(tracks, cut, @nodes, chain, lowest, covers, target, ends)
+    least_ends_lower_least(uncut, cut, @nodes, chain, lowest, covers, target, ends)
   }
 
   covers
@@ -131,6 +132,7 @@ fn Tree.lowest_covers(self, chain: [Size]) -> List<Cover> {
 
 // Returns a chain's vertical tracks, with each window cut short where a sheet begins.
 fn Tree.tracks_under(self, chain: [Size], covers: [Cover]) -> List<Track> {
+  from self
   proved require are_covers(@nodes, chain, covers)
   claim are_under(result, @nodes, chain, covers)
   claim every level, at in chain { result[level].offset == @nodes[at].offset.y }

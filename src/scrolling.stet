@@ -29,6 +29,7 @@ fn Tree.scroll_from(edit self, innermost: Size, movement: Movement) -> Outcome {
   prove tracks_x.sum(track => track.offset) == chain.sum(at => before[at].offset.x)
   prove tracks_y.sum(track => track.offset) == chain.sum(at => before[at].offset.y)
 
+  spec (before_x, before_y) = (tracks_x, tracks_y)
   x = share(tracks_x, movement.x)
   y = share(tracks_y, movement.y)
   moves = @moves_to(chain, x.offsets, y.offsets)
@@ -47,8 +48,8 @@ fn Tree.scroll_from(edit self, innermost: Size, movement: Movement) -> Outcome {
     chain_is_ancestry(before, chain, 0)
   }
 
-  proof shares_carry_over(before, @nodes, chain, :x, tracks_x, movement.x, x)
-  proof shares_carry_over(before, @nodes, chain, :y, tracks_y, movement.y, y)
+  proof shares_carry_over(before, @nodes, chain, :x, before_x, movement.x, x)
+  proof shares_carry_over(before, @nodes, chain, :y, before_y, movement.y, y)
   outcome
 }
 

@@ -5,6 +5,7 @@ must only panic explicitly
 
 import ./geometry { Axis, Pixels, Point, Range, Span }
 import ./member { Member, Turn }
+import ./stops { Stops }
 
 // What's at position p in the content appears at `origin + p - offset` in the parent's content.
 pub data Track {
@@ -18,6 +19,7 @@ pub data Track {
   // Nothing shows before this position in the content. It's how a sheet's moving edge cuts things
   // off.
   content_start: Pixels,
+  listed_stops: [Pixels],
 } where range.has(offset) and window.is_bounded()
 
 pub fn Track.of(member: Member, offset: Point, axis: Axis) -> Track {
@@ -43,8 +45,11 @@ pub fn Track.of(member: Member, offset: Point, axis: Axis) -> Track {
     origin: frame.start,
     window: Span { start: window_start, end: frame.end },
     content_start,
+    listed_stops: member.stops(axis).listed,
   }
 }
+
+pub fn Track.stops(self) -> Stops { Stops { listed: @listed_stops, range: @range } }
 
 pub fn Track.turn(self, amount: Int) -> Turn {
   if amount > 0 { @forward } else { @backward }

@@ -1,6 +1,6 @@
 // The members, how they nest, and their offsets.
 
-part scrolling, gestures, revealing, covering, terms, lemmas
+part scrolling, gestures, letting_go, revealing, covering, terms, lemmas
 
 must only panic explicitly
 
@@ -10,6 +10,7 @@ import ./approach {
   Stretch, approach, are_allowed, are_least_ends, differ_only_in_ends, least_ends,
   shorter_windows_show_no_more, most_shown, moves_least, no_offsets_show_more, seen, shown_by,
 }
+import ./settle { come_to_rest }
 import ./share { Shares, is_part_of, is_shared, share }
 import ./track { Track }
 
@@ -177,6 +178,7 @@ fn Tree.chain(self, innermost: Size) -> List<Size> {
 }
 
 fn Tree.tracks(self, chain: [Size], axis: Axis) -> List<Track> {
+  from self
   proved require is_chain(@nodes, chain)
   claim describes(result, @nodes, chain, axis)
   claim every level, at in chain { result[level].offset == along(@nodes[at].offset, axis) }

@@ -65,3 +65,23 @@ test "a sheet is lowered exactly, from one end of the coordinates to the other" 
   expect tree.reveal("page", screen).visibility == :whole
   expect tree.offset("sheet") == Point { y: -far }
 }
+
+test "the settling is exact even if it's too large for an Int" {
+  (far, depth) = (1 << 53, 2000)
+  var members = List<Member>(), parent: Text? = none
+  for n in 0..depth {
+    members.push(Member {
+      name: "{n}",
+      parent,
+      frame: screen,
+      range_y: Range { min: -far, max: far },
+      stops_y: [far],
+    })
+
+    parent = "{n}"
+  }
+
+  var tree = Tree.new(members)
+  landing = tree.let_go_of("{depth - 1}", Movement { y: 1 })
+  expect landing.consumed.y == 1 and landing.settling.y == i128(far) * depth - 1
+}

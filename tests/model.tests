@@ -1,6 +1,7 @@
 // Compares the package with a slow model that works one pixel at a time, on small random trees.
 import handoff {
-  Kind, Member, Move, Movement, Outcome, Pixels, Point, Range, Rect, Tree, Turn, Wheel,
+  Kind, Landing, Member, Move, Movement, Outcome, Pixels, Point, Range, Rect, Settling, Tree, Turn,
+  Wheel,
 }
 import random
 
@@ -36,6 +37,10 @@ fn random_stops(edit rng: random.Rng) -> List<Pixels> {
   }
 
   stops
+}
+
+fn random_throw(edit rng: random.Rng) -> Int {
+  if rng.below(4) == 0 { 0 } else { between(edit rng, -12, 12) }
 }
 
 // Gives stops to some of the members. Their ranges grow, to leave room between the stops.
@@ -429,6 +434,33 @@ fn Model.drag(edit self, gesture: [Member], movement: Pair) -> Outcome {
   }
 }
 
+// Shares a throw, and then moves each member to the best of all its stops. Returns the answer that
+// the package should give.
+fn Model.let_go(edit self, gesture: [Member], throw: Pair) -> Landing {
+  name = gesture.last_where(member => @offsets.has(member.name))?.name
+  (path, before) = (@path(name), copy @offsets)
+  left = @scroll(name, throw)
+  var settling = [0, 0]
+  for member in path {
+    for axis in 0..2 {
+      (from, carried) = (before[member.name][axis], @offsets[member.name][axis])
+      choices = stops(member, axis).filter(stop => (stop - from) * throw[axis] >= 0)
+      rest = choices.min_by(
+        stop => ((stop - carried).abs(), if throw[axis] > 0 { -stop } else { stop })
+      ) else continue
+      settling[axis] += rest - carried
+      @offsets[member.name][axis] = rest
+    }
+  }
+
+  Landing {
+    moves: @moves_since(before, path.reversed()),
+    consumed: Movement { x: throw[0] - left[0], y: throw[1] - left[1] },
+    leftover: Movement { x: left[0], y: left[1] },
+    settling: Settling { x: settling[0], y: settling[1] },
+  }
+}
+
 fn Model.matches(self, tree: Tree) -> Bool {
   @offsets.all((name, offset) => tree.offset(name) == point(offset))
 }
@@ -527,6 +559,21 @@ test "a reveal lowers each sheet as little as the model does" (seed: u64) {
     expect tree.reveal(name, target).moves == model.reveal(name, target)
     expect model.matches(tree)
     return
+  }
+}
+
+test "letting go brings each member to rest where the model does" (seed: u64) {
+  var rng = random.new(seed)
+  var model = random_model(edit rng, 6)
+  for member in copy model.members {
+    model.add_stops(edit rng)
+    var tree = model.tree()
+    amounts = [random_throw(edit rng), random_throw(edit rng)]
+    throw = Movement { x: amounts[0], y: amounts[1] }
+    landing = model.let_go([member], amounts)
+    expect tree.plan_let_go_of(member.name, throw) == landing
+    expect tree.let_go_of(member.name, throw) == landing
+    expect model.matches(tree)
   }
 }
 

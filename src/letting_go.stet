@@ -1,0 +1,68 @@
+// Ends a gesture with a throw, and brings its members to rest on their stops.
+
+part of tree
+
+// What came of letting go. `moves` has each member that ends up changed, innermost first. They come
+// to what's `consumed` of the throw, plus the `settling`.
+pub data Landing { moves: List<Move>, consumed: Movement, leftover: Movement, settling: Settling }
+
+// The signed total of how far the members moved to reach their stops. Unlike what's consumed, it
+// isn't limited by the throw, so in a deep tree it may not fit in an Int.
+pub data Settling { x: i128 = 0, y: i128 = 0 }
+
+// Ends a touch. The throw is how far its momentum would carry, and is shared among the members that
+// a drag would reach. Each that has stops then settles on one. Even a throw of 1 is a flick, so
+// give zero on an axis where the finger was slow.
+pub fn Tree.let_go(edit self, grip: Grip, throw: Movement) -> Landing {
+  at = @held_by(grip) else return Landing.untouched(throw)
+  @land(at, throw)
+}
+
+// Works out what `let_go` would do, and changes nothing.
+pub fn Tree.plan_let_go(self, grip: Grip, throw: Movement) -> Landing {
+  at = @held_by(grip) else return Landing.untouched(throw)
+  @course(@chain(at), throw).landing
+}
+
+// Lets go of the named member and those around it, as at the end of a scroll bar's drag.
+pub fn Tree.let_go_of(edit self, name: Str, throw: Movement) -> Landing fails Problem {
+  @land(@position(name), throw)
+}
+
+// Works out what `let_go_of` would do, and changes nothing.
+pub fn Tree.plan_let_go_of(self, name: Str, throw: Movement) -> Landing fails Problem {
+  @course(@chain(@position(name)), throw).landing
+}
+
+// What comes of a throw that no member is involved in.
+internal fn Landing.untouched(throw: Movement) -> Landing {
+  Landing { moves: [], consumed: Movement {}, leftover: throw, settling: Settling {} }
+}
+
+fn Tree.land(edit self, innermost: Size, throw: Movement) -> Landing {
+  proved require innermost < @nodes.size
+
+  chain = @chain(innermost)
+  course = @course(chain, throw)
+  @move_to(chain, course.xs, course.ys)
+  course.landing
+}
+
+// The offsets where a chain's nodes come to rest, and the answer that reports them.
+data Course { xs: List<Pixels>, ys: List<Pixels>, landing: Landing }
+
+fn Tree.course(self, chain: [Size], throw: Movement) -> Course {
+  proved require is_chain(@nodes, chain)
+
+  (tracks_x, tracks_y) = (@tracks(chain, :x), @tracks(chain, :y))
+  x = come_to_rest(tracks_x, throw.x)
+  y = come_to_rest(tracks_y, throw.y)
+  landing = Landing {
+    moves: @moves_to(chain, x.offsets, y.offsets),
+    consumed: Movement { x: throw.x - x.leftover, y: throw.y - y.leftover },
+    leftover: Movement { x: x.leftover, y: y.leftover },
+    settling: Settling { x: x.settling, y: y.settling },
+  }
+
+  Course { xs: x.offsets, ys: y.offsets, landing }
+}

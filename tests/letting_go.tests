@@ -1,0 +1,137 @@
+// Lets go of gestures, and brings their members to rest.
+import handoff { Landing, Member, Move, Movement, Point, Rect, Settling, Tree }
+import ./screens { drawer, drawer_members, pager, pager_at, phone, phone_offsets }
+
+const on_list = Point { x: 10, y: 790 }
+
+// Lets go by touch or by name. Also checks that planning gives the same answer, that the moves are
+// made, and that letting go again moves nothing.
+fn landed(take tree: Tree, name: Str, point: Point, throw: Movement) -> Landing {
+  grip = tree.grab(point)
+  plan = tree.plan_let_go(grip, throw)
+  expect grip.member() == name and tree.plan_let_go_of(name, throw) == plan
+  expect plan
+    == if each(true, false) { tree.let_go(grip, throw) } else { tree.let_go_of(name, throw) }
+  for move in plan.moves { expect tree.offset(move.member) == move.to }
+  expect tree.let_go(grip, Movement {}) == down([])
+  plan
+}
+
+fn list_thrown(take tree: Tree, throw: Int) -> Landing {
+  landed(tree, "list", on_list, Movement { y: throw })
+}
+
+fn pager_thrown(take tree: Tree, throw: Int) -> Landing {
+  landed(tree, "pager", Point {}, Movement { x: throw })
+}
+
+fn down(
+  moves: [(Str, i32, i32)],
+  consumed: Int = 0,
+  leftover: Int = 0,
+  settling: Int = 0,
+) -> Landing {
+  Landing {
+    moves: moves.map(((member, from, to)) => Move {
+      member,
+      from: Point { y: from },
+      to: Point { y: to },
+    }),
+    consumed: Movement { y: consumed },
+    leftover: Movement { y: leftover },
+    settling: Settling { y: settling },
+  }
+}
+
+fn across(
+  moves: [(Str, i32, i32)],
+  consumed: Int = 0,
+  leftover: Int = 0,
+  settling: Int = 0,
+) -> Landing {
+  Landing {
+    moves: moves.map(((member, from, to)) => Move {
+      member,
+      from: Point { x: from },
+      to: Point { x: to },
+    }),
+    consumed: Movement { x: consumed },
+    leftover: Movement { x: leftover },
+    settling: Settling { x: settling },
+  }
+}
+
+fn framed(inner: Member, offset: i32) -> Tree {
+  outer = Member.pane("outer", Rect { width: 400, height: 300 }, content_width: 900)
+  pager_at(offset, [outer, Member { ..inner, parent: "outer" }])
+}
+
+test "with no throw, a sheet settles on the nearest stop, or the lower in a tie" {
+  expect list_thrown(drawer(130), 0) == down([("sheet", 130, 0)], settling: -130)
+  expect list_thrown(drawer(175), 0) == down([("sheet", 175, 0)], settling: -175)
+  expect list_thrown(drawer(176), 0) == down([("sheet", 176, 350)], settling: 174)
+  expect list_thrown(drawer(350), 0) == down([])
+}
+
+test "a thrown sheet never settles behind where it started" {
+  expect list_thrown(drawer(130), 10) == down([("sheet", 130, 350)], consumed: 10, settling: 210)
+  expect list_thrown(drawer(130), 300) == down([("sheet", 130, 350)], consumed: 300, settling: -80)
+  expect list_thrown(drawer(340), -1) == down([("sheet", 340, 0)], consumed: -1, settling: -339)
+}
+
+test "a tie goes the throw's way" {
+  expect list_thrown(drawer(130), 395) == down([("sheet", 130, 700)], consumed: 395, settling: 175)
+  expect list_thrown(drawer(700), -175)
+    == down([("sheet", 700, 350)], consumed: -175, settling: -175)
+}
+
+test "a throw is handed on like any movement" {
+  expect list_thrown(drawer(130), 2000)
+    == down([("list", 0, 1200), ("sheet", 130, 700)], consumed: 1770, leftover: 230)
+  expect list_thrown(drawer(700, 100), -500)
+    == down([("list", 100, 0), ("sheet", 700, 350)], consumed: -500, settling: 50)
+  expect pager_thrown(framed(pager(), 30), 1000)
+    == across([("pager", 30, 1200)], consumed: 1000, settling: 170)
+}
+
+test "a sheet that settles back where it was has no move" {
+  expect list_thrown(drawer(700, 100), -130)
+    == down([("list", 100, 0)], consumed: -130, settling: 30)
+}
+
+test "a member that gets none of a throw still settles the throw's way" {
+  expect list_thrown(drawer(690, 100), -10)
+    == down([("list", 100, 90), ("sheet", 690, 350)], consumed: -10, settling: -340)
+}
+
+test "a throw on one axis is no throw on the other" {
+  expect landed(drawer(130), "list", on_list, Movement { x: 10 })
+    == Landing { ..down([("sheet", 130, 0)], settling: -130), leftover: Movement { x: 10 } }
+}
+
+test "members with no stops stay where the throw leaves them" {
+  var tree = phone()
+  expect tree.let_go_of("list", Movement { y: 170 }).settling == Settling {}
+  expect phone_offsets(tree) == [0, 150, 20, 0]
+}
+
+test "a member that isn't involved stays between its stops" {
+  var tree = drawer(130)
+  expect tree.let_go_of("page", Movement {}) == down([])
+  expect tree.let_go(tree.grab(Point { y: -5 }), Movement { y: 50 }) == down([], leftover: 50)
+  expect tree.offset("sheet").y == 130
+}
+
+test "a touch whose member is removed lets go of what held it" {
+  var tree = drawer(130)
+  grip = tree.grab(on_list)
+  _ = tree.update(drawer_members()[..2])
+  expect tree.let_go(grip, Movement {}) == down([("sheet", 130, 0)], settling: -130)
+}
+
+test "letting go of an unknown name is refused" {
+  var tree = drawer(130)
+  expect tree.plan_let_go_of("lsit", Movement {}) fails :unknown_member("lsit")
+  expect tree.let_go_of("lsit", Movement {}) fails :unknown_member("lsit")
+  expect tree.offset("sheet").y == 130
+}
