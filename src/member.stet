@@ -33,6 +33,8 @@ pub data Member {
   // its range are stops too. One that's beyond the range counts as the nearer end.
   stops_x: List<Pixels> = [],
   stops_y: List<Pixels> = [],
+  // Whether a throw takes it no farther than the next stop. It matters only on an axis with stops.
+  is_paged: Bool = false,
 }
 
 // A pane whose content has the given size. It takes what its children leave.

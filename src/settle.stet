@@ -13,7 +13,7 @@ pub data Rest { offsets: List<Pixels>, leftover: Int, settling: i128 }
 // The tracks are a member and its ancestors, innermost first. They share the throw, and then each
 // that has stops settles on one.
 pub fn come_to_rest(tracks: [Track], throw: Int) -> Rest {
-  Shares { offsets: carried, leftover } = share(tracks, throw)
+  Shares { offsets: carried, leftover } = share(tracks, throw, is_throw: true)
   var offsets = carried, settling: i128 = 0
   for level, track in tracks {
     if track.stops().is_empty() { continue }

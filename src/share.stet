@@ -10,8 +10,9 @@ pub data Shares { offsets: List<Pixels>, leftover: Int }
 
 // The tracks are a member and its ancestors, innermost first. The movement travels inward, past the
 // tracks that go before their children, and then back out, past those that go after. Each takes all
-// that it has room for.
-pub fn share(tracks: [Track], amount: Int) -> Shares {
+// that it has room for. But if the amount is a throw, a paged track goes no farther than its next
+// stop, and once it has taken any, the rest is left over.
+pub fn share(tracks: [Track], amount: Int, is_throw: Bool = false) -> Shares {
   claim result.offsets.size == tracks.size
   claim result.offsets.sum() + result.leftover == tracks.sum(track => track.offset) + amount
   claim is_part_of(result.leftover, amount)
@@ -34,9 +35,11 @@ pub fn share(tracks: [Track], amount: Int) -> Shares {
     }
 
     if track.turn(amount) is :before {
-      taken = intake(track, leftover)
+      is_paging = is_throw and track.is_paged
+      taken = intake(track, leftover, is_paging)
       offsets[level] = track.offset + taken
       leftover -= taken
+      if is_paging and taken != 0 { return Shares { offsets, leftover } }
     }
   }
 
@@ -54,9 +57,11 @@ pub fn share(tracks: [Track], amount: Int) -> Shares {
     }
 
     if track.turn(amount) is :after {
-      taken = intake(track, leftover)
+      is_paging = is_throw and track.is_paged
+      taken = intake(track, leftover, is_paging)
       offsets[level] = track.offset + taken
       leftover -= taken
+      if is_paging and taken != 0 { return Shares { offsets, leftover } }
     }
   }
 
@@ -64,8 +69,9 @@ pub fn share(tracks: [Track], amount: Int) -> Shares {
 }
 
 // Returns as much of the amount as the track has room for.
-fn intake(track: Track, amount: Int) -> Int {
-  amount.clamp(track.range.min - track.offset, track.range.max - track.offset)
+fn intake(track: Track, amount: Int, is_paging: Bool) -> Int {
+  room = if is_paging { track.stops().around(track.offset) } else { track.range }
+  amount.clamp(room.min - track.offset, room.max - track.offset)
 }
 
 // The terms that the claims use.

@@ -25,6 +25,15 @@ pub fn Stops.at_or_above(self, offset: Pixels) -> Pixels {
   if count == @listed.size { @range.max } else { @range.nearest(@listed[count]) }
 }
 
+// Returns the offsets from the stop strictly below this one to the stop strictly above it. Where
+// there's none, the offset is an end of the range, and so of the result.
+pub fn Stops.around(self, offset: Pixels) -> Range {
+  Range {
+    min: if offset == @range.min { offset } else { @at_or_below(offset - 1) },
+    max: if offset == @range.max { offset } else { @at_or_above(offset + 1) },
+  }
+}
+
 // Returns the stop nearest to the offset, or the lower in a tie.
 pub fn Stops.nearest(self, offset: Pixels) -> Pixels {
   within = @range.nearest(offset)

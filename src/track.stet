@@ -20,6 +20,8 @@ pub data Track {
   // off.
   content_start: Pixels,
   listed_stops: [Pixels],
+  // Whether the member is paged and has stops on this axis.
+  is_paged: Bool,
 } where range.has(offset) and window.is_bounded()
 
 pub fn Track.of(member: Member, offset: Point, axis: Axis) -> Track {
@@ -30,6 +32,7 @@ pub fn Track.of(member: Member, offset: Point, axis: Axis) -> Track {
     :y => (member.range_y, offset.y)
   }
 
+  stops = member.stops(axis)
   frame = member.frame.span(axis)
   (window_start, content_start) = match member.kind {
     :pane => (frame.start, range.min)
@@ -45,7 +48,8 @@ pub fn Track.of(member: Member, offset: Point, axis: Axis) -> Track {
     origin: frame.start,
     window: Span { start: window_start, end: frame.end },
     content_start,
-    listed_stops: member.stops(axis).listed,
+    listed_stops: stops.listed,
+    is_paged: member.is_paged and not stops.is_empty(),
   }
 }
 

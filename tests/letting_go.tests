@@ -104,6 +104,34 @@ test "a member that gets none of a throw still settles the throw's way" {
     == down([("list", 100, 90), ("sheet", 690, 350)], consumed: -10, settling: -340)
 }
 
+test "a paged member goes no farther than the next stop, and hands nothing on" {
+  paged = Member { ..pager(), is_paged: true }
+  expect pager_thrown(framed(paged, 30), 1000)
+    == across([("pager", 30, 400)], consumed: 370, leftover: 630)
+  expect pager_thrown(framed(paged, 400), 1000)
+    == across([("pager", 400, 800)], consumed: 400, leftover: 600)
+  expect pager_thrown(framed(paged, 400), -1000)
+    == across([("pager", 400, 0)], consumed: -400, leftover: -600)
+  expect pager_thrown(framed(paged, 1590), 1000)
+    == across([("pager", 1590, 1600)], consumed: 10, leftover: 990)
+}
+
+test "a paged member at its end lets a throw pass" {
+  expect pager_thrown(framed(Member { ..pager(), is_paged: true }, 1600), 1000)
+    == across([("outer", 0, 500)], consumed: 500, leftover: 500)
+}
+
+test "a small throw leaves a member on its stop, paged or not" {
+  expect pager_thrown(framed(Member { ..pager(), is_paged: each(false, true) }, 400), 1)
+    == across([], consumed: 1, settling: -1)
+}
+
+test "being paged doesn't matter on an axis with no stops" {
+  paged = Member { ..pager(), is_paged: true, stops_x: [], stops_y: [0] }
+  expect pager_thrown(framed(paged, 1000), 1000)
+    == across([("pager", 1000, 1600), ("outer", 0, 400)], consumed: 1000)
+}
+
 test "a throw on one axis is no throw on the other" {
   expect landed(drawer(130), "list", on_list, Movement { x: 10 })
     == Landing { ..down([("sheet", 130, 0)], settling: -130), leftover: Movement { x: 10 } }

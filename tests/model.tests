@@ -47,6 +47,7 @@ fn random_throw(edit rng: random.Rng) -> Int {
 fn with_stops(edit rng: random.Rng, take members: List<Member>) -> List<Member> {
   for edit member in members {
     (member.stops_x, member.stops_y) = (random_stops(edit rng), random_stops(edit rng))
+    member.is_paged = rng.below(3) == 0
     member.range_x.max += rng.below(3)
     member.range_y.max += rng.below(3)
   }
@@ -221,6 +222,24 @@ fn Model.scroll(edit self, name: Str?, movement: Pair) -> Pair {
   for axis in 0..2 {
     while left[axis] != 0 and @offer(path, axis, left[axis].sign()) {
       left[axis] -= left[axis].sign()
+    }
+  }
+
+  left
+}
+
+// Offers a throw a pixel at a time, until a paged member that has taken some is on a stop. Returns
+// what's left over.
+fn Model.carry(edit self, path: [Member], throw: Pair) -> Pair {
+  var left = throw
+  for axis in 0..2 {
+    before = copy @offsets
+    while left[axis] != 0 and @offer(path, axis, left[axis].sign()) {
+      left[axis] -= left[axis].sign()
+      moved = path.filter(each => @offsets[each.name][axis] != before[each.name][axis])
+      if moved.any(each => each.is_paged and stops(each, axis).has(@offsets[each.name][axis])) {
+        break
+      }
     }
   }
 
@@ -439,7 +458,7 @@ fn Model.drag(edit self, gesture: [Member], movement: Pair) -> Outcome {
 fn Model.let_go(edit self, gesture: [Member], throw: Pair) -> Landing {
   name = gesture.last_where(member => @offsets.has(member.name))?.name
   (path, before) = (@path(name), copy @offsets)
-  left = @scroll(name, throw)
+  left = @carry(path, throw)
   var settling = [0, 0]
   for member in path {
     for axis in 0..2 {

@@ -19,7 +19,7 @@ test "a starting offset ignores stops" {
 }
 
 test "setting an offset, dragging, scrolling and turning a wheel ignore stops" {
-  var tree = pager_at(30), wheel = Wheel.new()
+  var tree = pager_at(30, [Member { ..pager(), is_paged: each(false, true) }]), wheel = Wheel.new()
   movement = Movement { x: 500 }
   expect tree.drag(tree.grab(Point {}), movement).consumed == movement
   expect tree.scroll("pager", movement).consumed == movement
