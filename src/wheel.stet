@@ -3,7 +3,7 @@
 must only panic explicitly
 
 import ./geometry { Movement, Point }
-import ./tree { Grip, Outcome, Tree, adds_up, is_dragged }
+import ./tree { Grip, Landing, Outcome, Tree, adds_up, is_dragged }
 
 data Burst { grip: Grip, latest: Duration }
 
@@ -59,4 +59,17 @@ pub fn Wheel.end_burst(edit self) {
   claim @pause == old @pause and @burst is none
 
   @burst = none
+}
+
+// Ends the burst, and lets go of its members as `Tree.let_go` does. A pause alone settles nothing,
+// so this works however long ago the burst's last event was.
+pub fn Wheel.let_go(edit self, edit tree: Tree, throw: Movement) -> Landing {
+  burst = @burst.take() else return Landing.untouched(throw)
+  tree.let_go(burst.grip, throw)
+}
+
+// Works out what `let_go` would do, and changes nothing.
+pub fn Wheel.plan_let_go(self, tree: Tree, throw: Movement) -> Landing {
+  burst = @burst else return Landing.untouched(throw)
+  tree.plan_let_go(burst.grip, throw)
 }

@@ -1,5 +1,5 @@
 // Lets go of gestures, and brings their members to rest.
-import handoff { Landing, Member, Move, Movement, Point, Rect, Settling, Tree }
+import handoff { Landing, Member, Move, Movement, Point, Rect, Settling, Tree, Wheel }
 import ./screens { drawer, drawer_members, pager, pager_at, phone, phone_offsets }
 
 const on_list = Point { x: 10, y: 790 }
@@ -162,4 +162,41 @@ test "letting go of an unknown name is refused" {
   expect tree.plan_let_go_of("lsit", Movement {}) fails :unknown_member("lsit")
   expect tree.let_go_of("lsit", Movement {}) fails :unknown_member("lsit")
   expect tree.offset("sheet").y == 130
+}
+
+test "letting go of a wheel settles its burst, and planning changes nothing" {
+  var tree = pager_at(0), wheel = Wheel.new()
+  _ = wheel.scroll(edit tree, Point {}, Movement { x: 120 }, 0ms)
+  expect wheel.plan_let_go(tree, Movement {}) == across([("pager", 120, 0)], settling: -120)
+
+  flicked = across([("pager", 120, 400)], consumed: 1, settling: 279)
+  expect wheel.plan_let_go(tree, Movement { x: 1 }) == flicked
+  expect wheel.let_go(edit tree, Movement { x: 1 }) == flicked
+  expect tree.offset("pager").x == 400
+}
+
+test "the event after letting go begins a new burst, however soon it comes" {
+  var tree = pager_at(0), wheel = Wheel.new()
+  _ = wheel.scroll(edit tree, Point {}, Movement { x: 120 }, 0ms)
+  _ = wheel.let_go(edit tree, Movement { x: 1 })
+  expect wheel.scroll(edit tree, Point { y: -5 }, Movement { x: 10 }, 0ms).leftover.x == 10
+}
+
+test "a wheel with no burst leaves the whole throw over" {
+  var tree = pager_at(120), wheel = Wheel.new()
+  if each(false, true) {
+    _ = wheel.scroll(edit tree, Point {}, Movement {}, 0ms)
+    wheel.end_burst()
+  }
+
+  expect wheel.plan_let_go(tree, Movement { x: 50 }) == across([], leftover: 50)
+  expect wheel.let_go(edit tree, Movement { x: 50 }) == across([], leftover: 50)
+  expect tree.offset("pager").x == 120
+}
+
+test "a pause alone settles nothing" {
+  var tree = pager_at(0), wheel = Wheel.new()
+  _ = wheel.scroll(edit tree, Point {}, Movement { x: 120 }, 0ms)
+  _ = wheel.scroll(edit tree, Point {}, Movement { x: 10 }, 1h)
+  expect tree.offset("pager").x == 130
 }

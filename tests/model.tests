@@ -614,6 +614,8 @@ type Step =
   | end_burst
   | touch(Finger)
   | drag(Finger)
+  | let_go(Finger)
+  | let_go_of_wheel
   | update
   | bad_update
   | set_offset
@@ -626,11 +628,15 @@ test "a wheel and two fingers keep their members through updates and other calls
   steps: List<Step>,
 ) {
   var rng = random.new(seed)
-  var model = random_model(edit rng, 5), tree = model.tree(), wheel = Wheel.new(pause: 3ms)
+  var model = random_model(edit rng, 5)
+  has_stops = each(false, true)
+  if has_stops { model.add_stops(edit rng) }
+  var tree = model.tree(), wheel = Wheel.new(pause: 3ms)
   var time = 0ms, grips = [tree.grab(Point { x: 2, y: 2 }), tree.grab(Point { x: 5, y: 5 })]
 
-  // The model keeps each gesture as the path that it began on.
-  var burst: List<Member>? = none
+  // The model keeps each gesture as the path that it began on. The latest burst can still be let
+  // go of after a pause.
+  var burst: List<Member>? = none, latest_burst = List<Member>()
   var touches = [model.path_at([2, 2]), model.path_at([5, 5])]
 
   for step in steps {
@@ -643,7 +649,7 @@ test "a wheel and two fingers keep their members through updates and other calls
         gesture = burst else model.path_at(pointer)
         expect wheel.scroll(edit tree, point(pointer), movement, time)
           == model.drag(gesture, amounts)
-        burst = gesture
+        (burst, latest_burst) = (gesture, gesture)
       }
       :pause => {
         time += 1ms
@@ -651,7 +657,7 @@ test "a wheel and two fingers keep their members through updates and other calls
       }
       :end_burst => {
         wheel.end_burst()
-        burst = none
+        (burst, latest_burst) = (none, [])
       }
       :touch(finger) => {
         grips[Int(finger)] = tree.grab(point(pointer))
@@ -660,8 +666,20 @@ test "a wheel and two fingers keep their members through updates and other calls
       }
       :drag(finger) =>
         expect tree.drag(grips[Int(finger)], movement) == model.drag(touches[Int(finger)], amounts)
+      :let_go(finger) => {
+        landing = model.let_go(touches[Int(finger)], amounts)
+        expect tree.plan_let_go(grips[Int(finger)], movement) == landing
+        expect tree.let_go(grips[Int(finger)], movement) == landing
+      }
+      :let_go_of_wheel => {
+        landing = model.let_go(latest_burst, amounts)
+        expect wheel.plan_let_go(tree, movement) == landing
+        expect wheel.let_go(edit tree, movement) == landing
+        (burst, latest_burst) = (none, [])
+      }
       :update => {
-        members = random_layout(edit rng)
+        var members = random_layout(edit rng)
+        if has_stops { members = with_stops(edit rng, members) }
         expect tree.update(members) == model.update(members)
       }
       :bad_update => {
