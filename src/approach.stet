@@ -14,8 +14,9 @@ import ./track { Track }
 pub data Approach { offsets: List<Pixels>, shown: Int }
 
 // The tracks are a member and its ancestors, innermost first, and the target is in the content of
-// the first. Shows as much of the target as any offsets could. Each track moves as little as it
-// can, given where the tracks inside it have moved to. Returns none if the target is out of reach.
+// the first. Shows as much of the target as any offsets could. Given where the tracks inside it
+// have moved to, each track stays if it can, or else takes the nearest stop that will do, or else
+// moves as little as it can. Returns none if the target is out of reach.
 pub fn approach(tracks: [Track], target: Span) -> Approach? {
   require not tracks.is_empty(), target.is_bounded() and target.start <= target.end
 
@@ -44,9 +45,9 @@ pub fn approach(tracks: [Track], target: Span) -> Approach? {
     invariant moves_least(tracks, offsets, target, best)
 
     opening = openings[level]
-    offset = nearest_offset(track, part, opening, shown)
+    offset = choose_offset(track, part, opening, shown)
 
-    // Any offsets that show as much put this track between the two limits of `nearest_offset`.
+    // Any offsets that show as much put this track between the two limits of `choose_offset`.
     prove every other: List<Pixels> {
       if are_allowed(tracks, other) {
         shown_by(tracks, other, target)
@@ -152,10 +153,22 @@ pub fn least_ends(tracks: [Track], target: Span) -> List<Coordinate>? {
   ends
 }
 
-// Returns the offset nearest to the track's own that puts `shown` pixels of `part` in `opening`.
-inline fn nearest_offset(track: Track, part: Span, opening: Span, shown: Int) -> Pixels {
+// Returns an offset that puts `shown` pixels of `part` in `opening`. It's the track's own if that
+// does, or else the nearest stop that does, or else the nearest offset.
+inline fn choose_offset(track: Track, part: Span, opening: Span, shown: Int) -> Pixels {
   placed = part.shifted(track.origin)
-  track.offset.clamp(placed.start + shown - opening.end, placed.end - shown - opening.start)
+  (low, high) = (placed.start + shown - opening.end, placed.end - shown - opening.start)
+  nearest = track.offset.clamp(low, high)
+  stops = track.stops()
+  if nearest == track.offset or stops.is_empty() { return nearest }
+
+  stop = if nearest > track.offset {
+    stops.at_or_above(nearest)
+  } else {
+    stops.at_or_below(nearest)
+  }
+
+  if low <= stop <= high { stop } else { nearest }
 }
 
 // The terms that the claims use.

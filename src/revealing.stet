@@ -11,7 +11,8 @@ pub data Plan { moves: List<Move>, visibility: Visibility }
 
 // Works out how to bring a rectangle in the named member's content into view, and changes nothing.
 // If it can't all be shown, the plan shows as much as can be. If none of it can, nothing moves. A
-// sheet that covers one of its holders is lowered only if scrolling alone would show less.
+// sheet that covers one of its holders is lowered only if scrolling alone would show less. What
+// has to move goes to a stop, if one shows as much.
 pub fn Tree.plan_reveal(self, name: Str, target: Rect) -> Plan fails Problem {
   claim fails == not @positions.has(name)
   claim if succeeds {

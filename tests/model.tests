@@ -394,8 +394,8 @@ fn Model.best(self, path: [Member], axis: Int, target: Rect) -> Int {
   most_shown(edit trial, path, @movers(path, axis), axis, target)
 }
 
-// Gives each member in turn the nearest offset from which the rest can still show the most, and
-// returns the moves that the package should report.
+// Gives each member in turn the nearest offset from which the rest can still show the most, or the
+// nearest such stop if it has to move. Returns the moves that the package should report.
 fn Model.reveal(edit self, name: Str, target: Rect) -> List<Move> {
   path = @path(name)
   most = [@best(path, 0, target), @best(path, 1, target)]
@@ -415,6 +415,11 @@ fn Model.reveal(edit self, name: Str, target: Rect) -> List<Move> {
       }
 
       from = @offsets[member.name][axis]
+      on_stops = choices.filter(to => stops(member, axis).has(to))
+      if path.has(member) and not choices.has(from) and not on_stops.is_empty() {
+        choices = on_stops
+      }
+
       @offsets[member.name][axis] = choices.min_by(to => (to - from).abs()) else panic("no choice")
     }
   }
@@ -525,6 +530,7 @@ test "a reveal shows as much as any offsets would, and moves only if that shows 
     random_model(edit rng, 4)
   }
 
+  if each(false, true) { model.add_stops(edit rng) }
   var tree = model.tree()
   for member in copy model.members {
     target = random_target(edit rng)
@@ -552,6 +558,7 @@ test "a reveal moves each member as little as the model does" (seed: u64) {
     random_model(edit rng, 4)
   }
 
+  if each(false, true) { model.add_stops(edit rng) }
   var tree = model.tree()
   for _ in 0..8 {
     name = model.members[rng.below(model.members.size)].name

@@ -1,6 +1,6 @@
-// Describes members that have stops, and lays them out again.
-import handoff { Member, Move, Movement, Pixels, Point, Range, Rect, Tree, Wheel }
-import ./screens { pager, pager_at }
+// Describes members that have stops, lays them out again, and reveals things in them.
+import handoff { Member, Move, Movement, Pixels, Plan, Point, Range, Rect, Tree, Wheel }
+import ./screens { drawer, pager, pager_at }
 
 test "stops that don't rise strictly are refused" {
   stops: List<Pixels> = each([0, 600, 600], [400, 0], [0, 800, 400, 1200], [9000, 8000])
@@ -78,4 +78,40 @@ test "an update whose stops don't rise is refused, and changes nothing" {
   expect tree.update([wide_pager([0, 600, 600])]) fails :stops_not_rising("pager")
   expect tree.offset("pager").x == 800
   expect tree.scroll("pager", Movement { x: 9000 }).consumed.x == 800
+}
+
+fn row(y: i32) -> Rect { Rect { y, width: 400, height: 50 } }
+
+fn tile(x: i32) -> Rect { Rect { x, width: 100, height: 100 } }
+
+// Returns each member that a reveal moves, and where it goes. Also checks that planning gives the
+// same answer, that the target is then whole, and that a second reveal moves nothing.
+fn revealed(take tree: Tree, name: Str, target: Rect) -> List<(Text, Point)> {
+  plan = tree.plan_reveal(name, target)
+  expect tree.reveal(name, target) == plan and plan.visibility == :whole
+  for move in plan.moves { expect tree.offset(move.member) == move.to }
+  expect tree.reveal(name, target) == Plan { ..plan, moves: [] }
+  plan.moves.map(move => (move.member, move.to))
+}
+
+test "a holder that has to move takes the nearest stop that shows as much" {
+  expect revealed(pager_at(0), "pager", tile(850)) == [("pager", Point { x: 800 })]
+  expect revealed(pager_at(1600), "pager", tile(850)) == [("pager", Point { x: 800 })]
+  expect revealed(drawer(0), "list", row(300)) == [("sheet", Point { y: 350 })]
+}
+
+test "a holder moves as little as it can if no stop shows as much" {
+  expect revealed(pager_at(0), "pager", tile(750)) == [("pager", Point { x: 450 })]
+}
+
+test "what needn't move for a reveal stays between its stops" {
+  expect revealed(pager_at(30), "pager", tile(100)) == []
+  expect revealed(drawer(130), "page", row(1500)) == [("page", Point { y: 980 })]
+}
+
+test "a holder takes a stop even if the one around it then has to move" {
+  outer = Member.pane("outer", Rect { width: 200, height: 300 }, content_width: 400)
+  tree = pager_at(1600, [outer, Member { ..pager(), parent: "outer" }])
+  expect revealed(tree, "pager", tile(1100))
+    == [("pager", Point { x: 800 }), ("outer", Point { x: 200 })]
 }
