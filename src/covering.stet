@@ -7,7 +7,8 @@ part of tree
 data Cover { sheet: Size, level: Size, offset: Pixels }
 
 // Returns the sheets that cover a chain's nodes, each lowered just far enough to let the most of
-// the target show. It may return none if the target is out of reach.
+// the target show, and then on to a stop if it has any. It may return none if the target is out of
+// reach.
 fn Tree.covers_for(self, chain: [Size], target: Span) -> List<Cover>? {
   proved require is_chain(@nodes, chain), target.is_bounded() and target.start <= target.end
 
@@ -54,7 +55,7 @@ fn Tree.covers_for(self, chain: [Size], target: Span) -> List<Cover>? {
   spec uncut = tracks
   for edit cover in covers {
     sheet = @nodes[cover.sheet]
-    cover.offset = min(sheet.offset.y, sheet.member.frame.y - ends[cover.level])
+    cover.offset = sheet.lowered_to(sheet.member.frame.y - ends[cover.level])
   }
 
   // The sheets now leave room for just as much, and wouldn't if any that moved were higher.
@@ -67,6 +68,13 @@ fn Tree.covers_for(self, chain: [Size], target: Span) -> List<Cover>? {
   }
 
   covers
+}
+
+// Returns the offset that a sheet goes to if it may be no higher than `limit`.
+fn Node.lowered_to(self, limit: Int) -> Pixels {
+  if @offset.y <= limit { return @offset.y }
+  stops = @member.stops(:y)
+  if stops.is_empty() { limit } else { stops.at_or_below(limit) }
 }
 
 // Returns the sheets that cover a chain's nodes, in the order of the description, each all the way

@@ -416,9 +416,7 @@ fn Model.reveal(edit self, name: Str, target: Rect) -> List<Move> {
 
       from = @offsets[member.name][axis]
       on_stops = choices.filter(to => stops(member, axis).has(to))
-      if path.has(member) and not choices.has(from) and not on_stops.is_empty() {
-        choices = on_stops
-      }
+      if not choices.has(from) and not on_stops.is_empty() { choices = on_stops }
 
       @offsets[member.name][axis] = choices.min_by(to => (to - from).abs()) else panic("no choice")
     }
@@ -571,8 +569,10 @@ test "a reveal moves each member as little as the model does" (seed: u64) {
 // Few of the targets above are both in reach and behind a sheet. These are drawn until one is.
 test "a reveal lowers each sheet as little as the model does" (seed: u64) {
   var rng = random.new(seed)
+  has_stops = each(false, true)
   for _ in 0..100 {
     var model = random_model_with_sheets(edit rng)
+    if has_stops { model.add_stops(edit rng) }
     name = model.members[rng.below(model.members.size)].name
     target = random_target(edit rng)
     path = model.path(name)

@@ -115,3 +115,16 @@ test "a holder takes a stop even if the one around it then has to move" {
   expect revealed(tree, "pager", tile(1100))
     == [("pager", Point { x: 800 }), ("outer", Point { x: 200 })]
 }
+
+test "a covering sheet is lowered to the highest stop that's low enough" {
+  expect revealed(drawer(700), "page", row(1500))
+    == [("page", Point { y: 1200 }), ("sheet", Point { y: 350 })]
+  expect revealed(drawer(700), "page", row(2500))
+    == [("page", Point { y: 2200 }), ("sheet", Point { y: 350 })]
+  expect revealed(drawer(700), "page", row(2501))
+    == [("page", Point { y: 1851 }), ("sheet", Point {})]
+}
+
+test "a sheet that's lowered to a stop may leave the page nothing to do" {
+  expect revealed(drawer(700), "page", row(100)) == [("sheet", Point { y: 350 })]
+}
