@@ -1,4 +1,4 @@
-import handoff { Member, Movement, Point, Range, Rect, Tree, Wheel }
+import handoff { Member, Movement, Pixels, Point, Range, Rect, Tree, Wheel }
 import ./screens { screen }
 
 test "a tree can be nested far deeper than a stack" {
@@ -84,4 +84,43 @@ test "the settling is exact even if it's too large for an Int" {
   var tree = Tree.new(members)
   landing = tree.let_go_of("{depth - 1}", Movement { y: 1 })
   expect landing.consumed.y == 1 and landing.settling.y == i128(far) * depth - 1
+}
+
+test "a throw may be as large as an Int" {
+  far = 1 << 53
+  member = Member {
+    name: "a",
+    frame: screen,
+    range_y: Range { min: -far, max: far },
+    stops_y: [0],
+    is_paged: each(false, true),
+  }
+
+  var tree = Tree.new([member])
+  (throw, end) = each((Int.max_value(), far), (Int.min_value(), -far))
+  expect tree.let_go_of("a", Movement { y: throw }).leftover.y == throw - end
+  expect tree.offset("a").y == end
+}
+
+// If each call looked through the stops or copied them, this would take tens of billions of steps.
+test "letting go and revealing don't look through all of a member's stops" {
+  count = 100_000
+  stops: List<Pixels> = List.filled_by(count, n => 10 * n)
+  height = 10 * count
+  page = Member.pane("page", Rect { width: 400, height: 10 }, content_height: height + 10)
+  sheet = Member.sheet("sheet", Rect { y: height, width: 400, height: 10 }, rises_by: height)
+  var tree = Tree.new([
+    Member { ..page, stops_y: stops, is_paged: true },
+    Member { ..sheet, stops_y: stops },
+  ])
+
+  for n in 0..count {
+    tree.set_offset("sheet", Point { y: height })
+    _ = tree.reveal("page", Rect { y: 10 * n + 3, width: 400, height: 2 })
+    expect tree.offset("page").y == 10 * n and tree.offset("sheet").y == height - 10
+    _ = tree.let_go_of("page", Movement { y: 25 })
+    _ = tree.scroll("page", Movement { y: -7 })
+    _ = tree.let_go_of("page", Movement {})
+    expect tree.offset("page").y == 10 * n
+  }
 }
