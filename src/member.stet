@@ -6,7 +6,7 @@
 must only panic explicitly
 
 import ./geometry { Axis, Length, Pixels, Point, Range, Rect }
-import ./stops { Stops }
+import ./stops { Stops, is_rising }
 
 // Decides which part of the content can be seen.
 // - A pane shows what's in its frame.
@@ -140,12 +140,6 @@ internal fn Member.can_cover(self, member: Member) -> Bool {
 }
 
 // The terms that the claims use.
-
-internal spec fn is_rising(stops: [Pixels]) -> Bool {
-  every later in 0..stops.size {
-    every earlier in 0..later { stops[earlier] < stops[later] }
-  }
-}
 
 // Whether a sheet spans a member's whole width, at every offset that either can have, and reaches
 // down at least as far.

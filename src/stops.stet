@@ -13,6 +13,10 @@ pub fn Stops.is_empty(self) -> Bool { @listed.is_empty() }
 
 // Returns the highest stop that's no higher than the offset.
 pub fn Stops.at_or_below(self, offset: Pixels) -> Pixels {
+  proved require is_rising(@listed), not @is_empty(), @range.has(offset)
+  claim is_stop(self, result) and result <= offset
+  claim has_none_between(self, result, offset + 1)
+
   if offset == @range.max { return offset }
   count = @listed.partition_point(stop => stop <= offset)
   if count == 0 { @range.min } else { @range.nearest(@listed[count - 1]) }
@@ -20,6 +24,10 @@ pub fn Stops.at_or_below(self, offset: Pixels) -> Pixels {
 
 // Returns the lowest stop that's no lower than the offset.
 pub fn Stops.at_or_above(self, offset: Pixels) -> Pixels {
+  proved require is_rising(@listed), not @is_empty(), @range.has(offset)
+  claim is_stop(self, result) and result >= offset
+  claim has_none_between(self, offset - 1, result)
+
   if offset == @range.min { return offset }
   count = @listed.partition_point(stop => stop < offset)
   if count == @listed.size { @range.max } else { @range.nearest(@listed[count]) }
@@ -28,6 +36,12 @@ pub fn Stops.at_or_above(self, offset: Pixels) -> Pixels {
 // Returns the offsets from the stop strictly below this one to the stop strictly above it. Where
 // there's none, the offset is an end of the range, and so of the result.
 pub fn Stops.around(self, offset: Pixels) -> Range {
+  proved require is_rising(@listed), not @is_empty(), @range.has(offset)
+  claim is_stop(self, result.min) and is_stop(self, result.max)
+  claim result.min < offset or result.min == offset == @range.min
+  claim result.max > offset or result.max == offset == @range.max
+  claim has_none_between(self, result.min, offset) and has_none_between(self, offset, result.max)
+
   Range {
     min: if offset == @range.min { offset } else { @at_or_below(offset - 1) },
     max: if offset == @range.max { offset } else { @at_or_above(offset + 1) },
@@ -35,7 +49,10 @@ pub fn Stops.around(self, offset: Pixels) -> Range {
 }
 
 // Returns the stop nearest to the offset, or the lower in a tie.
-pub fn Stops.nearest(self, offset: Pixels) -> Pixels {
+fn Stops.nearest(self, offset: Pixels) -> Pixels {
+  proved require is_rising(@listed), not @is_empty()
+  claim is_nearest_stop(self, offset, result)
+
   within = @range.nearest(offset)
   (below, above) = (@at_or_below(within), @at_or_above(within))
   if within - below <= above - within { below } else { above }
@@ -43,6 +60,9 @@ pub fn Stops.nearest(self, offset: Pixels) -> Pixels {
 
 // Returns what becomes of an offset when these stops and their range replace the `earlier` ones.
 pub fn Stops.carry_over(self, earlier: Stops, offset: Pixels) -> Pixels {
+  proved require is_rising(@listed), is_rising(earlier.listed), earlier.range.has(offset)
+  claim @range.has(result) and is_carried_over(earlier, offset, self, result)
+
   if @is_empty() or earlier.is_empty() or earlier.at_or_below(offset) != offset {
     return @range.nearest(offset)
   }
@@ -56,6 +76,64 @@ pub fn Stops.carry_over(self, earlier: Stops, offset: Pixels) -> Pixels {
 
 // Returns the position of the first listed stop that counts as this offset.
 fn Stops.place_of(self, offset: Pixels) -> Size? {
+  proved require is_rising(@listed)
+  claim result == @listed.find_where(stop => counted_as(@range, stop) == offset)
+
   place = @listed.partition_point(stop => @range.nearest(stop) < offset)
   if @range.nearest(try @listed.get(place)) == offset { place } else { none }
+}
+
+// The terms that the claims use.
+
+pub spec fn is_rising(listed: [Pixels]) -> Bool {
+  every later in 0..listed.size {
+    every earlier in 0..later { listed[earlier] < listed[later] }
+  }
+}
+
+spec fn counted_as(range: Range, offset: Int) -> Int { min(max(offset, range.min), range.max) }
+
+pub spec fn is_stop(stops: Stops, offset: Int) -> Bool {
+  opaque
+
+  claim if result {
+    stops.listed.size > 0 and stops.range.min <= offset <= stops.range.max
+  }
+
+  stops.listed.size > 0
+    and (offset == stops.range.min
+      or offset == stops.range.max
+      or any stop in stops.listed { counted_as(stops.range, stop) == offset })
+}
+
+// Whether no stop lies strictly between the two.
+pub spec fn has_none_between(stops: Stops, low: Int, high: Int) -> Bool {
+  every other: Int {
+    if is_stop(stops, other) { other <= low or other >= high }
+  }
+}
+
+// Whether `to` is the stop nearest to the offset, or the lower in a tie.
+spec fn is_nearest_stop(stops: Stops, offset: Int, to: Int) -> Bool {
+  is_stop(stops, to) and every other: Int {
+    if is_stop(stops, other) {
+      (to - offset).abs() < (other - offset).abs()
+        or ((to - offset).abs() == (other - offset).abs() and to <= other)
+    }
+  }
+}
+
+// Whether `to` is what a new layout makes of the offset `from`.
+pub spec fn is_carried_over(earlier: Stops, from: Int, later: Stops, to: Int) -> Bool {
+  if not is_stop(earlier, from) or later.listed.size == 0 {
+    return to == counted_as(later.range, from)
+  }
+
+  place = earlier.listed.find_where(stop => counted_as(earlier.range, stop) == from)
+  is_stop(later, to)
+    and if place is some(at) and at < later.listed.size {
+      to == counted_as(later.range, later.listed[at])
+    } else {
+      is_nearest_stop(later, from, to)
+    }
 }

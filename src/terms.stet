@@ -10,6 +10,13 @@ spec fn range_along(member: Member, axis: Axis) -> Range {
   if axis is :x { member.range_x } else { member.range_y }
 }
 
+spec fn stops_along(member: Member, axis: Axis) -> Stops {
+  Stops {
+    listed: if axis is :x { member.stops_x[..] } else { member.stops_y[..] },
+    range: range_along(member, axis),
+  }
+}
+
 // A parent comes before its children, so there are no cycles.
 spec fn is_linked(nodes: [Node], roots: [Size]) -> Bool {
   (every root in roots { root < nodes.size })
@@ -218,12 +225,13 @@ spec fn reports(before: [Node], after: [Node], moves: [Move]) -> Bool {
     }
 }
 
-// Whether each node is as near as it can be to the offset that its name had before, or to zero if
-// it's new, and the moves are just the changes that this took.
+// Whether each node has carried over the offset that its name had before, or is as near as it can
+// be to zero if it's new, and the moves are just the changes that this took.
 spec fn are_carried_over(before: Tree, nodes: [Node], moves: [Move]) -> Bool {
   (every node in nodes {
     if named(before, node.member.name) is some(earlier) {
-      is_nearest_allowed(node, earlier.offset)
+      carries_over(earlier, node, :x)
+        and carries_over(earlier, node, :y)
         and (node.offset == earlier.offset
           or any move in moves { is_change(move, earlier, node.offset) })
     } else {
@@ -235,6 +243,15 @@ spec fn are_carried_over(before: Tree, nodes: [Node], moves: [Move]) -> Bool {
         named(before, node.member.name) is some(earlier) and is_change(move, earlier, node.offset)
       }
     }
+}
+
+spec fn carries_over(earlier: Node, later: Node, axis: Axis) -> Bool {
+  is_carried_over(
+    stops_along(earlier.member, axis),
+    along(earlier.offset, axis),
+    stops_along(later.member, axis),
+    along(later.offset, axis),
+  )
 }
 
 spec fn named(tree: Tree, name: Text) -> Node? {

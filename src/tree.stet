@@ -5,13 +5,14 @@ part scrolling, gestures, letting_go, revealing, covering, terms, lemmas
 must only panic explicitly
 
 import ./geometry { Axis, Coordinate, Movement, Pixels, Point, Range, Rect, Span }
-import ./member { Member, is_rising, spans }
+import ./member { Member, spans }
 import ./approach {
   Stretch, approach, are_allowed, are_least_ends, differ_only_in_ends, least_ends,
   shorter_windows_show_no_more, most_shown, moves_least, no_offsets_show_more, seen, shown_by,
 }
 import ./settle { come_to_rest }
 import ./share { Shares, is_part_of, is_shared, share }
+import ./stops { Stops, is_carried_over, is_rising, is_stop }
 import ./track { Track }
 
 // Why a call was refused. Each case holds the name of the member that it's about.
