@@ -8,7 +8,8 @@
 must only panic explicitly
 
 import ./geometry { Coordinate, Pixels, Span }
-import ./track { Track }
+import ./stops { is_preferred }
+import ./track { Track, have_rising_stops, stops_of }
 
 // `offsets` has the new offset of each track, and `shown` is how much of the target they show.
 pub data Approach { offsets: List<Pixels>, shown: Int }
@@ -19,6 +20,7 @@ pub data Approach { offsets: List<Pixels>, shown: Int }
 // moves as little as it can. Returns none if the target is out of reach.
 pub fn approach(tracks: [Track], target: Span) -> Approach? {
   require not tracks.is_empty(), target.is_bounded() and target.start <= target.end
+  proved require have_rising_stops(tracks)
 
   spec best = most_shown(tracks, 0, Stretch { start: target.start, end: target.end })
   spec current = tracks.map(track => track.offset)
@@ -30,7 +32,7 @@ pub fn approach(tracks: [Track], target: Span) -> Approach? {
     found.offsets == current
   }
 
-  claim if result is some(found) { moves_least(tracks, found.offsets, target, best) }
+  claim if result is some(found) { chooses_best(tracks, found.offsets, target, best) }
 
   Survey { openings, reachable, shown } = try survey(tracks, target)
   var offsets = List<Pixels>(), part = reachable
@@ -41,8 +43,8 @@ pub fn approach(tracks: [Track], target: Span) -> Approach? {
     invariant part.is_bounded() and part.end - part.start >= shown
     invariant if is_settled { offsets == current[..level] }
 
-    // No track so far has moved farther than it had to.
-    invariant moves_least(tracks, offsets, target, best)
+    // No track so far had a better choice.
+    invariant chooses_best(tracks, offsets, target, best)
 
     opening = openings[level]
     offset = choose_offset(track, part, opening, shown)
@@ -58,7 +60,7 @@ pub fn approach(tracks: [Track], target: Span) -> Approach? {
       no_offsets_show_more(tracks, other, target, level + 1)
     }
 
-    prove is_nearest(tracks, offsets, offset, target, best)
+    prove is_best_choice(tracks, offsets, offset, target, best)
 
     offsets.push(offset)
     part = part.shifted(track.origin - offset).overlap(opening)
@@ -202,14 +204,16 @@ pub spec fn shown_by(tracks: [Track], offsets: [Pixels], target: Span) -> Int {
   seen(tracks, offsets, target).end - seen(tracks, offsets, target).start
 }
 
-// Whether each offset is as near to its track's own as it can be, given those inside it.
-pub spec fn moves_least(tracks: [Track], offsets: [Pixels], target: Span, shown: Int) -> Bool {
-  every level, offset in offsets { is_nearest(tracks, offsets[..level], offset, target, shown) }
+// Whether each offset is the best that its track could choose, given those inside it.
+pub spec fn chooses_best(tracks: [Track], offsets: [Pixels], target: Span, shown: Int) -> Bool {
+  every level, offset in offsets {
+    is_best_choice(tracks, offsets[..level], offset, target, shown)
+  }
 }
 
-// Whether every way to show this much, with these offsets for the inner tracks, moves the next
-// track at least as far as `offset` does.
-spec fn is_nearest(
+// Whether no way to show this much, with these offsets for the inner tracks, suits the next track
+// better than `offset` does.
+spec fn is_best_choice(
   tracks: [Track],
   inner: [Pixels],
   offset: Int,
@@ -221,7 +225,7 @@ spec fn is_nearest(
     if are_allowed(tracks, other)
         and other[..level] == inner
         and shown_by(tracks, other, target) >= shown {
-      (offset - tracks[level].offset).abs() <= (other[level] - tracks[level].offset).abs()
+      is_preferred(stops_of(tracks[level]), tracks[level].offset, offset, other[level])
     }
   }
 }

@@ -24,7 +24,7 @@ fn Tree.covers_for(self, chain: [Size], target: Span) -> List<Cover>? {
 
   claim if result is some(covers) {
     lists_covers(@nodes, chain, covers)
-      and (every cover in covers { cover.offset <= @nodes[cover.sheet].offset.y })
+      and (every cover in covers { is_descent(@nodes[cover.sheet], cover.offset) })
       and every tracks: List<Track> {
         if are_under(tracks, @nodes, chain, covers) {
           is_best_lowering(@nodes, chain[0], covers, whole, most_shown(tracks, 0, whole))
@@ -72,6 +72,9 @@ fn Tree.covers_for(self, chain: [Size], target: Span) -> List<Cover>? {
 
 // Returns the offset that a sheet goes to if it may be no higher than `limit`.
 fn Node.lowered_to(self, limit: Int) -> Pixels {
+  proved require is_rising(@member.stops_y), limit >= @member.range_y.min
+  claim is_lowered_to(stops_along(@member, :y), @offset.y, limit, result)
+
   if @offset.y <= limit { return @offset.y }
   stops = @member.stops(:y)
   if stops.is_empty() { limit } else { stops.at_or_below(limit) }
@@ -142,7 +145,7 @@ fn Tree.lowest_covers(self, chain: [Size]) -> List<Cover> {
 fn Tree.tracks_under(self, chain: [Size], covers: [Cover]) -> List<Track> {
   from self
   proved require are_covers(@nodes, chain, covers)
-  claim are_under(result, @nodes, chain, covers)
+  claim are_under(result, @nodes, chain, covers) and have_rising_stops(result)
   claim every level, at in chain { result[level].offset == @nodes[at].offset.y }
 
   var tracks = @tracks(chain, :y)
@@ -323,8 +326,23 @@ spec fn is_lowered(before: [Node], after: [Node], covers: [Cover]) -> Bool {
     }
 }
 
-// Whether no offsets show more than `shown` of a target's height, and any that show as much have
-// each sheet that's lowered at least as low.
+// Whether this height is one of the sheet's stops, or it has none.
+spec fn can_rest(sheet: Node, offset: Int) -> Bool {
+  sheet.member.stops_y.size == 0 or is_stop(stops_along(sheet.member, :y), offset)
+}
+
+// Whether the sheet stays, or goes down to where it can rest.
+spec fn is_descent(sheet: Node, to: Int) -> Bool {
+  to == sheet.offset.y or (to < sheet.offset.y and can_rest(sheet, to))
+}
+
+// Whether `rival` would lower the sheet too, and at least as far as `to` if it can rest there.
+spec fn is_least_descent(sheet: Node, to: Int, rival: Int) -> Bool {
+  rival < sheet.offset.y and if can_rest(sheet, rival) { rival <= to }
+}
+
+// Whether no offsets show more than `shown` of a target's height, and none that show as much spare
+// a sheet that's lowered, or let it rest higher.
 spec fn is_best_lowering(
   nodes: [Node],
   innermost: Int,
@@ -337,16 +355,22 @@ spec fn is_best_lowering(
       length_shown(other, innermost, :y, target) <= shown
         and if length_shown(other, innermost, :y, target) == shown {
           every cover in covers {
-            cover.offset >= min(nodes[cover.sheet].offset.y, other[cover.sheet].offset.y)
+            cover.offset == nodes[cover.sheet].offset.y
+              or is_least_descent(nodes[cover.sheet], cover.offset, other[cover.sheet].offset.y)
           }
         }
     }
   }
 }
 
-// Whether the sheet has gone down just until it's clear of the end for its level.
+// Whether the sheet has gone down just until it's clear of the end for its level, and can rest.
 spec fn is_clear_of(nodes: [Node], cover: Cover, ends: [Coordinate]) -> Bool {
   nodes.get(cover.sheet) is some(sheet)
     and ends.get(cover.level) is some(end)
-    and cover.offset == min(sheet.offset.y, sheet.member.frame.y - end)
+    and is_lowered_to(
+      stops_along(sheet.member, :y),
+      sheet.offset.y,
+      sheet.member.frame.y - end,
+      cover.offset,
+    )
 }

@@ -89,7 +89,7 @@ proof fn lowering_carries_over(
   target: Rect,
 ) {
   require is_aimed(before, after, chain, aim), are_covers(before, chain, aim.covers)
-  require every cover in aim.covers { cover.offset <= before[cover.sheet].offset.y }
+  require every cover in aim.covers { is_descent(before[cover.sheet], cover.offset) }
   require is_best_lowering(
     before,
     chain[0],
@@ -190,7 +190,7 @@ proof fn tracks_agree_from(
   }
 }
 
-// If the tracks move as little as they can, so do their members.
+// If the tracks choose their best offsets, so do their members.
 proof fn least_carries_over(
   before: [Node],
   after: [Node],
@@ -204,7 +204,7 @@ proof fn least_carries_over(
   require describes(tracks, before, chain, axis), same_layout(before, after)
   require every level, at in chain { tracks[level].offset == along(before[at].offset, axis) }
   require offsets == offsets_of(after, chain, axis), shown == shown_by(tracks, offsets, target)
-  require moves_least(tracks, offsets, target, shown), has_far_edges(tracks, after, chain, axis)
+  require chooses_best(tracks, offsets, target, shown), has_far_edges(tracks, after, chain, axis)
 
   spec whole = Stretch { start: target.start, end: target.end }
   claim is_least_along(before, after, chain[0], axis, whole)
@@ -217,7 +217,7 @@ proof fn least_carries_over(
         and length_shown(other, chain[0], axis, whole) >= shown {
       every at in chain {
         if are_alike_inside(after, other, at, chain[0], axis) {
-          distance(before[at], after[at], axis) <= distance(before[at], other[at], axis)
+          prefers(before[at], after[at], other[at], axis)
         }
       }
     }

@@ -209,13 +209,17 @@ spec fn is_split_at(nodes: [Node], innermost: Int, moves: [Move], count: Int) ->
     }
 }
 
-// Nothing moves but the target's holders and the sheets that cover them, which only go down.
+// Nothing moves but the target's holders and the sheets that cover them, which only go down, and to
+// a stop if they have any.
 spec fn moves_only_holders_and_covers(before: [Node], after: [Node], innermost: Int) -> Bool {
   before.size == after.size and every at in 0..before.size {
     (from, to) = (before[at].offset, after[at].offset)
     to == from
       or encloses(before, at, innermost)
-      or (covers_holder(before, at, innermost) and to.x == from.x and to.y < from.y)
+      or (covers_holder(before, at, innermost)
+        and to.x == from.x
+        and to.y < from.y
+        and can_rest(before[at], to.y))
   }
 }
 
@@ -326,21 +330,23 @@ spec fn is_best_view(nodes: [Node], at: Int, target: Rect) -> Bool {
   }
 }
 
-// Any other offsets that show as much have each sheet that was lowered at least as low.
+// Any other offsets that show as much have each sheet that was lowered at least as low, or else
+// between its stops and still lower than it was.
 spec fn is_least_lowering(before: [Node], after: [Node], innermost: Int, target: Rect) -> Bool {
   before.size == after.size and every other: List<Node> {
     if same_layout(before, other)
         and height_shown(other, innermost, target) >= height_shown(after, innermost, target) {
       every at, node in after {
         if node.offset.y < before[at].offset.y and not encloses(before, at, innermost) {
-          other[at].offset.y <= node.offset.y
+          is_least_descent(before[at], node.offset.y, other[at].offset.y)
         }
       }
     }
   }
 }
 
-// From the inside out, each holder moves as little as it can.
+// From the inside out, each holder stays if it can, or else goes to the nearest stop that will do,
+// or else moves as little as it can.
 spec fn is_least_move(before: [Node], after: [Node], innermost: Int, target: Rect) -> Bool {
   is_least_along(before, after, innermost, :x, Stretch {
     start: target.x,
@@ -353,7 +359,7 @@ spec fn is_least_move(before: [Node], after: [Node], innermost: Int, target: Rec
 }
 
 // Any other offsets that show as much, and that move the covering sheets and the members inside a
-// node alike, move that node at least as far.
+// node alike, suit that node no better.
 spec fn is_least_along(
   before: [Node],
   after: [Node],
@@ -368,7 +374,7 @@ spec fn is_least_along(
           >= length_shown(after, innermost, axis, target) {
       every at, node in before {
         if encloses(before, at, innermost) and are_alike_inside(after, other, at, innermost, axis) {
-          distance(node, after[at], axis) <= distance(node, other[at], axis)
+          prefers(node, after[at], other[at], axis)
         }
       }
     }
@@ -391,6 +397,11 @@ spec fn are_alike_inside(a: [Node], b: [Node], outer: Int, innermost: Int, axis:
   }
 }
 
-spec fn distance(from: Node, to: Node, axis: Axis) -> Int {
-  (along(to.offset, axis) - along(from.offset, axis)).abs()
+spec fn prefers(from: Node, to: Node, rival: Node, axis: Axis) -> Bool {
+  is_preferred(
+    stops_along(from.member, axis),
+    along(from.offset, axis),
+    along(to.offset, axis),
+    along(rival.offset, axis),
+  )
 }

@@ -4,7 +4,7 @@ must only panic explicitly
 
 import ./geometry { Pixels }
 import ./share { Shares, share }
-import ./track { Track }
+import ./track { Track, have_rising_stops }
 
 // `offsets` has the new offset of each track. `leftover` is what they didn't take of the throw, and
 // `settling` is how far they then moved, in all, to reach their stops.
@@ -13,6 +13,8 @@ pub data Rest { offsets: List<Pixels>, leftover: Int, settling: i128 }
 // The tracks are a member and its ancestors, innermost first. They share the throw, and then each
 // that has stops settles on one.
 pub fn come_to_rest(tracks: [Track], throw: Int) -> Rest {
+  proved require have_rising_stops(tracks)
+
   Shares { offsets: carried, leftover } = share(tracks, throw, is_throw: true)
   var offsets = carried, settling: i128 = 0
   for level, track in tracks {

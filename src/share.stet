@@ -3,7 +3,8 @@
 must only panic explicitly
 
 import ./geometry { Pixels }
-import ./track { Track }
+import ./stops { has_none_between, is_rising, is_stop }
+import ./track { Track, have_rising_stops, stops_of }
 
 // `offsets` has the new offset of each track.
 pub data Shares { offsets: List<Pixels>, leftover: Int }
@@ -13,10 +14,12 @@ pub data Shares { offsets: List<Pixels>, leftover: Int }
 // that it has room for. But if the amount is a throw, a paged track goes no farther than its next
 // stop, and once it has taken any, the rest is left over.
 pub fn share(tracks: [Track], amount: Int, is_throw: Bool = false) -> Shares {
+  proved require have_rising_stops(tracks)
   claim result.offsets.size == tracks.size
   claim result.offsets.sum() + result.leftover == tracks.sum(track => track.offset) + amount
   claim is_part_of(result.leftover, amount)
-  claim is_shared(tracks, amount, result)
+  claim if not is_throw { is_shared(tracks, amount, result) }
+  claim if is_throw { is_thrown(tracks, amount, result) }
 
   var offsets: List<Pixels> = tracks.map(track => track.offset), leftover = amount
   for level, track in reverse tracks {
@@ -32,6 +35,10 @@ pub fn share(tracks: [Track], amount: Int, is_throw: Bool = false) -> Shares {
       } else {
         offsets[at] == each.offset
       }
+    }
+
+    invariant every at, each in tracks {
+      if is_throw and each.is_paged { offsets[at] == each.offset }
     }
 
     if track.turn(amount) is :before {
@@ -56,6 +63,10 @@ pub fn share(tracks: [Track], amount: Int, is_throw: Bool = false) -> Shares {
       }
     }
 
+    invariant every at, each in tracks {
+      if is_throw and each.is_paged { offsets[at] == each.offset }
+    }
+
     if track.turn(amount) is :after {
       is_paging = is_throw and track.is_paged
       taken = intake(track, leftover, is_paging)
@@ -70,6 +81,15 @@ pub fn share(tracks: [Track], amount: Int, is_throw: Bool = false) -> Shares {
 
 // Returns as much of the amount as the track has room for.
 fn intake(track: Track, amount: Int, is_paging: Bool) -> Int {
+  proved require is_rising(track.listed_stops), track.is_paged or not is_paging
+  claim is_part_of(result, amount) and track.range.min <= track.offset + result <= track.range.max
+  claim if is_paging {
+    to = track.offset + result
+    has_none_between(stops_of(track), min(track.offset, to), max(track.offset, to))
+      and (result == amount or is_stop(stops_of(track), to))
+      and (result != 0 or amount == 0 or is_full(track, to, amount))
+  }
+
   room = if is_paging { track.stops().around(track.offset) } else { track.range }
   amount.clamp(room.min - track.offset, room.max - track.offset)
 }
@@ -86,6 +106,45 @@ pub spec fn is_shared(tracks: [Track], amount: Int, shares: Shares) -> Bool {
     and if shares.leftover != 0 {
       every level, track in tracks { is_full(track, shares.offsets[level], amount) }
     }
+}
+
+// The same for a throw, except that it may also be left over once a paged track has moved to a
+// stop.
+pub spec fn is_thrown(tracks: [Track], throw: Int, shares: Shares) -> Bool {
+  offsets = shares.offsets
+  stays_in_bounds(tracks, offsets, throw)
+    and keeps_turns(tracks, offsets, throw)
+    and keeps_to_pages(tracks, offsets, throw)
+    and if shares.leftover != 0 {
+      (every level, track in tracks { is_full(track, offsets[level], throw) })
+        or any level, track in tracks {
+          track.is_paged
+            and offsets[level] != track.offset
+            and is_stop(stops_of(track), offsets[level])
+        }
+    }
+}
+
+// A paged track passes no stop, and if it moves at all, none whose turn is later does.
+spec fn keeps_to_pages(tracks: [Track], offsets: [Pixels], throw: Int) -> Bool {
+  offsets.size == tracks.size and every level, track in tracks {
+    if track.is_paged and offsets[level] != track.offset {
+      has_none_between(
+        stops_of(track),
+        min(track.offset, offsets[level]),
+        max(track.offset, offsets[level]),
+      )
+        and every at, other in tracks {
+          is_later = if at < level {
+            goes_before(track, throw)
+          } else {
+            at > level and not goes_before(other, throw)
+          }
+
+          not is_later or offsets[at] == other.offset
+        }
+    }
+  }
 }
 
 spec fn goes_before(track: Track, amount: Int) -> Bool {

@@ -137,3 +137,22 @@ pub spec fn is_carried_over(earlier: Stops, from: Int, later: Stops, to: Int) ->
       is_nearest_stop(later, from, to)
     }
 }
+
+// Whether a reveal would rather take a member from `from` to `to` than to `rival`, or as soon. Best
+// is to stay, and then comes the nearest stop, and then the nearest offset.
+pub spec fn is_preferred(stops: Stops, from: Int, to: Int, rival: Int) -> Bool {
+  to == from
+    or (rival != from
+      and if is_stop(stops, to) == is_stop(stops, rival) {
+        (to - from).abs() <= (rival - from).abs()
+      } else {
+        is_stop(stops, to)
+      })
+}
+
+// Whether `to` is where a sheet goes from `from`, if it may be no higher than `limit`.
+pub spec fn is_lowered_to(stops: Stops, from: Int, limit: Int, to: Int) -> Bool {
+  if from <= limit { return to == from }
+  if stops.listed.size == 0 { return to == limit }
+  is_stop(stops, to) and to <= limit and has_none_between(stops, to, limit + 1)
+}

@@ -129,11 +129,13 @@ spec fn is_chain(nodes: [Node], chain: [Size]) -> Bool {
   leads_outward(nodes, chain) and nodes[chain[chain.size - 1]].parent is none
 }
 
-// Whether the track has the member's range, turns and near edge, whatever its offset.
+// Whether the track has the member's range, stops, turns and near edge, whatever its offset.
 spec fn is_track_of(track: Track, member: Member, axis: Axis) -> Bool {
   (origin, range) =
     (if axis is :x { member.frame.x } else { member.frame.y }, range_along(member, axis))
   track.range == range
+    and track.listed_stops == stops_along(member, axis).listed
+    and track.is_paged == (member.is_paged and track.listed_stops.size > 0)
     and track.forward == member.forward
     and track.backward == member.backward
     and track.origin == origin

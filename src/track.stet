@@ -5,7 +5,7 @@ must only panic explicitly
 
 import ./geometry { Axis, Pixels, Point, Range, Span }
 import ./member { Member, Turn }
-import ./stops { Stops }
+import ./stops { Stops, is_rising }
 
 // What's at position p in the content appears at `origin + p - offset` in the parent's content.
 pub data Track {
@@ -22,7 +22,7 @@ pub data Track {
   listed_stops: [Pixels],
   // Whether the member is paged and has stops on this axis.
   is_paged: Bool,
-} where range.has(offset) and window.is_bounded()
+} where range.has(offset) and window.is_bounded() and not (is_paged and listed_stops.is_empty())
 
 pub fn Track.of(member: Member, offset: Point, axis: Axis) -> Track {
   require member.allows(offset)
@@ -67,4 +67,14 @@ pub fn Track.reach(self, opening: Span) -> Span {
     start: max(opening.start - @origin + @range.min, @content_start),
     end: opening.end - @origin + @range.max,
   }
+}
+
+// The terms that the claims use.
+
+pub spec fn have_rising_stops(tracks: [Track]) -> Bool {
+  every track in tracks { is_rising(track.listed_stops) }
+}
+
+pub spec fn stops_of(track: Track) -> Stops {
+  Stops { listed: track.listed_stops, range: track.range }
 }

@@ -8,12 +8,12 @@ import ./geometry { Axis, Coordinate, Movement, Pixels, Point, Range, Rect, Span
 import ./member { Member, spans }
 import ./approach {
   Stretch, approach, are_allowed, are_least_ends, differ_only_in_ends, least_ends,
-  shorter_windows_show_no_more, most_shown, moves_least, no_offsets_show_more, seen, shown_by,
+  shorter_windows_show_no_more, most_shown, chooses_best, no_offsets_show_more, seen, shown_by,
 }
 import ./settle { come_to_rest }
 import ./share { Shares, is_part_of, is_shared, share }
-import ./stops { Stops, is_carried_over, is_rising, is_stop }
-import ./track { Track }
+import ./stops { Stops, is_carried_over, is_lowered_to, is_preferred, is_rising, is_stop }
+import ./track { Track, have_rising_stops }
 
 // Why a call was refused. Each case holds the name of the member that it's about.
 pub type Problem =
@@ -181,7 +181,7 @@ fn Tree.chain(self, innermost: Size) -> List<Size> {
 fn Tree.tracks(self, chain: [Size], axis: Axis) -> List<Track> {
   from self
   proved require is_chain(@nodes, chain)
-  claim describes(result, @nodes, chain, axis)
+  claim describes(result, @nodes, chain, axis) and have_rising_stops(result)
   claim every level, at in chain { result[level].offset == along(@nodes[at].offset, axis) }
   claim every level, at in chain {
     result[level].window.end
