@@ -326,19 +326,14 @@ spec fn is_lowered(before: [Node], after: [Node], covers: [Cover]) -> Bool {
     }
 }
 
-// Whether this height is one of the sheet's stops, or it has none.
-spec fn can_rest(sheet: Node, offset: Int) -> Bool {
-  sheet.member.stops_y.size == 0 or is_stop(stops_along(sheet.member, :y), offset)
-}
-
 // Whether the sheet stays, or goes down to where it can rest.
 spec fn is_descent(sheet: Node, to: Int) -> Bool {
-  to == sheet.offset.y or (to < sheet.offset.y and can_rest(sheet, to))
+  to == sheet.offset.y or (to < sheet.offset.y and can_rest(sheet, :y, to))
 }
 
 // Whether `rival` would lower the sheet too, and at least as far as `to` if it can rest there.
 spec fn is_least_descent(sheet: Node, to: Int, rival: Int) -> Bool {
-  rival < sheet.offset.y and if can_rest(sheet, rival) { rival <= to }
+  rival < sheet.offset.y and if can_rest(sheet, :y, rival) { rival <= to }
 }
 
 // Whether no offsets show more than `shown` of a target's height, and none that show as much spare

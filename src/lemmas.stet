@@ -143,6 +143,25 @@ proof fn shares_carry_over(
   }
 }
 
+// What's claimed of a course is true of the nodes, once they have moved.
+proof fn course_carries_over(
+  before: [Node],
+  after: [Node],
+  chain: [Size],
+  throw: Movement,
+  course: Course,
+) {
+  require is_course(before, chain, throw, course),
+    is_moved(before, after, chain, course.xs, course.ys)
+  claim is_landed(before, after, chain[0], throw, course.landing)
+  claim is_at_rest(after, chain[0])
+
+  changes_are_reported(before, after, chain, course.xs, course.ys, course.landing.moves)
+  chain_is_ancestry(before, chain, 0)
+  chain_is_ancestry(after, chain, 0)
+  prove offsets_of(after, chain, :x) == course.xs and offsets_of(after, chain, :y) == course.ys
+}
+
 // Whether each window ends where its node stops showing, with the sheets at these nodes' offsets.
 spec fn has_far_edges(tracks: [Track], nodes: [Node], chain: [Size], axis: Axis) -> Bool {
   tracks.size == chain.size

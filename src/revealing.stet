@@ -219,7 +219,7 @@ spec fn moves_only_holders_and_covers(before: [Node], after: [Node], innermost: 
       or (covers_holder(before, at, innermost)
         and to.x == from.x
         and to.y < from.y
-        and can_rest(before[at], to.y))
+        and can_rest(before[at], :y, to.y))
   }
 }
 

@@ -10,9 +10,11 @@ import ./approach {
   Stretch, approach, are_allowed, are_least_ends, differ_only_in_ends, least_ends,
   shorter_windows_show_no_more, most_shown, chooses_best, no_offsets_show_more, seen, shown_by,
 }
-import ./settle { come_to_rest }
+import ./settle { come_to_rest, is_behind, is_rest }
 import ./share { Shares, is_part_of, is_shared, share }
-import ./stops { Stops, is_carried_over, is_lowered_to, is_preferred, is_rising, is_stop }
+import ./stops {
+  Stops, has_none_between, is_carried_over, is_lowered_to, is_preferred, is_rising, is_stop,
+}
 import ./track { Track, have_rising_stops }
 
 // Why a call was refused. Each case holds the name of the member that it's about.

@@ -3,7 +3,7 @@
 must only panic explicitly
 
 import ./geometry { Movement, Point }
-import ./tree { Grip, Landing, Outcome, Tree, adds_up, is_dragged }
+import ./tree { Grip, Landing, Outcome, Tree, adds_up, is_all_left_over, is_dragged, is_let_go }
 
 data Burst { grip: Grip, latest: Duration }
 
@@ -64,6 +64,15 @@ pub fn Wheel.end_burst(edit self) {
 // Ends the burst, and lets go of its members as `Tree.let_go` does. A pause alone settles nothing,
 // so this works however long ago the burst's last event was.
 pub fn Wheel.let_go(edit self, edit tree: Tree, throw: Movement) -> Landing {
+  claim @pause == old @pause and @burst is none
+  claim if old @burst is some(earlier) {
+    is_let_go(old tree, tree, earlier.grip, throw, result)
+  } else {
+    identical(tree, old tree) and is_all_left_over(throw, result)
+  }
+
+  claim result == (old self).plan_let_go(old tree, throw)
+
   burst = @burst.take() else return Landing.untouched(throw)
   tree.let_go(burst.grip, throw)
 }
