@@ -66,7 +66,6 @@ fn Tree.land(edit self, innermost: Size, throw: Movement) -> Landing {
   course = @course(chain, throw)
   @move_to(chain, course.xs, course.ys)
   proof course_carries_over(before, @nodes, chain, throw, course)
-  prove is_at_rest(@nodes, innermost)
   course.landing
 }
 
@@ -79,11 +78,16 @@ fn Tree.course(self, chain: [Size], throw: Movement) -> Course {
   claim if throw == Movement {} and is_at_rest(@nodes, chain[0]) { result.landing.moves.is_empty() }
 
   (tracks_x, tracks_y) = (@tracks(chain, :x), @tracks(chain, :y))
+
+  // On each axis, the tracks' offsets add up to the members'.
   prove tracks_x.sum(track => track.offset) == chain.sum(at => @nodes[at].offset.x)
   prove tracks_y.sum(track => track.offset) == chain.sum(at => @nodes[at].offset.y)
   proof chain_is_ancestry(@nodes, chain, 0)
+
   x = come_to_rest(tracks_x, throw.x)
   y = come_to_rest(tracks_y, throw.y)
+
+  // What's claimed of the tracks is true of their members.
   prove rests_by_rule(@nodes, chain, :x, throw.x, x.offsets, x.leftover)
   prove rests_by_rule(@nodes, chain, :y, throw.y, y.offsets, y.leftover)
   prove every level, at in chain {

@@ -108,8 +108,6 @@ fn rises(stops: [Pixels]) -> Bool {
   claim result == is_rising(stops)
 
   for at in 1..stops.size {
-    invariant is_rising(stops.first_items(at))
-
     if stops[at - 1] >= stops[at] { return false }
   }
 

@@ -37,6 +37,7 @@ pub fn share(tracks: [Track], amount: Int, is_throw: Bool = false) -> Shares {
       }
     }
 
+    // A throw gets this far only if no paged track has taken any.
     invariant every at, each in tracks {
       if is_throw and each.is_paged { offsets[at] == each.offset }
     }
@@ -63,6 +64,7 @@ pub fn share(tracks: [Track], amount: Int, is_throw: Bool = false) -> Shares {
       }
     }
 
+    // A throw gets this far only if no paged track has taken any.
     invariant every at, each in tracks {
       if is_throw and each.is_paged { offsets[at] == each.offset }
     }
