@@ -14,6 +14,17 @@ test "a pane's range is what its frame can't show" {
   expect pane.range_x == Range {} and pane.range_y == Range { max: 200 }
 }
 
+test "a member has no stops and isn't paged, unless it says so" {
+  member = each(
+    Member { name: "a", frame: screen },
+    Member.pane("a", screen),
+    Member.header("a", screen, bar: 50, shrinks_by: 150),
+    Member.sheet("a", screen, rises_by: 400),
+  )
+
+  expect member.stops_x.is_empty() and member.stops_y.is_empty() and not member.is_paged
+}
+
 test "a description that isn't a tree is refused" {
   a = Member.pane("a", screen)
   b = Member.pane("b", screen, parent: "a")
