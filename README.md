@@ -1,7 +1,7 @@
 # handoff
 A Stet package that shares each scroll movement among nested panes, collapsing headers and pull-up
-sheets, and works out how to bring a deeply nested item into view. You describe the tree and pass in
-events. It returns the new offsets, and you draw them.
+sheets, brings them to rest at their stops, and works out how to bring a deeply nested item into
+view. You describe the tree and pass in events. It returns the new offsets, and you draw them.
 
 Add it with `stet add PATH_TO_THIS_FOLDER ui/handoff`.
 
@@ -50,22 +50,62 @@ such as 1/64 of a pixel, and use it everywhere. A positive movement makes offset
 ## Calls
 | Call | What it does |
 |-|-|
-| `Tree.new(members)` | Builds a tree. It refuses a repeated name, or a parent that isn't listed earlier. |
-| `tree.update(members)` | Replaces the description after a layout. Offsets and gestures carry over by name. Returns the offsets that had to be pulled into range. |
-| `wheel.scroll(edit tree, pointer, movement, time)` | Shares a wheel event, starting from where its burst began. A burst ends after 500 ms without one, after the `pause` given to `Wheel.new`, or at `wheel.end_burst()`. |
+| `Tree.new(members)` | Builds a tree. It refuses a repeated name, a parent that isn't listed earlier, or stops that don't rise strictly. |
+| `tree.update(members)` | Replaces the description after a layout. Offsets and gestures carry over by name. Returns the offsets that were pulled into range or followed their stops. |
+| `wheel.scroll(edit tree, pointer, movement, time)` | Shares a wheel event, starting from where its burst began. A burst ends after 500 ms without one, after the `pause` given to `Wheel.new`, or at `wheel.end_burst()` or `wheel.let_go`. |
 | `tree.grab(point)`, `tree.drag(grip, movement)` | Begin a touch, and share each of its movements. `Movement.of_finger(from, to)` gets the sign right. For momentum, keep dragging with the same grip. |
 | `tree.scroll(name, movement)` | Shares a movement starting from a named member, as for a key press. |
+| `tree.let_go(grip, throw)`, `tree.let_go_of(name, throw)`, `wheel.let_go(edit tree, throw)` | Let go of a touch, a named member or a burst. They share the throw, and then settle on stops. |
+| `tree.plan_let_go(grip, throw)`, `tree.plan_let_go_of(name, throw)`, `wheel.plan_let_go(tree, throw)` | Give the same answers, and change nothing. |
 | `tree.plan_reveal(name, rect)` | Plans the moves that show a rectangle in that member's content, and says whether it would be `:whole`, `:partial` or `:hidden`. |
 | `tree.reveal(name, rect)` | The same, and makes the moves. |
-| `tree.offset(name)`, `tree.set_offset(name, point)` | Read or set one offset, as when you animate a plan or snap a sheet. An offset out of range is refused. |
+| `tree.offset(name)`, `tree.set_offset(name, point)` | Read or set one offset, as when you animate a plan. An offset out of range is refused. |
 
 Each movement returns an `Outcome`, with `moves` (each changed member, its old offset and its new
 one), `consumed` and `leftover`. An unknown name fails with a `Problem`.
 
-A movement or a reveal takes time in proportion to the depth, about 0.2 µs for four levels. A reveal
-also looks at the sheets that are listed after each holder under the same parent, and sorts those
-that cover one. It looks at no other siblings. Finding what's under a point looks at the siblings on
-the way down.
+A movement, a reveal or letting go takes time in proportion to the depth, about 0.2 µs for four
+levels. Stops are found by binary search. A reveal also looks at the sheets that are listed after
+each holder under the same parent, and sorts those that cover one. It looks at no other siblings.
+Finding what's under a point looks at the siblings on the way down.
+
+## Stops and letting go
+A member's `stops_x` and `stops_y` list the offsets where it rests, in strictly rising order. If it
+lists any on an axis, both ends of its range are stops too. One beyond the range counts as the nearer
+end. Starting offsets, drags, wheel events, `scroll` and `set_offset` ignore stops.
+
+```stet
+pane = Member.pane("pager", Rect { width: 400, height: 300 }, content_width: 2000)
+var tree = Tree.new([Member { ..pane, stops_x: [0, 400, 800, 1200, 1600], is_paged: true }])
+grip = tree.grab(Point { x: 200, y: 100 })
+_ = tree.drag(grip, Movement { x: 30 })
+
+// However hard it's thrown, the pager goes to 400.
+landing = tree.let_go(grip, Movement { x: 1000 })
+for move in landing.moves { Console.print("{move.member} is now at {move.to.x}") }
+```
+
+A *throw* is how far momentum would carry, perhaps zero. **Even a throw of 1 is a flick,** which takes
+a member that's between stops on to the next. So give zero on an axis where the finger was slow.
+
+Letting go involves the members that would share the gesture's next movement. If there are none, as
+with a wheel that has no burst, the whole throw is left over. A pause alone settles nothing. On each
+axis:
+1. The throw is shared like any movement, in the usual turns. But a member that `is_paged`, and has
+   stops on that axis, goes no farther than the first stop strictly ahead of it. If it takes any of
+   the throw, those after it get none, and the rest is left over.
+2. Each involved member with stops *settles* on the stop nearest to where that left it. If the throw
+   isn't zero, stops behind where it was before the throw don't count. A tie goes the throw's way, or
+   with no throw to the lower offset.
+
+The answer is a `Landing`. Its `moves` has each member that ends up changed, innermost first.
+`consumed` and `leftover` are those of step 1, and `settling` is the signed total of step 2. That's an
+`i128` on each axis, since many members together may settle by more than an `Int` holds.
+
+After an `update`, a member that was on a stop, and still has stops on that axis, is on one. If it
+was on a listed stop (the first, if several count as that offset), it goes to the one at the same
+place in its new list. Failing that, it goes to the stop nearest its old offset, the lower in a tie.
+So list the end of a range too, if a member that's there should follow it as it grows.
 
 ## Revealing under a sheet
 A sheet *covers* a member when all of these are true:
@@ -76,11 +116,15 @@ A sheet *covers* a member when all of these are true:
 In a covered member, and in all that it holds, nothing is visible from the sheet's present top edge
 down. A rectangle's *holders* are the named member and those around it. Any of them may be covered,
 by one sheet or several. A reveal chooses its offsets in this order:
-1. It shows as much of the rectangle as any offsets would, counting those of the covering sheets.
-2. It lowers each of those sheets as little as it can, so not at all if scrolling shows as much.
-3. It moves the holders from the inside out, each as little as it can.
+1. It shows as much of the rectangle as any offsets would, counting those of the covering sheets,
+   and whether they're stops or not.
+2. It lowers each of those sheets as little as it can, so not at all if scrolling shows as much. One
+   with stops that has to be lowered goes to the highest stop that's low enough.
+3. It moves the holders from the inside out, each as little as it can. One with stops that has to
+   move takes the nearest stop from which as much can still be shown, if there is one.
 
-The holders' moves are listed first, and then the lowered sheets', in the order of the description.
+Whatever needn't move stays, even between stops. The holders' moves are listed first, and then the
+lowered sheets', in the order of the description.
 
 **Anything else that's drawn over the rectangle is left out of account:** a narrower sheet, one that
 stops short of the member's foot, a pane, or the named member's own children. So `:whole` can be said
@@ -102,19 +146,29 @@ These hold for every tree and every input.
   none does.
 - It stays with that member, wherever the pointer goes and through any update. While that member is
   missing, it goes to the nearest that's left of the ancestors that it began with, or else nowhere.
-- A burst ends at `end_burst`, or when an event's time is at least a pause later than that of the
-  event before it, and not otherwise. So give times in order, from a clock that never goes back: one
-  stale time can split a burst, and a clock that's set back can join two.
+- A burst ends at `end_burst` or `let_go`, or when an event's time is at least a pause later than that
+  of the event before it, and not otherwise. So give times in order, from a clock that never goes
+  back: one stale time can split a burst, and a clock that's set back can join two.
+
+**Letting go,** of a touch, a named member or a burst:
+- Every involved member that has stops ends on one, and letting go again with no throw moves nothing.
+- What's consumed and left over add up to the throw, and the moves come to what's consumed plus the
+  settling.
+- Only the involved members move. None goes against the throw, and a paged one passes no stop. On an
+  axis with no throw, none moves that's on a stop or has no stops.
+- The offsets are those that the two steps under "Stops and letting go" give.
+- A plan gives the same answer as letting go does.
 
 **Revealing,** by `reveal` or by following the moves of `plan_reveal`, which are the same:
 - Revealing something that's already fully visible moves nothing, not even a sheet.
-- No other offsets would show more of the rectangle, and `:whole`, `:partial` or `:hidden` is true of
-  it. So what's called whole is neither cut off nor behind a sheet that covers it.
+- No other offsets, stops or not, would show more of the rectangle, and `:whole`, `:partial` or
+  `:hidden` is true of it. So what's called whole is neither cut off nor behind a sheet that covers it.
 - Only its holders and the sheets that cover them move, and nothing does if it's `:hidden`.
-- A covering sheet is never raised or moved sideways. If it's lowered, no offsets that show as much
-  would have it higher.
-- Each holder moves as little as it can, given where the sheets and the holders inside it have moved
-  to. Their total may not be the least.
+- A covering sheet is never raised or moved sideways. It's lowered only if it has to be, and then to
+  the highest stop that lets as much show, or if it has no stops, to the highest such offset.
+- Given where the sheets and the holders inside it have moved to, each holder stays if it can. If
+  not, it takes the nearest stop that lets as much show, or failing that moves as little as it can.
+  Their total may not be the least.
 
 Here "visible" only means not cut off by a holder, and not behind a sheet that covers one. So `:whole`
 can also be said of a row that a member with no parent holds beyond the screen's edge, and of a caret
@@ -122,15 +176,16 @@ with no width or height on the very edge of a frame or on a covering sheet's top
 size to have it seen, and put whatever overhangs the screen in a pane of the screen's size.
 
 **The tree:**
-- `Tree.new` and `update` accept just the lists with no repeated name and each parent before its
-  children. The tree then has those members, each inside the parent that it names.
+- `Tree.new` and `update` accept just the lists with no repeated name, each parent before its
+  children, and stops that rise strictly. The tree then has those members, each inside the parent
+  that it names.
 - An offset starts as near to zero as its range allows. `update` keeps it by name, or as near as the
-  new range allows.
+  new range allows, except that one on a stop goes where "Stops and letting go" says.
 - `set_offset` accepts just the offsets that are in a known member's range. It changes that offset and
   no other, and `offset` reads it back.
-- A movement, a reveal or an update reports every offset that it changes, and no others. A movement or
-  a reveal lists each member once, innermost first, except that lowered sheets come last, in the
-  order of the description.
+- A movement, a reveal, letting go or an update reports every offset that it changes, and no others.
+  The first three list each member once, innermost first, except that lowered sheets come last, in
+  the order of the description.
 - A call that's refused changes nothing, and no index or sum in the package can fail.
 
 The proofs start from a `Member`'s fields and end at the offsets. They take it that you draw as
@@ -140,14 +195,16 @@ The proofs start from a `Member`'s fields and end at the offsets. They take it t
 - On random frames and sizes: how far a `Member.pane`, `Member.header` or `Member.sheet` moves, and
   what it then shows.
 - By examples: the turns that those three fill in, the sign of `Movement.of_finger`, the default pause
-  of 500 ms, and which `Problem` a refusal gives and how it's worded.
+  of 500 ms, that a member has no stops and isn't paged by default, and which `Problem` a refusal
+  gives and how it's worded.
 - Against a model: that `Grip.member` gives the name of the member that was grabbed, and that `update`
   lists each move once, in the order of the description.
 
 The model works a pixel at a time, on small random trees. It's also a second opinion on the proved
-rules, with carets among its rectangles, with sheets that cover a member or miss by a pixel, and with
-updates in the middle of a burst and two touches. The times under "Calls" were measured by hand, and
-a test makes a reveal in each of 100,000 siblings.
+rules, with carets among its rectangles, with sheets that cover a member or miss by a pixel, with
+stops in and out of range, and with updates and letting go in the middle of a burst and two touches.
+The times under "Calls" were measured by hand. One test makes a reveal in each of 100,000 siblings,
+and another reveals and lets go at each of 100,000 stops.
 
 ## What's checked at run time
 The limits on `Point`, `Rect` and `Range`, and on the lengths that you give a `Member`, are checked

@@ -1,5 +1,6 @@
-// Shares each scroll movement among nested panes, collapsing headers and pull-up sheets, and works
-// out how to bring a deeply nested item into view. Start with Member and Tree.
+// Shares each scroll movement among nested panes, collapsing headers and pull-up sheets, brings
+// them to rest at their stops, and works out how to bring a deeply nested item into view. Start
+// with Member and Tree.
 
 pub module
 
