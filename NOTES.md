@@ -1,7 +1,10 @@
 # Notes
 
 ## Open questions about the spec
-None.
+- Should a margin move a rectangle that's already fully visible, but has less room than it asks for?
+  The steps in the ticket for margins would. But SPEC.md and rule 5 say that nothing moves, and the
+  ticket neither names that rule nor has such a case. So the rule is kept, and a row that's wholly in
+  view stays put, even hard against an edge.
 
 ## Rules that must always hold
 1. No pixel is lost or invented: what's consumed and what's left over add up to the movement or the
@@ -11,7 +14,8 @@ None.
 3. Scrolling never sticks: movement is left over only when every member involved is at its end. The
    same goes for a throw, unless a paged member took some of it.
 4. A burst of wheel events, or a touch, stays where it began, whatever slides under the pointer.
-5. Revealing something that's already fully visible moves nothing, and that includes the sheets.
+5. Revealing something that's already fully visible moves nothing, whatever the margin, and that
+   includes the sheets.
 6. A reveal shows as much of the rectangle as any offsets would, stops or not. It lowers no sheet
    farther than that needs, or if the sheet has stops, than the highest stop that's low enough.
 7. What's called whole is neither cut off nor behind a sheet that covers it.
@@ -19,6 +23,8 @@ None.
 9. After letting go, every involved member that has stops is on one, and letting go again with no
    throw moves nothing.
 10. A member that was on a stop, and still has stops on that axis, is on one after an update.
+11. A margin never makes a reveal show less of the rectangle itself, or changes whether it's called
+    whole, partial or hidden, or where a covering sheet goes.
 
 ## Other rules
 - The two axes are shared separately. A diagonal movement isn't locked to one of them.
@@ -38,8 +44,12 @@ None.
 - `update` lists its moves in the order of the description, and has none for a member that's new or
   removed. A member that's removed and later comes back counts as new.
 - An offset starts at zero, or at the end of its range that's nearest to zero.
-- A reveal ignores turns. A rectangle comes in at the nearest edge, and one that's too large stays
-  put if it already fills the view and no covering sheet could make more room.
+- A reveal ignores turns. A rectangle comes in at the nearest edge, with its margin, and one that's
+  too large stays put if it already fills the view and no covering sheet could make more room.
+- A margin leaves out what no offsets of the holders could show, and then shrinks until the rest can
+  be shown at once. It shrinks alike on both sides, so an odd pixel of room is left spare.
+- Unless a rectangle is hidden or already fully visible, it gets its margin on both axes, even on one
+  where it needn't have moved.
 - A rectangle with no width or height is visible on the very edge of a frame, and likewise on a
   covering sheet's top edge. A caller who wants its caret seen gives it a width.
 - A covering sheet can be lowered to the start of its range, even if that's below zero.
