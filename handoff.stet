@@ -13,6 +13,7 @@ pub type Pixels = geometry.Pixels
 pub type Length = geometry.Length
 pub type Point = geometry.Point
 pub type Rect = geometry.Rect
+pub type Margin = geometry.Margin
 pub type Movement = geometry.Movement
 pub type Range = geometry.Range
 

@@ -7,7 +7,8 @@
 
 must only panic explicitly
 
-import ./geometry { Coordinate, Pixels, Span }
+import ./geometry { Coordinate, Length, Pixels, Span }
+import ./margin { with_margin }
 import ./stops { is_preferred }
 import ./track { Track, have_rising_stops, stops_of }
 
@@ -15,10 +16,11 @@ import ./track { Track, have_rising_stops, stops_of }
 pub data Approach { offsets: List<Pixels>, shown: Int }
 
 // The tracks are a member and its ancestors, innermost first, and the target is in the content of
-// the first. Shows as much of the target as any offsets could. Given where the tracks inside it
-// have moved to, each track stays if it can, or else takes the nearest stop that will do, or else
-// moves as little as it can. Returns none if the target is out of reach.
-pub fn approach(tracks: [Track], target: Span) -> Approach? {
+// the first. Shows as much of the target as any offsets could, and as much of its margin as fits.
+// Given where the tracks inside it have moved to, each track stays if it can, or else takes the
+// nearest stop that will do, or else moves as little as it can. Returns none if the target is out
+// of reach.
+pub fn approach(tracks: [Track], target: Span, margin: Length) -> Approach? {
   require not tracks.is_empty(), target.is_bounded() and target.start <= target.end
   proved require have_rising_stops(tracks)
 
@@ -34,20 +36,22 @@ pub fn approach(tracks: [Track], target: Span) -> Approach? {
 
   claim if result is some(found) { chooses_best(tracks, found.offsets, target, best) }
 
-  Survey { openings, reachable, shown } = try survey(tracks, target)
-  var offsets = List<Pixels>(), part = reachable
+  Survey { openings, reach, room, shown } = try survey(tracks, target)
+  goal = with_margin(target, margin, reach, room)
+  var offsets = List<Pixels>(), part = goal.overlap(reach)
+  length = min(part.length(), room)
   spec is_settled = shown_by(tracks, current, target) >= best
   for level, track in tracks {
     invariant part.start == max(seen(tracks, offsets, target).start, reach_of(tracks, level).start)
     invariant part.end == min(seen(tracks, offsets, target).end, reach_of(tracks, level).end)
-    invariant part.is_bounded() and part.end - part.start >= shown
+    invariant part.is_bounded() and part.end - part.start >= length
     invariant if is_settled { offsets == current[..level] }
 
     // No track so far had a better choice.
     invariant chooses_best(tracks, offsets, target, best)
 
     opening = openings[level]
-    offset = choose_offset(track, part, opening, shown)
+    offset = choose_offset(track, part, opening, length)
 
     // Any offsets that show as much put this track between the two limits of `choose_offset`.
     prove every other: List<Pixels> {
@@ -70,10 +74,24 @@ pub fn approach(tracks: [Track], target: Span) -> Approach? {
   Approach { offsets, shown }
 }
 
+// Whether all of the target shows at the tracks' present offsets.
+pub fn shows_all(tracks: [Track], target: Span) -> Bool {
+  require target.is_bounded() and target.start <= target.end
+
+  var part = target
+  for track in tracks {
+    if part.start < track.content_start { return false }
+    part = part.shifted(track.origin - track.offset)
+    if part.overlap(track.window) != part { return false }
+  }
+
+  true
+}
+
 // `openings[level]` is the part of that track's window that the tracks outside it can show.
-// `reachable` is the part of the target that can be brought on screen, and `shown` is how much of
-// it can be there at once.
-data Survey { openings: List<Span>, reachable: Span, shown: Int }
+// `reach` is the part of the first track's content that can be brought on screen. `room` is how
+// much of that can be there at once, and `shown` is how much of the target can.
+data Survey { openings: List<Span>, reach: Span, room: Int, shown: Int }
 
 // The pass that works inward. Returns none if the target is out of reach.
 fn survey(tracks: [Track], target: Span) -> Survey? {
@@ -84,11 +102,12 @@ fn survey(tracks: [Track], target: Span) -> Survey? {
   claim (result is none) == (best < min(target.end - target.start, 1))
   claim if result is some(found) {
     found.shown == best
-      and found.reachable.start == max(target.start, reach_of(tracks, 0).start)
-      and found.reachable.end == min(target.end, reach_of(tracks, 0).end)
+      and found.reach.start == reach_of(tracks, 0).start
+      and found.reach.end == reach_of(tracks, 0).end
+      and found.room == narrowest(tracks, 0)
       and found.openings.size == tracks.size
       and every level, opening in found.openings {
-        is_opening(tracks, level, opening) and opening.end - opening.start >= best
+        is_opening(tracks, level, opening) and opening.end - opening.start >= found.room
       }
   }
 
@@ -96,26 +115,25 @@ fn survey(tracks: [Track], target: Span) -> Survey? {
   least = min(target.length(), 1)
 
   var openings = tracks.map(track => track.window)
-  var reach = tracks[tracks.size - 1].window, shown = target.length()
+  var reach = tracks[tracks.size - 1].window, room = reach.length()
   for level, track in reverse tracks {
     invariant reach.start == reach_of(tracks, level).start
       and reach.end == reach_of(tracks, level).end
-    invariant shown == min(narrowest(tracks, level), target.end - target.start) and shown >= least
+    invariant room == narrowest(tracks, min(level, tracks.size - 1))
     invariant every at in level..tracks.size {
-      is_opening(tracks, at, openings[at]) and openings[at].end - openings[at].start >= shown
+      is_opening(tracks, at, openings[at]) and openings[at].end - openings[at].start >= room
     }
 
     opening = track.window.overlap(reach)
-    shown = min(shown, opening.length())
-    if shown < least { return none }
+    room = min(room, opening.length())
+    if room < least { return none }
     openings[level] = opening
     reach = track.reach(opening)
   }
 
-  reachable = target.overlap(reach)
-  shown = min(shown, reachable.length())
+  shown = min(room, target.overlap(reach).length())
   if shown < least { return none }
-  Survey { openings, reachable, shown }
+  Survey { openings, reach, room, shown }
 }
 
 // Returns how soon each track's window could end, if as much of the target is still to be shown, or
@@ -130,9 +148,9 @@ pub fn least_ends(tracks: [Track], target: Span) -> List<Coordinate>? {
   claim (result is none) == (best < min(target.end - target.start, 1))
   claim if result is some(ends) { are_least_ends(tracks, whole, ends) }
 
-  Survey { openings, reachable, shown } = try survey(tracks, target)
+  Survey { openings, reach, shown, .. } = try survey(tracks, target)
   proof room_decides(tracks, whole, shown, 0)
-  var ends = List<Coordinate>(), start = reachable.start
+  var ends = List<Coordinate>(), start = max(target.start, reach.start)
   for level, track in tracks {
     invariant start == earliest(tracks, whole, level) and -(1 << 54) <= start <= 1 << 54
     invariant ends.size == level

@@ -10,6 +10,9 @@ pub type Length = Int where 0 <= it <= 1 << 53
 pub data Point { x: Pixels = 0, y: Pixels = 0 }
 pub data Rect { x: Pixels = 0, y: Pixels = 0, width: Length, height: Length }
 
+// The room to leave on both sides of a revealed rectangle, along each axis.
+pub data Margin { x: Length = 0, y: Length = 0 }
+
 // An amount to add to offsets. A positive y brings lower content into view.
 pub data Movement { x: Int = 0, y: Int = 0 }
 

@@ -13,7 +13,11 @@ pub data Plan { moves: List<Move>, visibility: Visibility }
 // If it can't all be shown, the plan shows as much as can be. If none of it can, nothing moves. A
 // sheet that covers one of its holders is lowered only if scrolling alone would show less. What
 // has to move goes to a stop, if one shows as much.
-pub fn Tree.plan_reveal(self, name: Str, target: Rect) -> Plan fails Problem {
+//
+// The holders leave as much of the margin on both sides as fits, but no sheet is lowered for it. A
+// rectangle that's already fully visible moves nothing, whatever its margin.
+pub fn Tree.plan_reveal(self, name: Str, target: Rect, margin: Margin = Margin {}) -> Plan
+    fails Problem {
   claim fails == not @positions.has(name)
   claim if succeeds {
     is_revealed(@nodes, followed(@nodes, result.moves), @positions[name], target, result)
@@ -24,7 +28,7 @@ pub fn Tree.plan_reveal(self, name: Str, target: Rect) -> Plan fails Problem {
   }
 
   chain = @chain(@position(name))
-  aim = @aim(chain, target) else return Plan { moves: [], visibility: :hidden }
+  aim = @aim(chain, target, margin) else return Plan { moves: [], visibility: :hidden }
   moves = @moves_for(chain, aim)
   proof moves_can_be_followed(@nodes, @positions, chain, aim, moves)
   proof aim_is_reported(@nodes, followed(@nodes, moves), chain, aim, moves)
@@ -32,7 +36,8 @@ pub fn Tree.plan_reveal(self, name: Str, target: Rect) -> Plan fails Problem {
 }
 
 // Makes the moves that `plan_reveal` would plan.
-pub fn Tree.reveal(edit self, name: Str, target: Rect) -> Plan fails Problem {
+pub fn Tree.reveal(edit self, name: Str, target: Rect, margin: Margin = Margin {}) -> Plan
+    fails Problem {
   claim fails == not (old @positions).has(name)
   claim if fails {
     identical(self, old self)
@@ -40,14 +45,14 @@ pub fn Tree.reveal(edit self, name: Str, target: Rect) -> Plan fails Problem {
     is_revealed(old @nodes, @nodes, @positions[name], target, result)
   }
 
-  claim if succeeds { result == (old self).plan_reveal(name, target) }
+  claim if succeeds { result == (old self).plan_reveal(name, target, margin) }
   claim if succeeds and is_fully_visible(old @nodes, @positions[name], target) {
     result.moves.is_empty()
   }
 
   spec before = @nodes
   chain = @chain(@position(name))
-  aim = @aim(chain, target) else return Plan { moves: [], visibility: :hidden }
+  aim = @aim(chain, target, margin) else return Plan { moves: [], visibility: :hidden }
   moves = @moves_for(chain, aim)
   @lower(aim.covers)
   @move_to(chain, aim.xs, aim.ys)
@@ -60,7 +65,7 @@ pub fn Tree.reveal(edit self, name: Str, target: Rect) -> Plan fails Problem {
 data Aim { xs: List<Pixels>, ys: List<Pixels>, covers: List<Cover>, visibility: Visibility }
 
 // Returns none if the target is out of reach.
-fn Tree.aim(self, chain: [Size], target: Rect) -> Aim? {
+fn Tree.aim(self, chain: [Size], target: Rect, margin: Margin) -> Aim? {
   proved require is_chain(@nodes, chain)
   claim if result is some(aim) {
     fits(@nodes, chain, aim.xs, aim.ys) and lists_covers(@nodes, chain, aim.covers)
@@ -106,8 +111,15 @@ fn Tree.aim(self, chain: [Size], target: Rect) -> Aim? {
 
   spec whole_y = Stretch { start: span_y.start, end: span_y.end }
   prove is_best_lowering(@nodes, chain[0], covers, whole_y, most_shown(tracks_y, 0, whole_y))
-  x = try approach(tracks_x, span_x)
-  y = try approach(tracks_y, span_y)
+
+  // What's already fully visible mustn't move, so it gets no margin.
+  is_bare = margin == Margin {}
+    or (covers.all(cover => @nodes[cover.sheet].offset.y == cover.offset)
+      and shows_all(tracks_x, span_x)
+      and shows_all(tracks_y, span_y))
+  given = if is_bare { Margin {} } else { margin }
+  x = try approach(tracks_x, span_x, given.x)
+  y = try approach(tracks_y, span_y, given.y)
   prove every other: List<Node> {
     if same_layout(@nodes, other) {
       width_shown(other, chain[0], target) <= x.shown

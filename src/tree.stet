@@ -4,11 +4,12 @@ part scrolling, gestures, letting_go, revealing, covering, terms, lemmas
 
 must only panic explicitly
 
-import ./geometry { Axis, Coordinate, Movement, Pixels, Point, Range, Rect, Span }
+import ./geometry { Axis, Coordinate, Margin, Movement, Pixels, Point, Range, Rect, Span }
 import ./member { Member, spans }
 import ./approach {
   Stretch, approach, are_allowed, are_least_ends, differ_only_in_ends, least_ends,
   shorter_windows_show_no_more, most_shown, chooses_best, no_offsets_show_more, seen, shown_by,
+  shows_all,
 }
 import ./settle { come_to_rest, is_behind, is_rest }
 import ./share { Shares, is_part_of, is_shared, share }
