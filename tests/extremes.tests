@@ -1,4 +1,4 @@
-import handoff { Member, Movement, Pixels, Point, Range, Rect, Tree, Wheel }
+import handoff { Margin, Member, Movement, Pixels, Point, Range, Rect, Tree, Wheel }
 import ./screens { screen }
 
 test "a tree can be nested far deeper than a stack" {
@@ -29,6 +29,22 @@ test "a reveal is exact at the ends of the coordinates" {
   expect tree.reveal("inner", Rect { x: far, y: -far, width: 1, height: 1 }).visibility == :whole
   expect tree.offset("outer") == Point { x: -far + 399, y: far - 799 }
   expect tree.offset("inner") == Point { x: far - 399, y: -far }
+}
+
+test "the largest margin is exact at the ends of the coordinates" {
+  far = 1 << 53
+  var tree = Tree.new([
+    Member {
+      name: "a",
+      frame: Rect { ..screen, y: each(-far, far), height: far },
+      range_y: Range { min: -far, max: far },
+    },
+  ])
+
+  (y, offset) = each((far, far / 2 + 1), (-far, -far))
+  expect tree.reveal("a", Rect { y, width: 1, height: 2 }, Margin { x: far, y: far }).visibility
+    == :whole
+  expect tree.offset("a") == Point { y: offset }
 }
 
 // If each reveal looked through the siblings, this would take ten billion steps.

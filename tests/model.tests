@@ -1,7 +1,7 @@
 // Compares the package with a slow model that works one pixel at a time, on small random trees.
 import handoff {
-  Kind, Landing, Member, Move, Movement, Outcome, Pixels, Point, Range, Rect, Settling, Tree, Turn,
-  Wheel,
+  Kind, Landing, Margin, Member, Move, Movement, Outcome, Pixels, Point, Range, Rect, Settling,
+  Tree, Turn, Wheel,
 }
 import random
 
@@ -63,6 +63,12 @@ fn random_target(edit rng: random.Rng) -> Rect {
     width: if rng.below(4) == 0 { 0 } else { between(edit rng, 1, 5) },
     height: if rng.below(4) == 0 { 0 } else { between(edit rng, 1, 5) },
   }
+}
+
+// Some are zero, and some are larger than any frame.
+fn random_margin(edit rng: random.Rng) -> Margin {
+  lengths = [0, 1, 1, 2, 3, 13]
+  Margin { x: lengths[rng.below(6)], y: lengths[rng.below(6)] }
 }
 
 fn random_turn(edit rng: random.Rng) -> Turn {
@@ -394,22 +400,61 @@ fn Model.best(self, path: [Member], axis: Int, target: Rect) -> Int {
   most_shown(edit trial, path, @movers(path, axis), axis, target)
 }
 
+fn Model.is_whole(self, path: [Member], target: Rect) -> Bool {
+  @shown(path, 0, target) == max(target.width, 1)
+    and @shown(path, 1, target) == max(target.height, 1)
+}
+
+// A rectangle with the same pixels along both axes.
+fn square(start: Int, length: Int) -> Rect {
+  Rect { x: start, y: start, width: length, height: length }
+}
+
+// Tries each margin from the largest down, until the holders can show at once all of the pixels
+// that they can show one at a time. Returns what they're to show along the axis.
+fn Model.with_margin(self, path: [Member], axis: Int, target: Rect, margin: Int) -> Rect {
+  if margin == 0 { return target }
+
+  (start, end) = pixels(target, axis)
+  var trial = copy self, rest = List<Int>()
+  for pixel in start - margin..end + margin {
+    if most_shown(edit trial, path, path, axis, square(pixel, 1)) == 1 { rest.push(pixel) }
+  }
+
+  for tried in reverse 1..=margin {
+    rest.retain(pixel => start - tried <= pixel < end + tried)
+    if rest.is_empty() { break }
+    goal = square(rest[0], rest[rest.size - 1] + 1 - rest[0])
+    if most_shown(edit trial, path, path, axis, goal) == rest.size { return goal }
+  }
+
+  target
+}
+
 // Gives each member in turn the nearest offset from which the rest can still show the most, or the
-// nearest such stop if it has to move. Returns the moves that the package should report.
-fn Model.reveal(edit self, name: Str, target: Rect) -> List<Move> {
+// nearest such stop if it has to move. The margin counts only once the sheets are in place. Returns
+// the moves that the package should report.
+fn Model.reveal(edit self, name: Str, target: Rect, margin: Margin = Margin {}) -> List<Move> {
   path = @path(name)
-  most = [@best(path, 0, target), @best(path, 1, target)]
-  if most.has(0) { return [] }
+  var most = [@best(path, 0, target), @best(path, 1, target)]
+  if most.has(0) or @is_whole(path, target) { return [] }
 
   before = copy @offsets
   for axis in 0..2 {
     movers = @movers(path, axis)
+    var goal = target
     for turn, member in movers {
+      if member.name == name {
+        goal = @with_margin(path, axis, target, [margin.x, margin.y][axis])
+        var trial = copy self
+        if goal != target { most[axis] = most_shown(edit trial, path, path, axis, goal) }
+      }
+
       var choices = List<Int>()
       for offset in range(member, axis).min..=range(member, axis).max {
         var trial = copy self
         trial.offsets[member.name][axis] = offset
-        if most_shown(edit trial, path, movers[turn + 1..], axis, target) == most[axis] {
+        if most_shown(edit trial, path, movers[turn + 1..], axis, goal) == most[axis] {
           choices.push(offset)
         }
       }
@@ -585,6 +630,53 @@ test "a reveal lowers each sheet as little as the model does" (seed: u64) {
     expect tree.reveal(name, target).moves == model.reveal(name, target)
     expect model.matches(tree)
     return
+  }
+}
+
+// Most targets are out of reach, so these are drawn until one isn't.
+test "a reveal leaves the margin that the model does" (seed: u64) {
+  var rng = random.new(seed)
+  (has_sheets, has_stops) = (each(false, true), each(false, true))
+  for _ in 0..100 {
+    var model = if has_sheets {
+      random_model_with_sheets(edit rng)
+    } else {
+      random_model(edit rng, 3)
+    }
+
+    if has_stops { model.add_stops(edit rng) }
+    name = model.members[rng.below(model.members.size)].name
+    (target, margin) = (random_target(edit rng), random_margin(edit rng))
+
+    var tree = model.tree()
+    plan = tree.reveal(name, target, margin)
+    expect plan.moves == model.reveal(name, target, margin) and model.matches(tree)
+    if plan.visibility is not :hidden { return }
+  }
+}
+
+test "a margin changes neither how much of a rectangle shows, nor where a sheet goes" (seed: u64) {
+  var rng = random.new(seed)
+  var model = random_model_with_sheets(edit rng)
+  if each(false, true) { model.add_stops(edit rng) }
+  var tree = model.tree()
+  for _ in 0..20 {
+    name = model.members[rng.below(model.members.size)].name
+    (path, target) = (model.path(name), random_target(edit rng))
+    bare_plan = tree.plan_reveal(name, target)
+    plan = tree.reveal(name, target, random_margin(edit rng))
+
+    var bare = copy model
+    bare.follow(bare_plan.moves)
+    model.follow(plan.moves)
+    expect plan.visibility == bare_plan.visibility
+    for axis in 0..2 {
+      expect model.shown(path, axis, target) == bare.shown(path, axis, target)
+    }
+
+    for sheet in model.sheets_over_path(path) {
+      expect model.offsets[sheet.name] == bare.offsets[sheet.name]
+    }
   }
 }
 
