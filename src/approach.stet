@@ -7,13 +7,14 @@
 
 must only panic explicitly
 
-import ./geometry { Coordinate, Length, Pixels, Span }
-import ./margin { with_margin }
+import ./geometry { Coordinate, Length, Pixels, Span, Stretch, stretch_of }
+import ./margin { goal_for, with_margin }
 import ./stops { is_preferred }
 import ./track { Track, have_rising_stops, stops_of }
 
 // `offsets` has the new offset of each track, and `shown` is how much of the target they show.
-pub data Approach { offsets: List<Pixels>, shown: Int }
+// `goal` is what they were chosen to show: the target, with as much of its margin as fits.
+pub data Approach { offsets: List<Pixels>, shown: Int, goal: Span }
 
 // The tracks are a member and its ancestors, innermost first, and the target is in the content of
 // the first. Shows as much of the target as any offsets could, and as much of its margin as fits.
@@ -24,31 +25,36 @@ pub fn approach(tracks: [Track], target: Span, margin: Length) -> Approach? {
   require not tracks.is_empty(), target.is_bounded() and target.start <= target.end
   proved require have_rising_stops(tracks)
 
+  // No frame is longer than this, so whatever is in reach is bounded.
+  proved require tracks[0].window.end - tracks[0].origin <= 1 << 53
+
   spec best = most_shown(tracks, 0, Stretch { start: target.start, end: target.end })
   spec current = tracks.map(track => track.offset)
 
   claim (result is none) == (best < min(target.end - target.start, 1))
   claim if result is some(found) { are_allowed(tracks, found.offsets) and found.shown == best }
   claim if result is some(found) { shown_by(tracks, found.offsets, target) == best }
-  claim if result is some(found) and shown_by(tracks, current, target) >= best {
+  claim if result is some(found) and margin == 0 and shown_by(tracks, current, target) >= best {
     found.offsets == current
   }
 
-  claim if result is some(found) { chooses_best(tracks, found.offsets, target, best) }
+  claim if result is some(found) {
+    meets_goal(tracks, target, margin, found.goal, found.offsets)
+  }
 
   Survey { openings, reach, room, shown } = try survey(tracks, target)
   goal = with_margin(target, margin, reach, room)
   var offsets = List<Pixels>(), part = goal.overlap(reach)
   length = min(part.length(), room)
-  spec is_settled = shown_by(tracks, current, target) >= best
+  spec is_settled = shown_by(tracks, current, goal) >= length
   for level, track in tracks {
-    invariant part.start == max(seen(tracks, offsets, target).start, reach_of(tracks, level).start)
-    invariant part.end == min(seen(tracks, offsets, target).end, reach_of(tracks, level).end)
+    invariant part.start == max(seen(tracks, offsets, goal).start, reach_of(tracks, level).start)
+    invariant part.end == min(seen(tracks, offsets, goal).end, reach_of(tracks, level).end)
     invariant part.is_bounded() and part.end - part.start >= length
     invariant if is_settled { offsets == current[..level] }
 
     // No track so far had a better choice.
-    invariant chooses_best(tracks, offsets, target, best)
+    invariant chooses_best(tracks, offsets, goal, length)
 
     opening = openings[level]
     offset = choose_offset(track, part, opening, length)
@@ -56,30 +62,40 @@ pub fn approach(tracks: [Track], target: Span, margin: Length) -> Approach? {
     // Any offsets that show as much put this track between the two limits of `choose_offset`.
     prove every other: List<Pixels> {
       if are_allowed(tracks, other) {
-        shown_by(tracks, other, target)
-          <= most_shown(tracks, level + 1, seen(tracks, other[..level + 1], target))
+        shown_by(tracks, other, goal)
+          <= most_shown(tracks, level + 1, seen(tracks, other[..level + 1], goal))
       }
     } by {
       // The outer tracks can show no more than is left once it has passed through this one.
-      no_offsets_show_more(tracks, other, target, level + 1)
+      no_offsets_show_more(tracks, other, goal, level + 1)
     }
 
-    prove is_best_choice(tracks, offsets, offset, target, best)
+    prove is_best_choice(tracks, offsets, offset, goal, length)
 
     offsets.push(offset)
     part = part.shifted(track.origin - offset).overlap(opening)
   }
 
+  proof no_offsets_show_more(tracks, offsets, goal, 0)
   proof no_offsets_show_more(tracks, offsets, target, 0)
-  Approach { offsets, shown }
+  proof overlap_is_seen(tracks, offsets, goal, target)
+  Approach { offsets, shown, goal }
 }
 
 // Whether all of the target shows at the tracks' present offsets.
 pub fn shows_all(tracks: [Track], target: Span) -> Bool {
   require target.is_bounded() and target.start <= target.end
 
+  spec current = tracks.map(track => track.offset)
+  claim result == (shown_by(tracks, current, target) == target.end - target.start)
+
   var part = target
-  for track in tracks {
+  for level, track in tracks {
+    invariant stretch_of(part) == seen(tracks, current[..level], target)
+    invariant part.is_bounded() and part.end - part.start == target.end - target.start
+
+    // What this track cuts off, the outer ones can't bring back.
+    proof no_offsets_show_more(tracks, current, target, level + 1)
     if part.start < track.content_start { return false }
     part = part.shifted(track.origin - track.offset)
     if part.overlap(track.window) != part { return false }
@@ -193,9 +209,6 @@ inline fn choose_offset(track: Track, part: Span, opening: Span, shown: Int) -> 
 
 // The terms that the claims use.
 
-// Like a Span, but of any size.
-pub spec data Stretch { start: Int, end: Int }
-
 pub spec fn are_allowed(tracks: [Track], offsets: [Pixels]) -> Bool {
   offsets.size == tracks.size
     and every level, track in tracks { track.range.min <= offsets[level] <= track.range.max }
@@ -220,6 +233,22 @@ pub spec fn seen(tracks: [Track], offsets: [Pixels], target: Span) -> Stretch {
 // How much of the target is on screen at these offsets.
 pub spec fn shown_by(tracks: [Track], offsets: [Pixels], target: Span) -> Int {
   seen(tracks, offsets, target).end - seen(tracks, offsets, target).start
+}
+
+// Whether `goal` is what the margin makes of the target, and the offsets are the best way to show
+// the most of it.
+pub spec fn meets_goal(
+  tracks: [Track],
+  target: Span,
+  margin: Int,
+  goal: Span,
+  offsets: [Pixels],
+) -> Bool {
+  most = most_shown(tracks, 0, stretch_of(goal))
+  stretch_of(goal)
+      == goal_for(stretch_of(target), margin, reach_of(tracks, 0), narrowest(tracks, 0))
+    and shown_by(tracks, offsets, goal) == most
+    and chooses_best(tracks, offsets, goal, most)
 }
 
 // Whether each offset is the best that its track could choose, given those inside it.
@@ -249,7 +278,7 @@ spec fn is_best_choice(
 }
 
 // The part of a track's content that can be brought on screen.
-spec fn reach_of(tracks: [Track], level: Int) -> Stretch {
+pub spec fn reach_of(tracks: [Track], level: Int) -> Stretch {
   decreases max(tracks.size - level, 0)
 
   last = tracks.last() else return Stretch { start: 0, end: 0 }
@@ -275,7 +304,7 @@ spec fn is_opening(tracks: [Track], level: Int, opening: Span) -> Bool {
 }
 
 // The length of the narrowest opening from this level outward.
-spec fn narrowest(tracks: [Track], level: Int) -> Int {
+pub spec fn narrowest(tracks: [Track], level: Int) -> Int {
   decreases max(tracks.size - level, 0)
   claim result <= 1 << 60
 
@@ -299,6 +328,19 @@ pub proof fn no_offsets_show_more(tracks: [Track], offsets: [Pixels], target: Sp
     <= most_shown(tracks, level, seen(tracks, offsets[..level], target))
 
   if level < tracks.size { no_offsets_show_more(tracks, offsets, target, level + 1) }
+}
+
+// Whatever shows of one span, the part that it shares with another shows of that one too.
+pub proof fn overlap_is_seen(tracks: [Track], offsets: [Pixels], one: Span, other: Span) {
+  decreases offsets.size
+  claim seen(tracks, offsets, other).start - seen(tracks, offsets, one).start
+    <= max(other.start - one.start, 0)
+  claim seen(tracks, offsets, one).end - seen(tracks, offsets, other).end
+    <= max(one.end - other.end, 0)
+
+  if offsets.size > 0 {
+    overlap_is_seen(tracks, offsets[..offsets.size - 1], one, other)
+  }
 }
 
 pub spec fn differ_only_in_ends(a: [Track], b: [Track]) -> Bool {

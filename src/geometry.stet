@@ -59,3 +59,10 @@ pub fn Span.shifted(self, by: Int) -> Span {
 pub fn Span.overlap(self, other: Span) -> Span {
   Span { start: max(@start, other.start), end: min(@end, other.end) }
 }
+
+// The terms that the claims use.
+
+// Like a Span, but of any size.
+pub spec data Stretch { start: Int, end: Int }
+
+pub spec fn stretch_of(span: Span) -> Stretch { Stretch { start: span.start, end: span.end } }

@@ -20,7 +20,7 @@ pub fn Tree.plan_reveal(self, name: Str, target: Rect, margin: Margin = Margin {
     fails Problem {
   claim fails == not @positions.has(name)
   claim if succeeds {
-    is_revealed(@nodes, followed(@nodes, result.moves), @positions[name], target, result)
+    is_revealed(@nodes, followed(@nodes, result.moves), @positions[name], target, margin, result)
   }
 
   claim if succeeds and is_fully_visible(@nodes, @positions[name], target) {
@@ -42,7 +42,7 @@ pub fn Tree.reveal(edit self, name: Str, target: Rect, margin: Margin = Margin {
   claim if fails {
     identical(self, old self)
   } else {
-    is_revealed(old @nodes, @nodes, @positions[name], target, result)
+    is_revealed(old @nodes, @nodes, @positions[name], target, margin, result)
   }
 
   claim if succeeds { result == (old self).plan_reveal(name, target, margin) }
@@ -58,6 +58,28 @@ pub fn Tree.reveal(edit self, name: Str, target: Rect, margin: Margin = Margin {
   @move_to(chain, aim.xs, aim.ys)
   proof aim_is_reported(before, @nodes, chain, aim, moves)
   Plan { moves, visibility: aim.visibility }
+}
+
+// A margin changes neither what a rectangle is called, nor how much of it shows, nor where anything
+// but its holders goes.
+pub proof fn margin_does_no_harm(tree: Tree, name: Str, target: Rect, margin: Margin) {
+  require tree.positions.has(name)
+  claim differ_only_in_holders(
+    tree.nodes,
+    tree.positions[name],
+    target,
+    tree.plan_reveal(name, target),
+    tree.plan_reveal(name, target, margin),
+  )
+
+  reveals_agree(
+    tree.nodes,
+    tree.positions[name],
+    target,
+    margin,
+    tree.plan_reveal(name, target),
+    tree.plan_reveal(name, target, margin),
+  )
 }
 
 // The offsets to give a chain's nodes and the sheets that cover them, and how much of the target
@@ -93,7 +115,8 @@ fn Tree.aim(self, chain: [Size], target: Rect, margin: Margin) -> Aim? {
           and is_best_view(after, chain[0], target)
           and moves_only_holders_and_covers(@nodes, after, chain[0])
           and is_least_lowering(@nodes, after, chain[0], target)
-          and is_least_move(@nodes, after, chain[0], target)
+          and is_least_move(@nodes, after, chain[0], target, margin)
+          and leaves_margin(@nodes, after, chain[0], target, margin)
           and aim.visibility is not :hidden
           and (aim.visibility is :whole) == is_fully_visible(after, chain[0], target)
       }
@@ -117,6 +140,17 @@ fn Tree.aim(self, chain: [Size], target: Rect, margin: Margin) -> Aim? {
     or (covers.all(cover => @nodes[cover.sheet].offset.y == cover.offset)
       and shows_all(tracks_x, span_x)
       and shows_all(tracks_y, span_y))
+  prove is_bare == (margin == Margin {} or is_fully_visible(@nodes, chain[0], target)) by {
+    prove tracks_x.map(track => track.offset) == offsets_of(@nodes, chain, :x)
+    prove tracks_y.map(track => track.offset) == offsets_of(@nodes, chain, :y)
+    prove if every cover in covers { @nodes[cover.sheet].offset.y == cover.offset } {
+      agrees(tracks_y, @nodes, chain, :y, span_y)
+    } by {
+      covers_cut_alike(tracks_y, @nodes, @nodes, chain, covers)
+      tracks_agree(tracks_y, @nodes, chain, :y, span_y)
+    }
+  }
+
   given = if is_bare { Margin {} } else { margin }
   x = try approach(tracks_x, span_x, given.x)
   y = try approach(tracks_y, span_y, given.y)
@@ -140,7 +174,7 @@ fn Tree.aim(self, chain: [Size], target: Rect, margin: Margin) -> Aim? {
   }
 
   is_whole = x.shown == target.width and y.shown == target.height
-  spec (width, height) = (x.shown, y.shown)
+  spec (width, height, goal_x, goal_y) = (x.shown, y.shown, x.goal, y.goal)
   aim = Aim {
     xs: x.offsets,
     ys: y.offsets,
@@ -156,7 +190,8 @@ fn Tree.aim(self, chain: [Size], target: Rect, margin: Margin) -> Aim? {
         and is_best_view(after, chain[0], target)
         and moves_only_holders_and_covers(@nodes, after, chain[0])
         and is_least_lowering(@nodes, after, chain[0], target)
-        and is_least_move(@nodes, after, chain[0], target)
+        and is_least_move(@nodes, after, chain[0], target, margin)
+        and leaves_margin(@nodes, after, chain[0], target, margin)
     }
   } by {
     covers_cut_alike(tracks_y, @nodes, after, chain, aim.covers)
@@ -164,8 +199,13 @@ fn Tree.aim(self, chain: [Size], target: Rect, margin: Margin) -> Aim? {
     prove offsets_of(after, chain, :x) == aim.xs and offsets_of(after, chain, :y) == aim.ys
 
     lowering_carries_over(@nodes, after, chain, aim, target)
-    least_carries_over(@nodes, after, chain, :x, tracks_x, span_x, aim.xs, width)
-    least_carries_over(@nodes, after, chain, :y, tracks_y, span_y, aim.ys, height)
+    goal_carries_over(@nodes, after, chain, :x, tracks_x, span_x, given.x, goal_x, aim.xs)
+    goal_carries_over(@nodes, after, chain, :y, tracks_y, span_y, given.y, goal_y, aim.ys)
+    prove if is_fully_visible(@nodes, chain[0], target) {
+      is_least_move(@nodes, after, chain[0], target, margin)
+    } by {
+      staying_is_least(@nodes, after, chain[0], target, margin)
+    }
   }
 
   aim
@@ -191,6 +231,7 @@ spec fn is_revealed(
   after: [Node],
   innermost: Int,
   target: Rect,
+  margin: Margin,
   plan: Plan,
 ) -> Bool {
   reports(before, after, plan.moves)
@@ -198,7 +239,8 @@ spec fn is_revealed(
     and moves_only_holders_and_covers(before, after, innermost)
     and is_best_view(after, innermost, target)
     and is_least_lowering(before, after, innermost, target)
-    and is_least_move(before, after, innermost, target)
+    and is_least_move(before, after, innermost, target, margin)
+    and (plan.visibility is :hidden or leaves_margin(before, after, innermost, target, margin))
     and (plan.visibility is :whole) == is_fully_visible(after, innermost, target)
     and (plan.visibility is :hidden) == not is_seen(after, innermost, target)
     and if plan.visibility is :hidden { plan.moves.is_empty() }
@@ -288,15 +330,19 @@ spec fn through(nodes: [Node], at: Int, axis: Axis, part: Stretch) -> Stretch {
   node = nodes.get(at) else return part
   (frame, offset) = (node.member.frame, along(node.offset, axis))
   origin = if axis is :x { frame.x } else { frame.y }
-  near_edge = match node.member.kind {
+  Stretch {
+    start: max(origin + part.start - offset, near_edge(node.member, axis, offset)),
+    end: min(origin + part.end - offset, far_edge(nodes, at, axis)),
+  }
+}
+
+// Where a member starts showing at this offset, in its parent's content.
+spec fn near_edge(member: Member, axis: Axis, offset: Int) -> Int {
+  origin = if axis is :x { member.frame.x } else { member.frame.y }
+  match member.kind {
     :pane => origin
     :header(bar) => if axis is :y { origin + bar } else { origin }
     :sheet => origin - offset
-  }
-
-  Stretch {
-    start: max(origin + part.start - offset, near_edge),
-    end: min(origin + part.end - offset, far_edge(nodes, at, axis)),
   }
 }
 
@@ -358,16 +404,18 @@ spec fn is_least_lowering(before: [Node], after: [Node], innermost: Int, target:
 }
 
 // From the inside out, each holder stays if it can, or else goes to the nearest stop that will do,
-// or else moves as little as it can.
-spec fn is_least_move(before: [Node], after: [Node], innermost: Int, target: Rect) -> Bool {
-  is_least_along(before, after, innermost, :x, Stretch {
-    start: target.x,
-    end: target.x + target.width,
-  })
-    and is_least_along(before, after, innermost, :y, Stretch {
-      start: target.y,
-      end: target.y + target.height,
-    })
+// or else moves as little as it can, to show the target with as much of its margin as fits.
+spec fn is_least_move(
+  before: [Node],
+  after: [Node],
+  innermost: Int,
+  target: Rect,
+  margin: Margin,
+) -> Bool {
+  goal_x = goal_in(after, innermost, :x, stretch_along(target, :x), margin.x)
+  goal_y = goal_in(after, innermost, :y, stretch_along(target, :y), margin.y)
+  is_least_along(before, after, innermost, :x, goal_x)
+    and is_least_along(before, after, innermost, :y, goal_y)
 }
 
 // Any other offsets that show as much, and that move the covering sheets and the members inside a
@@ -379,6 +427,8 @@ spec fn is_least_along(
   axis: Axis,
   target: Stretch,
 ) -> Bool {
+  opaque
+
   before.size == after.size and every other: List<Node> {
     if same_layout(before, other)
         and (axis is :x or are_covered_alike(after, other, innermost))

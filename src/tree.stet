@@ -1,16 +1,19 @@
 // The members, how they nest, and their offsets.
 
-part scrolling, gestures, letting_go, revealing, covering, terms, lemmas
+part scrolling, gestures, letting_go, revealing, covering, margin_terms, terms, lemmas
 
 must only panic explicitly
 
-import ./geometry { Axis, Coordinate, Margin, Movement, Pixels, Point, Range, Rect, Span }
+import ./geometry {
+  Axis, Coordinate, Length, Margin, Movement, Pixels, Point, Range, Rect, Span, Stretch, stretch_of,
+}
 import ./member { Member, spans }
 import ./approach {
-  Stretch, approach, are_allowed, are_least_ends, differ_only_in_ends, least_ends,
+  approach, are_allowed, are_least_ends, differ_only_in_ends, least_ends,
   shorter_windows_show_no_more, most_shown, chooses_best, no_offsets_show_more, seen, shown_by,
-  shows_all,
+  shows_all, meets_goal, narrowest, overlap_is_seen, reach_of,
 }
+import ./margin { goal_for, goal_holds_what_fits }
 import ./settle { come_to_rest, is_behind, is_rest }
 import ./share { Shares, is_part_of, is_shared, share }
 import ./stops {
