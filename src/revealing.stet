@@ -94,12 +94,7 @@ fn Tree.aim(self, chain: [Size], target: Rect, margin: Margin) -> Aim? {
   }
 
   claim if is_fully_visible(@nodes, chain[0], target) {
-    result is some(aim)
-      and aim.visibility is :whole
-      and (every level, at in chain {
-        @nodes[at].offset == Point { x: aim.xs[level], y: aim.ys[level] }
-      })
-      and every cover in aim.covers { @nodes[cover.sheet].offset.y == cover.offset }
+    result is some(aim) and aim.visibility is :whole and changes_nothing(@nodes, chain, aim)
   }
 
   claim if result is none {
@@ -216,6 +211,7 @@ fn Tree.moves_for(self, chain: [Size], aim: Aim) -> List<Move> {
   proved require fits(@nodes, chain, aim.xs, aim.ys) and lists_covers(@nodes, chain, aim.covers)
   claim lists_aim(@nodes, chain, aim, result)
   claim has_holders_first(@nodes, chain[0], result)
+  claim if changes_nothing(@nodes, chain, aim) { result.is_empty() }
 
   (scrolls, lowerings) = (@moves_to(chain, aim.xs, aim.ys), @lowerings(aim.covers))
   proof moves_can_be_joined(@nodes, @positions, chain, aim, scrolls, lowerings)
@@ -304,6 +300,17 @@ spec fn lists_aim(nodes: [Node], chain: [Size], aim: Aim, moves: [Move]) -> Bool
       sheet = nodes[cover.sheet]
       sheet.offset.y == cover.offset
         or any move in moves { is_change(move, sheet, lowered(sheet, cover)) }
+    }
+}
+
+// Whether the aim's offsets are those that the nodes already have.
+spec fn changes_nothing(nodes: [Node], chain: [Size], aim: Aim) -> Bool {
+  fits(nodes, chain, aim.xs, aim.ys)
+    and (every level, at in chain {
+      nodes[at].offset == Point { x: aim.xs[level], y: aim.ys[level] }
+    })
+    and every cover in aim.covers {
+      cover.sheet < nodes.size and nodes[cover.sheet].offset.y == cover.offset
     }
 }
 
