@@ -237,10 +237,10 @@ proof fn reveals_agree(
   claim differ_only_in_holders(nodes, innermost, target, bare, plan)
 
   prove same_layout(a, b) and same_layout(b, a)
+
+  // Neither view can be bettered, so one hides the target only if both do, and then nothing moves.
   prove is_seen(a, innermost, target) == is_seen(b, innermost, target)
   prove if not is_seen(a, innermost, target) { bare.moves == plan.moves }
-  prove width_shown(a, innermost, target) == width_shown(b, innermost, target)
-  prove height_shown(a, innermost, target) == height_shown(b, innermost, target)
 }
 
 proof fn scope_agrees(tracks: [Track], nodes: [Node], chain: [Size], axis: Axis, level: Int) {
@@ -276,6 +276,8 @@ proof fn goal_carries_over(
   claim has_margin(after, chain[0], axis, whole, margin)
 
   scope_agrees(tracks, after, chain, axis, 0)
+
+  // The members have the same reach and room as the tracks, and so the same goal.
   prove goal_in(after, chain[0], axis, whole, margin) == stretch_of(goal)
   tracks_agree(tracks, after, chain, axis, goal)
   prove every other: List<Node> {

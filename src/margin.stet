@@ -20,8 +20,6 @@ pub fn with_margin(target: Span, margin: Length, reach: Span, room: Int) -> Span
 
   // If both sides don't fit, each gets half of what's spare, or all that the other doesn't need.
   fitted = if before + after <= spare { margin } else { max(spare / 2, spare - min(before, after)) }
-  prove fits(stretch_of(target), fitted, stretch_of(reach), room)
-  prove fitted == margin or not fits(stretch_of(target), fitted + 1, stretch_of(reach), room)
   proof largest_margin_wins(stretch_of(target), margin, stretch_of(reach), room, fitted)
   if fitted == 0 { return target }
   Span { start: target.start - fitted, end: target.end + fitted }.overlap(reach)

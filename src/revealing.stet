@@ -142,7 +142,6 @@ fn Tree.aim(self, chain: [Size], target: Rect, margin: Margin) -> Aim? {
       agrees(tracks_y, @nodes, chain, :y, span_y)
     } by {
       covers_cut_alike(tracks_y, @nodes, @nodes, chain, covers)
-      tracks_agree(tracks_y, @nodes, chain, :y, span_y)
     }
   }
 
@@ -161,11 +160,6 @@ fn Tree.aim(self, chain: [Size], target: Rect, margin: Margin) -> Aim? {
     (every cover in covers { @nodes[cover.sheet].offset.y == cover.offset })
       and x.offsets == offsets_of(@nodes, chain, :x)
       and y.offsets == offsets_of(@nodes, chain, :y)
-  } by {
-    covers_cut_alike(tracks_y, @nodes, @nodes, chain, covers)
-    tracks_agree(tracks_y, @nodes, chain, :y, span_y)
-    prove tracks_x.map(track => track.offset) == offsets_of(@nodes, chain, :x)
-    prove tracks_y.map(track => track.offset) == offsets_of(@nodes, chain, :y)
   }
 
   is_whole = x.shown == target.width and y.shown == target.height
