@@ -6,7 +6,7 @@ view. You describe the tree and pass in events. It returns the new offsets, and 
 Add it with `stet add PATH_TO_THIS_FOLDER ui/handoff`.
 
 ```stet
-import ui/handoff { Member, Movement, Point, Rect, Tree, Wheel }
+import ui/handoff { Margin, Member, Movement, Point, Rect, Tree, Wheel }
 
 fn main() {
   screen = Rect { width: 400, height: 800 }
@@ -21,8 +21,8 @@ fn main() {
   outcome = wheel.scroll(edit tree, Point { x: 10, y: 300 }, Movement { y: 200 }, time: 0ms)
   for move in outcome.moves { Console.print("{move.member} is now at {move.to.y}") }
 
-  // The list goes to 800, which puts this row at the bottom of the screen.
-  plan = tree.reveal("list", Rect { y: 1500, width: 400, height: 50 })
+  // The list goes to 820, which puts this row 20 pixels above the bottom of the screen.
+  plan = tree.reveal("list", Rect { y: 1500, width: 400, height: 50 }, Margin { y: 20 })
   for move in plan.moves { Console.print("{move.member} is now at {move.to.y}") }
 }
 ```
@@ -57,8 +57,8 @@ such as 1/64 of a pixel, and use it everywhere. A positive movement makes offset
 | `tree.scroll(name, movement)` | Shares a movement starting from a named member, as for a key press. |
 | `tree.let_go(grip, throw)`, `tree.let_go_of(name, throw)`, `wheel.let_go(edit tree, throw)` | Let go of a touch, a named member or a burst. They share the throw, and then settle on stops. |
 | `tree.plan_let_go(grip, throw)`, `tree.plan_let_go_of(name, throw)`, `wheel.plan_let_go(tree, throw)` | Give the same answers, and change nothing. |
-| `tree.plan_reveal(name, rect)` | Plans the moves that show a rectangle in that member's content, and says whether it would be `:whole`, `:partial` or `:hidden`. |
-| `tree.reveal(name, rect)` | The same, and makes the moves. |
+| `tree.plan_reveal(name, rect, margin)` | Plans the moves that show a rectangle in that member's content, and says whether it would be `:whole`, `:partial` or `:hidden`. The margin can be left out. |
+| `tree.reveal(name, rect, margin)` | The same, and makes the moves. |
 | `tree.offset(name)`, `tree.set_offset(name, point)` | Read or set one offset, as when you animate a plan. An offset out of range is refused. |
 
 Each movement returns an `Outcome`, with `moves` (each changed member, its old offset and its new
@@ -128,7 +128,36 @@ lowered sheets', in the order of the description.
 
 **Anything else that's drawn over the rectangle is left out of account:** a narrower sheet, one that
 stops short of the member's foot, a pane, or the named member's own children. So `:whole` can be said
-of a row behind one of those. Add a margin to the rectangle to keep it clear.
+of a row behind one of those. A margin can bring a row in clear of one that lies along an edge. But a
+row that's already behind one counts as fully visible, so no margin moves it. To bring that row out,
+enlarge the rectangle itself.
+
+## Leaving a margin
+A `Margin` has a length for each axis, zero by default. The rectangle is brought in with that much
+room on both sides, as for a focus ring.
+
+```stet
+tree = Tree.new([Member.pane("page", Rect { width: 400, height: 800 }, content_height: 3000)])
+row = Rect { y: 1500, width: 400, height: 50 }
+_ = tree.plan_reveal("page", row)                         // The page would go to 750,
+_ = tree.plan_reveal("page", row, Margin { y: 20 })       // or to 770,
+_ = tree.plan_reveal("page", row, Margin { y: 1 << 53 })  // or to 1125, which centres the row.
+```
+
+Covering sheets go just where they'd go with no margin. Then, with them there, on each axis:
+1. The rectangle is enlarged by the margin on both sides. Any part that no offsets of the holders
+   could show is left out, such as what's past the end of a list.
+2. If the rest can't all be shown at once, the largest smaller margin for which it can is used, or
+   else none.
+3. The holders move to show the result: from the inside out, each as little as it can, and to a stop
+   if one shows as much.
+
+`:whole`, `:partial` and `:hidden` speak of the rectangle itself, never of its margin. One that's
+hidden moves nothing. **Nor does one that's already fully visible,** even hard against an edge, so a
+large margin doesn't centre a row that's in view.
+
+**A margin can leave a pager between pages,** when no stop shows it all. So give zero on a pager's
+axis.
 
 ## What's proved
 These hold for every tree and every input.
@@ -160,15 +189,21 @@ These hold for every tree and every input.
 - A plan gives the same answer as letting go does.
 
 **Revealing,** by `reveal` or by following the moves of `plan_reveal`, which are the same:
-- Revealing something that's already fully visible moves nothing, not even a sheet.
+- Revealing something that's already fully visible moves nothing, not even a sheet, whatever the
+  margin.
 - No other offsets, stops or not, would show more of the rectangle, and `:whole`, `:partial` or
   `:hidden` is true of it. So what's called whole is neither cut off nor behind a sheet that covers it.
 - Only its holders and the sheets that cover them move, and nothing does if it's `:hidden`.
 - A covering sheet is never raised or moved sideways. It's lowered only if it has to be, and then to
   the highest stop that lets as much show, or if it has no stops, to the highest such offset.
+- A margin changes neither how much of the rectangle shows, nor whether it's called whole, partial or
+  hidden, nor where a covering sheet goes.
+- Unless the rectangle is hidden or was already fully visible, the holders show as much as they can
+  of what the first two steps under "Leaving a margin" give. On neither axis would other offsets of
+  theirs show it all with more room on both sides, up to the margin.
 - Given where the sheets and the holders inside it have moved to, each holder stays if it can. If
-  not, it takes the nearest stop that lets as much show, or failing that moves as little as it can.
-  Their total may not be the least.
+  not, it takes the nearest stop that lets as much show, counting the margin that fits, or failing
+  that moves as little as it can. Their total may not be the least.
 
 Here "visible" only means not cut off by a holder, and not behind a sheet that covers one. So `:whole`
 can also be said of a row that a member with no parent holds beyond the screen's edge, and of a caret
@@ -195,18 +230,18 @@ The proofs start from a `Member`'s fields and end at the offsets. They take it t
 - On random frames and sizes: how far a `Member.pane`, `Member.header` or `Member.sheet` moves, and
   what it then shows.
 - By examples: the turns that those three fill in, the sign of `Movement.of_finger`, the default pause
-  of 500 ms, that a member has no stops and isn't paged by default, and which `Problem` a refusal
-  gives and how it's worded.
+  of 500 ms, that a member has no stops and isn't paged by default, that a margin is zero by
+  default, and which `Problem` a refusal gives and how it's worded.
 - Against a model: that `Grip.member` gives the name of the member that was grabbed, and that `update`
   lists each move once, in the order of the description.
 
 The model works a pixel at a time, on small random trees. It's also a second opinion on the proved
 rules, with carets among its rectangles, with sheets that cover a member or miss by a pixel, with
-stops in and out of range, and with updates and letting go in the middle of a burst and two touches.
-The times under "Calls" were measured by hand. One test makes a reveal in each of 100,000 siblings,
-and another reveals and lets go at each of 100,000 stops.
+stops in and out of range, with margins, and with updates and letting go in the middle of a burst and
+two touches. The times under "Calls" were measured by hand. One test makes a reveal in each of 100,000
+siblings, and another reveals and lets go at each of 100,000 stops.
 
 ## What's checked at run time
-The limits on `Point`, `Rect` and `Range`, and on the lengths that you give a `Member`, are checked
-where you build one, unless the compiler can prove them there. Breaking one, as a negative width does,
-is a panic.
+The limits on `Point`, `Rect`, `Range` and `Margin`, and on the lengths that you give a `Member`, are
+checked where you build one, unless the compiler can prove them there. Breaking one, as a negative
+width does, is a panic.
