@@ -105,7 +105,7 @@ The answer is a `Landing`. Its `moves` has each member that ends up changed, inn
 After an `update`, a member that was on a stop, and still has stops on that axis, is on one. If it
 was on a listed stop (the first, if several count as that offset), it goes to the one at the same
 place in its new list. Failing that, it goes to the stop nearest its old offset, the lower in a tie.
-So list the end of a range too, if a member that's there should follow it as it grows.
+So list both ends of a range too, if a member that's at one should stay at it as the range grows.
 
 ## Revealing under a sheet
 A sheet *covers* a member when all of these are true:
@@ -167,8 +167,8 @@ These hold for every tree and every input.
   moves come to.
 - Only the member that it's given to and those around it move. None leaves its range or moves against
   the movement, and movement is left over only when they're all at their ends.
-- Every before and after turn is kept. Of any two of those members, the outer says which goes first,
-  and the other moves only once that one is at its end.
+- Those members keep their turns. Of any two, the outer one's `:before` or `:after` decides which goes
+  first, and the second moves only once the first is at its end.
 
 **Gestures:**
 - A touch or a burst begins on the innermost, topmost member that shows at its point, or outside if
@@ -198,17 +198,19 @@ These hold for every tree and every input.
   the highest stop that lets as much show, or if it has no stops, to the highest such offset.
 - A margin changes neither how much of the rectangle shows, nor whether it's called whole, partial or
   hidden, nor where a covering sheet goes.
-- Unless the rectangle is hidden or was already fully visible, the holders show as much as they can
-  of what the first two steps under "Leaving a margin" give. On neither axis would other offsets of
-  theirs show it all with more room on both sides, up to the margin.
-- Given where the sheets and the holders inside it have moved to, each holder stays if it can. If
-  not, it takes the nearest stop that lets as much show, counting the margin that fits, or failing
-  that moves as little as it can. Their total may not be the least.
+- The rectangle gets as much of its margin as fits, by the steps under "Leaving a margin", unless
+  it's hidden or was already fully visible.
+- Once the sheets are placed, the holders choose from the inside out. Each stays if those around it
+  can still show as much of the rectangle and the margin that fits. If not, it takes the nearest stop
+  that lets as much show, or failing that moves as little as it can. Their total may not be the least.
 
-Here "visible" only means not cut off by a holder, and not behind a sheet that covers one. So `:whole`
-can also be said of a row that a member with no parent holds beyond the screen's edge, and of a caret
-with no width or height on the very edge of a frame or on a covering sheet's top edge. Give a caret a
-size to have it seen, and put whatever overhangs the screen in a pane of the screen's size.
+In all of these, "visible" and "shows" only mean not cut off by a holder, and not behind a sheet that
+covers one. So a rectangle can be `:whole` and yet be out of sight:
+- Behind anything else, such as a narrower sheet or a child of the named member.
+- Beyond the screen's edge, which the tree doesn't know. A margin can even take it there. So put
+  whatever can overhang the screen in a pane of the screen's size.
+- On the very edge of a frame or a covering sheet, if it has no width or height. So give a caret a
+  size.
 
 **The tree:**
 - `Tree.new` and `update` accept just the lists with no repeated name, each parent before its
@@ -219,8 +221,8 @@ size to have it seen, and put whatever overhangs the screen in a pane of the scr
 - `set_offset` accepts just the offsets that are in a known member's range. It changes that offset and
   no other, and `offset` reads it back.
 - A movement, a reveal, letting go or an update reports every offset that it changes, and no others.
-  The first three list each member once, innermost first, except that lowered sheets come last, in
-  the order of the description.
+  All but an update are proved to list each member once, innermost first, with any lowered covering
+  sheets last, in the order of the description.
 - A call that's refused changes nothing, and no index or sum in the package can fail.
 
 The proofs start from a `Member`'s fields and end at the offsets. They take it that you draw as
