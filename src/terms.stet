@@ -262,6 +262,24 @@ spec fn carries_over(earlier: Node, later: Node, axis: Axis) -> Bool {
   )
 }
 
+// What a user relies on, however the stops are matched up. A member at zero stays there while
+// that's a stop, and a sheet or a header with stops that's raised to its top stays at its top.
+spec fn keeps_its_place(earlier: Node, later: Node) -> Bool {
+  (was, now) = (earlier.member, later.member)
+  is_raised = earlier.offset.y == was.range_y.max and earlier.offset.y > 0
+  stays_at_zero(earlier, later, :x)
+    and stays_at_zero(earlier, later, :y)
+    and if is_raised and now.kind is not :pane and was.stops_y.size > 0 and now.stops_y.size > 0 {
+      later.offset.y == now.range_y.max
+    }
+}
+
+spec fn stays_at_zero(earlier: Node, later: Node, axis: Axis) -> Bool {
+  if along(earlier.offset, axis) == 0 and is_stop(stops_along(later.member, axis), 0) {
+    along(later.offset, axis) == 0
+  }
+}
+
 spec fn named(tree: Tree, name: Text) -> Node? {
   at = try tree.positions.get(name)
   try tree.nodes.get(at)

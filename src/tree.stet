@@ -119,6 +119,14 @@ pub fn Tree.update(edit self, members: [Member]) -> List<Move> fails Problem {
     has_members(@nodes, members) and are_carried_over(old self, @nodes, result)
   }
 
+  claim if succeeds {
+    every node in @nodes {
+      if named(old self, node.member.name) is some(earlier) { keeps_its_place(earlier, node) }
+    }
+  }
+
+  claim if succeeds and has_members(old @nodes, members) { result.is_empty() }
+
   var updated = Tree.new(members), moves = List<Move>()
   spec fresh = updated.nodes
   for count, edit node in updated.nodes {

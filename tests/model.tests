@@ -55,6 +55,17 @@ fn with_stops(edit rng: random.Rng, take members: List<Member>) -> List<Member> 
   members
 }
 
+// Turns a member's ranges and stops about zero, so that most lie below it.
+fn mirrored(member: Member) -> Member {
+  Member {
+    ..member,
+    range_x: Range { min: -member.range_x.max, max: -member.range_x.min },
+    range_y: Range { min: -member.range_y.max, max: -member.range_y.min },
+    stops_x: member.stops_x.reversed().map(stop => -stop),
+    stops_y: member.stops_y.reversed().map(stop => -stop),
+  }
+}
+
 // One side in four has no length, as a caret's width hasn't.
 fn random_target(edit rng: random.Rng) -> Rect {
   Rect {
@@ -258,12 +269,23 @@ fn Model.next_stop(self, member: Member, axis: Int) -> Int? {
   from = @offsets[member.name][axis]
   if not stops(earlier, axis).has(from) { return none }
 
-  place = listed(earlier, axis).find_where(stop => counted_as(earlier, axis, stop) == from)
-  if place is some(at) and at < listed(member, axis).size {
-    return counted_as(member, axis, listed(member, axis)[at])
+  nearest = try stops(member, axis).min_by(stop => ((stop - from).abs(), stop))
+  if from == 0 and stops(member, axis).has(0) { return 0 }
+
+  (old_top, new_top) = (range(earlier, axis).max, range(member, axis).max)
+  if axis == 1 and member.kind is :sheet | :header(_) and from == old_top and from > 0 {
+    return new_top
   }
 
-  try stops(member, axis).min_by(stop => ((stop - from).abs(), stop))
+  var old_list = copy listed(earlier, axis), new_list = copy listed(member, axis)
+  if old_top <= 0 and new_top <= 0 {
+    old_list.reverse()
+    new_list.reverse()
+  }
+
+  place = old_list.find_where(stop => counted_as(earlier, axis, stop) == from)
+  if place is some(at) and at < new_list.size { return counted_as(member, axis, new_list[at]) }
+  nearest
 }
 
 // Carries each offset over, and returns the changes to members that were there before.
@@ -704,6 +726,27 @@ test "an update keeps members on their stops as the model does" (seed: u64) {
     members = with_stops(edit rng, random_layout(edit rng))
     expect tree.update(members) == model.update(members)
     expect model.matches(tree)
+  }
+}
+
+// Few of the members above are on a stop. This one starts from each of its own.
+test "an update takes a member from any stop to where the model does" (seed: u64) {
+  var rng = random.new(seed)
+  is_mirrored = each(false, true)
+  for _ in 0..10 {
+    var layouts = List.filled_by(2, _ => random_member(edit rng, "m", none))
+    layouts = with_stops(edit rng, layouts)
+    if is_mirrored { layouts = layouts.map(mirrored) }
+    for axis in 0..2 {
+      for stop in stops(layouts[0], axis) {
+        var offset = random_offset(edit rng, layouts[0])
+        offset[axis] = stop
+        var model = Model { members: [layouts[0]], offsets: Map.of_pairs([("m", offset)]) }
+        var tree = model.tree()
+        expect tree.update(layouts[1..]) == model.update(layouts[1..])
+        expect model.matches(tree)
+      }
+    }
   }
 }
 
