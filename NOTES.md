@@ -22,7 +22,9 @@
 8. Every offset that changes is reported, and a call that's refused changes nothing.
 9. After letting go, every involved member that has stops is on one, and letting go again with no
    throw moves nothing.
-10. A member that was on a stop, and still has stops on that axis, is on one after an update.
+10. A member that was on a stop, and still has stops on that axis, is on one after an update. One on
+    a stop at zero stays there while that's a stop, and a sheet with stops that's raised to its top
+    stays at its top. Updating with the same description moves nothing.
 11. A margin never makes a reveal show less of the rectangle itself, or changes whether it's called
     whole, partial or hidden, or where a covering sheet goes.
 
@@ -63,4 +65,6 @@
   two touches share settles when the caller lets go of either.
 - Stops have to rise as they're listed. Several beyond the same end of the range are allowed.
 - An end of the range that isn't listed has no place in the list. So after an update, a member that
-  was there goes to the stop nearest its old offset, which may not be the new end.
+  was there goes to the stop nearest its old offset, which may not be the new end, unless rule 10
+  keeps it at zero or at its top.
+- When the lists of stops are read backwards, a tie for the nearest stop still goes to the lower.

@@ -102,10 +102,23 @@ The answer is a `Landing`. Its `moves` has each member that ends up changed, inn
 `consumed` and `leftover` are those of step 1, and `settling` is the signed total of step 2. That's an
 `i128` on each axis, since many members together may settle by more than an `Int` holds.
 
-After an `update`, a member that was on a stop, and still has stops on that axis, is on one. If it
-was on a listed stop (the first, if several count as that offset), it goes to the one at the same
-place in its new list. Failing that, it goes to the stop nearest its old offset, the lower in a tie.
-So list both ends of a range too, if a member that's at one should stay at it as the range grows.
+After an `update`, a member that was on a stop, and still has stops on that axis, is on one. It goes
+by the first of these that applies:
+1. One that was at zero stays there, if zero is still a stop.
+2. Along y, one that's now a sheet or a header, and was at the top of its range, above zero, goes to
+   the new top.
+3. One that was on a listed stop (the first, if several count as that offset) goes to the one at the
+   same place in its new list. If neither its old range nor its new one has anything above zero, as
+   with a right-to-left pager, both lists are read backwards, from the last stop.
+4. Any other goes to the stop nearest its old offset, the lower in a tie.
+
+So list a stop for each page, and a pager keeps its page as it's resized or gains pages at its far
+end. Listing an end doesn't hold a member to that end: a pager on its last page stays on that page
+when it gains another.
+
+An update goes only by where a member is now. So **a half-open sheet that's squeezed to its top comes
+back fully open,** as when a keyboard shortens it, and one that's squeezed to zero comes back closed.
+To restore it exactly, keep its offset and call `set_offset`.
 
 ## Revealing under a sheet
 A sheet *covers* a member when all of these are true:
@@ -218,6 +231,8 @@ covers one. So a rectangle can be `:whole` and yet be out of sight:
   that it names.
 - An offset starts as near to zero as its range allows. `update` keeps it by name, or as near as the
   new range allows, except that one on a stop goes where "Stops and letting go" says.
+- Across an update, a member at zero stays there while that's a stop, and a sheet or a header with
+  stops that's raised to its top stays at its top. Updating with the same description moves nothing.
 - `set_offset` accepts just the offsets that are in a known member's range. It changes that offset and
   no other, and `offset` reads it back.
 - A movement, a reveal, letting go or an update reports every offset that it changes, and no others.

@@ -58,29 +58,42 @@ fn Stops.nearest(self, offset: Pixels) -> Pixels {
   if within - below <= above - within { below } else { above }
 }
 
-// Returns what becomes of an offset when these stops and their range replace the `earlier` ones.
-pub fn Stops.carry_over(self, earlier: Stops, offset: Pixels) -> Pixels {
-  proved require is_rising(@listed), is_rising(earlier.listed), earlier.range.has(offset)
-  claim @range.has(result) and is_carried_over(earlier, offset, self, result)
+fn Stops.has(self, offset: Pixels) -> Bool {
+  proved require is_rising(@listed)
+  claim result == is_stop(self, offset)
 
-  if @is_empty() or earlier.is_empty() or earlier.at_or_below(offset) != offset {
-    return @range.nearest(offset)
-  }
-
-  if earlier.place_of(offset) is some(place) and @listed.get(place) is some(stop) {
-    @range.nearest(stop)
-  } else {
-    @nearest(offset)
-  }
+  not @is_empty() and @range.has(offset) and @at_or_below(offset) == offset
 }
 
-// Returns the position of the first listed stop that counts as this offset.
-fn Stops.place_of(self, offset: Pixels) -> Size? {
-  proved require is_rising(@listed)
-  claim result == @listed.find_where(stop => counted_as(@range, stop) == offset)
+// Returns what becomes of an offset when these stops and their range replace the `earlier` ones.
+// With `keeps_top`, one that was raised to the top of its range goes to the new top.
+pub fn Stops.carry_over(self, earlier: Stops, offset: Pixels, keeps_top: Bool = false) -> Pixels {
+  proved require is_rising(@listed), is_rising(earlier.listed), earlier.range.has(offset)
+  claim @range.has(result) and is_carried_over(earlier, offset, self, keeps_top, result)
 
-  place = @listed.partition_point(stop => @range.nearest(stop) < offset)
-  if @range.nearest(try @listed.get(place)) == offset { place } else { none }
+  if @is_empty() or not earlier.has(offset) { return @range.nearest(offset) }
+  if offset == 0 and @has(0) { return 0 }
+  if keeps_top and offset == earlier.range.max and offset > 0 { return @range.max }
+
+  stop = @counterpart(earlier, offset) else return @nearest(offset)
+  @range.nearest(stop)
+}
+
+// Returns the stop that's listed at the place that the offset has among the `earlier` ones. Where
+// neither range has anything above zero, as in a right-to-left pager, places count from the end.
+fn Stops.counterpart(self, earlier: Stops, offset: Pixels) -> Pixels? {
+  proved require is_rising(earlier.listed)
+  claim result == at_same_place(earlier, offset, self)
+
+  (at, shift) = if earlier.range.max <= 0 and @range.max <= 0 {
+    count = earlier.listed.partition_point(stop => earlier.range.nearest(stop) <= offset)
+    (count - 1, @listed.size - earlier.listed.size)
+  } else {
+    (earlier.listed.partition_point(stop => earlier.range.nearest(stop) < offset), 0)
+  }
+
+  if earlier.range.nearest(try earlier.listed.get(at)) != offset { return none }
+  try @listed.get(at + shift)
 }
 
 // The terms that the claims use.
@@ -124,18 +137,39 @@ spec fn is_nearest_stop(stops: Stops, offset: Int, to: Int) -> Bool {
 }
 
 // Whether `to` is what a new layout makes of the offset `from`.
-pub spec fn is_carried_over(earlier: Stops, from: Int, later: Stops, to: Int) -> Bool {
+pub spec fn is_carried_over(
+  earlier: Stops,
+  from: Int,
+  later: Stops,
+  keeps_top: Bool,
+  to: Int,
+) -> Bool {
   if not is_stop(earlier, from) or later.listed.size == 0 {
     return to == counted_as(later.range, from)
   }
 
-  place = earlier.listed.find_where(stop => counted_as(earlier.range, stop) == from)
   is_stop(later, to)
-    and if place is some(at) and at < later.listed.size {
-      to == counted_as(later.range, later.listed[at])
+    and if from == 0 and is_stop(later, 0) {
+      to == 0
+    } else if keeps_top and from == earlier.range.max and from > 0 {
+      to == later.range.max
+    } else if at_same_place(earlier, from, later) is some(stop) {
+      to == counted_as(later.range, stop)
     } else {
       is_nearest_stop(later, from, to)
     }
+}
+
+// The later stop at the place of the first earlier one that counts as `from`. Both lists are read
+// backwards if neither range has anything above zero.
+spec fn at_same_place(earlier: Stops, from: Int, later: Stops) -> Pixels? {
+  if earlier.range.max > 0 or later.range.max > 0 {
+    place = try earlier.listed.find_where(stop => counted_as(earlier.range, stop) == from)
+    return try later.listed.get(place)
+  }
+
+  last = try earlier.listed.find_last_where(stop => counted_as(earlier.range, stop) == from)
+  try later.listed.get(later.listed.size - (earlier.listed.size - last))
 }
 
 // Whether a reveal would rather take a member from `from` to `to` than to `rival`, or as soon. Best

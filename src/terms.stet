@@ -258,6 +258,7 @@ spec fn carries_over(earlier: Node, later: Node, axis: Axis) -> Bool {
     stops_along(earlier.member, axis),
     along(earlier.offset, axis),
     stops_along(later.member, axis),
+    axis is :y and later.member.kind is :sheet | :header(_),
     along(later.offset, axis),
   )
 }

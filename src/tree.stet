@@ -109,8 +109,10 @@ fn find_parent(member: Member, positions: Map<Text, Size>) -> Size? {
 }
 
 // Replaces the description after a change of layout. A member that keeps its name keeps its offset,
-// or the nearest that its new range allows. But one that was on a stop goes to the stop at the same
-// place in its new list, or failing that to the nearest. Returns the offsets that changed.
+// or the nearest that its new range allows. But one that was on a stop stays on one: at zero if it
+// was there and that's still a stop, at its top if it's a sheet or a header that was raised to its
+// top, or else at the same place in its new list, or failing that at the nearest. Returns the
+// offsets that changed.
 pub fn Tree.update(edit self, members: [Member]) -> List<Move> fails Problem {
   claim succeeds == is_tree(members)
   claim if fails {
@@ -136,9 +138,10 @@ pub fn Tree.update(edit self, members: [Member]) -> List<Move> fails Problem {
     at = @positions.get(node.member.name) else continue
     earlier = @nodes[at].member
     from = @nodes[at].offset
+    keeps_top = node.member.kind is :sheet | :header(_)
     to = Point {
       x: node.member.stops(:x).carry_over(earlier.stops(:x), from.x),
-      y: node.member.stops(:y).carry_over(earlier.stops(:y), from.y),
+      y: node.member.stops(:y).carry_over(earlier.stops(:y), from.y, keeps_top),
     }
 
     node.offset = to

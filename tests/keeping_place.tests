@@ -96,6 +96,10 @@ test "a half-open sheet comes back fully open only if it was squeezed to its top
   expect ys(350, [sheet(), sheet(400), sheet()]) == [350, 350]
 }
 
+test "a sheet that's squeezed to zero comes back closed" {
+  expect ys(each(350, 700), [sheet(), sheet(0), sheet()]) == [0, 0]
+}
+
 test "a sheet or a header at its top goes to the new top" {
   expect ys(300, [sheet(300, [0, 300]), sheet()]) == [700]
   expect ys(150, [header(150, [0, 150]), header(200, [0, 100, 200])]) == [200]

@@ -49,8 +49,11 @@ test "a member on a listed stop goes to the one at the same place in its new lis
 
 test "of several stops that count as one offset, the first gives the place" {
   crowded = Member { ..pager(), stops_x: [-5, 0, 1600, 1700, 1800] }
-  expect carried(crowded, 0, wide_pager([10, 20, 30, 40, 50])) == 10
+  expect carried(crowded, 0, wide_pager([10, 20, 30, 40, 50])) == 0  // Zero is still a stop.
   expect carried(crowded, 1600, wide_pager([10, 20, 30, 40, 50])) == 30
+
+  from_one = Member { ..crowded, range_x: Range { min: 1, max: 1600 } }
+  expect carried(from_one, 1, wide_pager([10, 20, 30, 40, 50])) == 10
 }
 
 test "a member whose place is gone goes to the nearest stop, or the lower in a tie" {
