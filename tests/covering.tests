@@ -1,5 +1,5 @@
 // Reveals in a member that has a sheet over it.
-import handoff { Member, Move, Plan, Point, Range, Rect, Tree }
+import handoff { Margin, Member, Move, Movement, Pixels, Plan, Point, Range, Rect, Tree }
 import ./screens { screen }
 
 const foot = Rect { y: 700, width: 400, height: 100 }
@@ -147,4 +147,67 @@ test "sheets at different depths are reported in the order of the description" {
 test "no sheet is lowered for a rectangle that's out of reach sideways" {
   expect revealed(page_with_sheet_at(700), "page", Rect { ..row(1500), x: 400 })
     == Plan { moves: [], visibility: :hidden }
+}
+
+// The sheet can be swiped away, to -100.
+fn page_with_dismissible_at(offset: i32, stops: List<Pixels> = [-100, 0, 350, 700]) -> Tree {
+  dismissible = Member { ..sheet(), range_y: Range { min: -100, max: 700 }, stops_y: stops }
+  var tree = Tree.new([page(), dismissible])
+  tree.set_offset("sheet", Point { y: offset })
+  tree
+}
+
+test "a row that only a dismissed sheet would show is hidden" {
+  expect revealed(page_with_dismissible_at(each(0, 700)), "page", row(2950))
+    == Plan { moves: [], visibility: :hidden }
+}
+
+test "a sheet goes no lower than zero, though that shows only part of a rectangle" {
+  expect revealed(page_with_dismissible_at(700), "page", row(2880))
+    == Plan { moves: [moved("page", 0, 2200), moved("sheet", 700, 0)], visibility: :partial }
+  expect revealed(page_with_dismissible_at(700), "page", Rect { ..row(1000), height: 750 })
+    == Plan { moves: [moved("page", 0, 1000), moved("sheet", 700, 0)], visibility: :partial }
+}
+
+test "a sheet that can be dismissed still takes the highest stop that's low enough" {
+  expect revealed(page_with_dismissible_at(700), "page", row(1500))
+    == whole([moved("page", 0, 1200), moved("sheet", 700, 350)])
+}
+
+test "a sheet that's already below zero stays where it is" {
+  expect revealed(page_with_dismissible_at(-100), "page", row(2950))
+    == whole([moved("page", 0, 2200)])
+  expect revealed(page_with_dismissible_at(-20), "page", row(2950))
+    == Plan { moves: [], visibility: :hidden }
+  expect revealed(page_with_dismissible_at(-20), "page", row(2880))
+    == Plan { moves: [moved("page", 0, 2200)], visibility: :partial }
+}
+
+test "a sheet goes to zero if no stop from there up is low enough" {
+  expect revealed(page_with_dismissible_at(350, [350]), "page", row(2700))
+    == whole([moved("page", 0, 2050), moved("sheet", 350, 0)])
+  expect revealed(page_with_dismissible_at(350, []), "page", row(2700))
+    == whole([moved("page", 0, 2200), moved("sheet", 350, 150)])
+}
+
+test "a sheet whose range starts above zero goes no lower than that" {
+  tree = Tree.new([page(), Member { ..sheet(), range_y: Range { min: 30, max: 700 } }])
+  expect revealed(tree, "page", row(2850))
+    == Plan { moves: [moved("page", 0, 2200)], visibility: :partial }
+}
+
+test "a margin doesn't dismiss a sheet either" {
+  expect page_with_dismissible_at(700).plan_reveal("page", row(2850), Margin { y: 20 })
+    == whole([moved("page", 0, 2200), moved("sheet", 700, 0)])
+}
+
+test "a drag or a throw can still dismiss a sheet" {
+  var tree = page_with_dismissible_at(0)
+  moves = if each(false, true) {
+    tree.drag(tree.grab(Point { y: 750 }), Movement { y: -100 }).moves
+  } else {
+    tree.let_go_of("sheet", Movement { y: -60 }).moves
+  }
+
+  expect moves == [moved("sheet", 0, -100)]
 }
