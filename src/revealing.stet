@@ -227,6 +227,7 @@ spec fn is_revealed(
   reports(before, after, plan.moves)
     and has_holders_first(before, innermost, plan.moves)
     and moves_only_holders_and_covers(before, after, innermost)
+    and dismisses_no_sheet(before, after, innermost)
     and is_best_view(after, innermost, target)
     and is_least_lowering(before, after, innermost, target)
     and is_least_move(before, after, innermost, target, margin)
@@ -264,6 +265,15 @@ spec fn moves_only_holders_and_covers(before: [Node], after: [Node], innermost: 
         and to.x == from.x
         and to.y < from.y
         and can_rest(before[at], :y, to.y))
+  }
+}
+
+// No sheet that covers a holder is lowered to below zero, or at all if it's already below.
+spec fn dismisses_no_sheet(before: [Node], after: [Node], innermost: Int) -> Bool {
+  before.size == after.size and every sheet in 0..before.size {
+    if covers_holder(before, sheet, innermost) {
+      after[sheet].offset.y >= min(before[sheet].offset.y, 0)
+    }
   }
 }
 

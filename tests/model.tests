@@ -405,15 +405,28 @@ fn Model.sheets_over_path(self, path: [Member]) -> List<Member> {
   @members.filter(each => path.any(holder => @sheets_over(holder).has(each)))
 }
 
+// Returns the offsets that count for a reveal, which never lowers a covering sheet to below zero.
+fn Model.options(self, path: [Member], member: Member, axis: Int) -> List<Int> {
+  (from, is_holder) = (@offsets[member.name][axis], path.any(each => each.name == member.name))
+  var options = List<Int>()
+  for offset in range(member, axis).min..=range(member, axis).max {
+    if is_holder or offset >= from or offset >= 0 { options.push(offset) }
+  }
+
+  options
+}
+
 // Tries every combination of offsets for the members that are free to move.
 fn most_shown(edit model: Model, path: [Member], free: [Member], axis: Int, target: Rect) -> Int {
   member = free.first() else return model.shown(path, axis, target)
+  (from, options) = (model.offsets[member.name][axis], model.options(path, member, axis))
   var most = 0
-  for offset in range(member, axis).min..=range(member, axis).max {
+  for offset in options {
     model.offsets[member.name][axis] = offset
     most = max(most, most_shown(edit model, path, free[1..], axis, target))
   }
 
+  model.offsets[member.name][axis] = from
   most
 }
 
@@ -454,8 +467,9 @@ fn Model.with_margin(self, path: [Member], axis: Int, target: Rect, margin: Int)
 }
 
 // Gives each member in turn the nearest offset from which the rest can still show the most, or the
-// nearest such stop if it has to move. The margin counts only once the sheets are in place. Returns
-// the moves that the package should report.
+// nearest such stop if it has to move. A covering sheet whose stops are all too high goes to zero.
+// The margin counts only once the sheets are in place. Returns the moves that the package should
+// report.
 fn Model.reveal(edit self, name: Str, target: Rect, margin: Margin = Margin {}) -> List<Move> {
   path = @path(name)
   var most = [@best(path, 0, target), @best(path, 1, target)]
@@ -473,7 +487,7 @@ fn Model.reveal(edit self, name: Str, target: Rect, margin: Margin = Margin {}) 
       }
 
       var choices = List<Int>()
-      for offset in range(member, axis).min..=range(member, axis).max {
+      for offset in @options(path, member, axis) {
         var trial = copy self
         trial.offsets[member.name][axis] = offset
         if most_shown(edit trial, path, movers[turn + 1..], axis, goal) == most[axis] {
@@ -482,7 +496,11 @@ fn Model.reveal(edit self, name: Str, target: Rect, margin: Margin = Margin {}) 
       }
 
       from = @offsets[member.name][axis]
-      on_stops = choices.filter(to => stops(member, axis).has(to))
+      var on_stops = choices.filter(to => stops(member, axis).has(to))
+      if on_stops.is_empty() and not path.has(member) and not stops(member, axis).is_empty() {
+        on_stops = [0]
+      }
+
       if not choices.has(from) and not on_stops.is_empty() { choices = on_stops }
 
       @offsets[member.name][axis] = choices.min_by(to => (to - from).abs()) else panic("no choice")
@@ -652,6 +670,28 @@ test "a reveal lowers each sheet as little as the model does" (seed: u64) {
     expect tree.reveal(name, target).moves == model.reveal(name, target)
     expect model.matches(tree)
     return
+  }
+}
+
+// Every sheet here can go below zero, and has stops half of the time.
+test "a reveal stops a sheet at zero as the model does" (seed: u64) {
+  var rng = random.new(seed)
+  for _ in 0..10 {
+    var model = random_model_with_sheets(edit rng)
+    for edit member in model.members {
+      if member.kind is :sheet { member.range_y.min = -2 }
+    }
+
+    model.add_stops(edit rng)
+    name = model.members[rng.below(model.members.size)].name
+    target = random_target(edit rng)
+    var tree = model.tree()
+    moves = tree.reveal(name, target).moves
+    for move in moves {
+      expect model.path(name).any(holder => holder.name == move.member) or move.to.y >= 0
+    }
+
+    expect moves == model.reveal(name, target) and model.matches(tree)
   }
 }
 
