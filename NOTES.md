@@ -16,8 +16,10 @@
 4. A burst of wheel events, or a touch, stays where it began, whatever slides under the pointer.
 5. Revealing something that's already fully visible moves nothing, whatever the margin, and that
    includes the sheets.
-6. A reveal shows as much of the rectangle as any offsets would, stops or not. It lowers no sheet
-   farther than that needs, or if the sheet has stops, than the highest stop that's low enough.
+6. No reveal lowers a covering sheet to below zero, or lowers one that's already below. Short of
+   that, it shows as much of the rectangle as any offsets would, stops or not. It lowers no sheet
+   farther than that needs, or if the sheet has stops, than the highest stop that's low enough, or
+   zero if none from there up is.
 7. What's called whole is neither cut off nor behind a sheet that covers it.
 8. Every offset that changes is reported, and a call that's refused changes nothing.
 9. After letting go, every involved member that has stops is on one, and letting go again with no
@@ -54,7 +56,8 @@
   where it needn't have moved.
 - A rectangle with no width or height is visible on the very edge of a frame, and likewise on a
   covering sheet's top edge. A caller who wants its caret seen gives it a width.
-- A covering sheet can be lowered to the start of its range, even if that's below zero.
+- Only a covering sheet is held at zero by a reveal. A sheet that holds the rectangle moves like any
+  other holder, anywhere in its range.
 - A reveal that could show none of its rectangle moves nothing, on either axis.
 - A header's pinned bar isn't part of its content. Revealing the header's own top rows can expand it,
   or give `:hidden`, so reveal an item in the bar through the header's parent, if it has one.

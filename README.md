@@ -128,11 +128,17 @@ A sheet *covers* a member when all of these are true:
 
 In a covered member, and in all that it holds, nothing is visible from the sheet's present top edge
 down. A rectangle's *holders* are the named member and those around it. Any of them may be covered,
-by one sheet or several. A reveal chooses its offsets in this order:
+by one sheet or several.
+
+**A reveal never lowers a covering sheet to below zero,** nor lowers one that's already below zero.
+Those lower offsets don't count, so a rectangle that needs them is `:partial` or `:hidden`. Drags and
+throws can still dismiss the sheet. Within that limit, a reveal chooses its offsets in this order:
 1. It shows as much of the rectangle as any offsets would, counting those of the covering sheets,
    and whether they're stops or not.
 2. It lowers each of those sheets as little as it can, so not at all if scrolling shows as much. One
-   with stops that has to be lowered goes to the highest stop that's low enough.
+   with stops that has to be lowered goes to the highest stop that's low enough, or to zero if no
+   stop from there up is. So list zero as a stop of a sheet that can go lower, or letting go of it
+   there may dismiss it.
 3. It moves the holders from the inside out, each as little as it can. One with stops that has to
    move takes the nearest stop from which as much can still be shown, if there is one.
 
@@ -204,11 +210,14 @@ These hold for every tree and every input.
 **Revealing,** by `reveal` or by following the moves of `plan_reveal`, which are the same:
 - Revealing something that's already fully visible moves nothing, not even a sheet, whatever the
   margin.
-- No other offsets, stops or not, would show more of the rectangle, and `:whole`, `:partial` or
-  `:hidden` is true of it. So what's called whole is neither cut off nor behind a sheet that covers it.
+- No covering sheet is lowered to below zero, or at all if it's already below.
+- Short of that, no other offsets, stops or not, would show more of the rectangle. `:whole`,
+  `:partial` or `:hidden` is true of it, so what's called whole is neither cut off nor behind a sheet
+  that covers it.
 - Only its holders and the sheets that cover them move, and nothing does if it's `:hidden`.
 - A covering sheet is never raised or moved sideways. It's lowered only if it has to be, and then to
-  the highest stop that lets as much show, or if it has no stops, to the highest such offset.
+  the highest stop from zero up that lets as much show, or else to zero. If it has no stops, it goes
+  to the highest such offset.
 - A margin changes neither how much of the rectangle shows, nor whether it's called whole, partial or
   hidden, nor where a covering sheet goes.
 - The rectangle gets as much of its margin as fits, by the steps under "Leaving a margin", unless

@@ -7,8 +7,8 @@ part of tree
 data Cover { sheet: Size, level: Size, offset: Pixels }
 
 // Returns the sheets that cover a chain's nodes, each lowered just far enough to let the most of
-// the target show, and then on to a stop if it has any. It may return none if the target is out of
-// reach.
+// the target show, and then on to a stop if it has any, but never to below zero. It may return none
+// if the target is out of reach.
 fn Tree.covers_for(self, chain: [Size], target: Span) -> List<Cover>? {
   proved require is_chain(@nodes, chain), target.is_bounded() and target.start <= target.end
 
@@ -16,7 +16,7 @@ fn Tree.covers_for(self, chain: [Size], target: Span) -> List<Cover>? {
 
   claim if result is none {
     every other: List<Node> {
-      if same_layout(@nodes, other) {
+      if is_option(@nodes, other, chain[0]) {
         length_shown(other, chain[0], :y, whole) < min(target.end - target.start, 1)
       }
     }
@@ -35,11 +35,11 @@ fn Tree.covers_for(self, chain: [Size], target: Span) -> List<Cover>? {
   var covers = @lowest_covers(chain)
   spec lowest = covers
 
-  // No offsets show more than the holders can with every sheet all the way down.
+  // No offsets show more than the holders can with every sheet as low as it may go.
   prove every tracks: List<Track> {
     if are_under(tracks, @nodes, chain, lowest) {
       every other: List<Node> {
-        if same_layout(@nodes, other) {
+        if is_option(@nodes, other, chain[0]) {
           length_shown(other, chain[0], :y, whole) <= most_shown(tracks, 0, whole)
         }
       }
@@ -70,28 +70,32 @@ fn Tree.covers_for(self, chain: [Size], target: Span) -> List<Cover>? {
   covers
 }
 
+// Returns the lowest offset that a reveal may give a covering sheet. Below zero, the sheet could be
+// out of any finger's reach.
+fn Node.floor(self) -> Pixels { max(@member.range_y.min, min(@offset.y, 0)) }
+
 // Returns the offset that a sheet goes to if it may be no higher than `limit`.
 fn Node.lowered_to(self, limit: Int) -> Pixels {
-  proved require is_rising(@member.stops_y), limit >= @member.range_y.min
+  proved require is_rising(@member.stops_y), limit >= @floor()
   claim is_lowered_to(stops_along(@member, :y), @offset.y, limit, result)
 
   if @offset.y <= limit { return @offset.y }
   stops = @member.stops(:y)
-  if stops.is_empty() { limit } else { stops.at_or_below(limit) }
+  if stops.is_empty() { limit } else { max(stops.at_or_below(limit), 0) }
 }
 
-// Returns the sheets that cover a chain's nodes, in the order of the description, each all the way
-// down.
+// Returns the sheets that cover a chain's nodes, in the order of the description, each as low as it
+// may go.
 fn Tree.lowest_covers(self, chain: [Size]) -> List<Cover> {
   proved require is_chain(@nodes, chain)
   claim lists_covers(@nodes, chain, result)
-  claim every cover in result { cover.offset == @nodes[cover.sheet].member.range_y.min }
+  claim every cover in result { cover.offset == @nodes[cover.sheet].floor() }
 
   var covers = List<Cover>()
   for level, at in chain {
     invariant are_covers(@nodes, chain, covers) and covers.all_distinct(cover => cover.sheet)
     invariant every cover in covers {
-      cover.level < level and cover.offset == @nodes[cover.sheet].member.range_y.min
+      cover.level < level and cover.offset == @nodes[cover.sheet].floor()
     }
 
     invariant every done in 0..level {
@@ -110,7 +114,7 @@ fn Tree.lowest_covers(self, chain: [Size]) -> List<Cover> {
     prove every inner in 0..level { @nodes[chain[inner]].parent != node.parent }
     for count, sheet in reverse sheets {
       invariant every cover in covers {
-        cover.offset == @nodes[cover.sheet].member.range_y.min
+        cover.offset == @nodes[cover.sheet].floor()
           and (cover.level < level
             or (cover.level == level and count < sheets.size and cover.sheet >= sheets[count]))
       }
@@ -130,9 +134,8 @@ fn Tree.lowest_covers(self, chain: [Size]) -> List<Cover> {
       }
 
       if sheet <= at { break }
-      member = @nodes[sheet].member
-      if member.can_cover(node.member) {
-        covers.push(Cover { sheet, level, offset: member.range_y.min })
+      if @nodes[sheet].member.can_cover(node.member) {
+        covers.push(Cover { sheet, level, offset: @nodes[sheet].floor() })
       }
     }
   }
@@ -326,14 +329,19 @@ spec fn is_lowered(before: [Node], after: [Node], covers: [Cover]) -> Bool {
     }
 }
 
-// Whether the sheet stays, or goes down to where it can rest.
-spec fn is_descent(sheet: Node, to: Int) -> Bool {
-  to == sheet.offset.y or (to < sheet.offset.y and can_rest(sheet, :y, to))
+// Whether a reveal may lower the sheet to this offset: to zero, or above that where it can rest.
+spec fn can_lower_to(sheet: Node, to: Int) -> Bool {
+  to == 0 or (to > 0 and can_rest(sheet, :y, to))
 }
 
-// Whether `rival` would lower the sheet too, and at least as far as `to` if it can rest there.
+// Whether the sheet stays, or goes down to where it may be lowered.
+spec fn is_descent(sheet: Node, to: Int) -> Bool {
+  to == sheet.offset.y or (to < sheet.offset.y and can_lower_to(sheet, to))
+}
+
+// Whether `rival` would lower the sheet too, and at least as far as `to` if it may be left there.
 spec fn is_least_descent(sheet: Node, to: Int, rival: Int) -> Bool {
-  rival < sheet.offset.y and if can_rest(sheet, :y, rival) { rival <= to }
+  rival < sheet.offset.y and if can_lower_to(sheet, rival) { rival <= to }
 }
 
 // Whether no offsets show more than `shown` of a target's height, and none that show as much spare
@@ -346,7 +354,7 @@ spec fn is_best_lowering(
   shown: Int,
 ) -> Bool {
   (every cover in covers { cover.sheet < nodes.size }) and every other: List<Node> {
-    if same_layout(nodes, other) {
+    if is_option(nodes, other, innermost) {
       length_shown(other, innermost, :y, target) <= shown
         and if length_shown(other, innermost, :y, target) == shown {
           every cover in covers {
@@ -358,7 +366,7 @@ spec fn is_best_lowering(
   }
 }
 
-// Whether the sheet has gone down just until it's clear of the end for its level, and can rest.
+// Whether the sheet has gone down just until it's clear of the end for its level, and may stay.
 spec fn is_clear_of(nodes: [Node], cover: Cover, ends: [Coordinate]) -> Bool {
   nodes.get(cover.sheet) is some(sheet)
     and ends.get(cover.level) is some(end)

@@ -88,7 +88,7 @@ proof fn lowering_carries_over(
   aim: Aim,
   target: Rect,
 ) {
-  require is_aimed(before, after, chain, aim), are_covers(before, chain, aim.covers)
+  require is_aimed(before, after, chain, aim), lists_covers(before, chain, aim.covers)
   require every cover in aim.covers { is_descent(before[cover.sheet], cover.offset) }
   require is_best_lowering(
     before,
@@ -98,6 +98,7 @@ proof fn lowering_carries_over(
     height_shown(after, chain[0], target),
   )
   claim moves_only_holders_and_covers(before, after, chain[0])
+  claim dismisses_no_sheet(before, after, chain[0])
   claim is_least_lowering(before, after, chain[0], target)
 
   chain_is_ancestry(before, chain, 0)
@@ -419,7 +420,7 @@ proof fn cut_tracks_agree(tracks: [Track], nodes: [Node], chain: [Size], target:
   tracks_agree(cut, nodes, chain, :y, target)
 }
 
-// No offsets show more than the tracks can with every sheet all the way down.
+// No offsets show more than the tracks can with every sheet as low as it may go.
 proof fn lowest_shows_most(
   tracks: [Track],
   nodes: [Node],
@@ -428,14 +429,15 @@ proof fn lowest_shows_most(
   target: Span,
 ) {
   require are_under(tracks, nodes, chain, lowest)
-  require every cover in lowest { cover.offset == nodes[cover.sheet].member.range_y.min }
+  require every cover in lowest { cover.offset == nodes[cover.sheet].floor() }
 
   spec whole = Stretch { start: target.start, end: target.end }
   claim every other: List<Node> {
-    if same_layout(nodes, other) {
+    if is_option(nodes, other, chain[0]) {
       length_shown(other, chain[0], :y, whole) <= most_shown(tracks, 0, whole)
     }
   } by {
+    chain_is_ancestry(nodes, chain, 0)
     cut_tracks_agree(tracks, other, chain, target)
     prove every cover in lowest { is_cover(other, cover.sheet, chain[cover.level]) }
     shorter_windows_show_no_more(tracks, cut_by(tracks, other, chain), whole)
@@ -456,7 +458,7 @@ proof fn least_ends_lower_least(
   spec whole = Stretch { start: target.start, end: target.end }
 
   require are_under(tracks, nodes, chain, lowest), are_under(cut, nodes, chain, covers)
-  require every cover in lowest { cover.offset == nodes[cover.sheet].member.range_y.min }
+  require every cover in lowest { cover.offset == nodes[cover.sheet].floor() }
   require are_least_ends(tracks, whole, ends),
     every cover in covers { is_clear_of(nodes, cover, ends) }
 
@@ -466,7 +468,7 @@ proof fn least_ends_lower_least(
   prove differ_only_in_ends(tracks, cut)
   prove most_shown(cut, 0, whole) >= most_shown(tracks, 0, whole)
   prove every other: List<Node> {
-    if same_layout(nodes, other)
+    if is_option(nodes, other, chain[0])
         and length_shown(other, chain[0], :y, whole) >= most_shown(tracks, 0, whole) {
       every cover in covers { top_of(other[cover.sheet]) >= ends[cover.level] }
     }

@@ -11,8 +11,8 @@ pub data Plan { moves: List<Move>, visibility: Visibility }
 
 // Works out how to bring a rectangle in the named member's content into view, and changes nothing.
 // If it can't all be shown, the plan shows as much as can be. If none of it can, nothing moves. A
-// sheet that covers one of its holders is lowered only if scrolling alone would show less. What
-// has to move goes to a stop, if one shows as much.
+// sheet that covers one of its holders is lowered only if scrolling alone would show less, and
+// never to below zero. What has to move goes to a stop, if one shows as much.
 //
 // The holders leave as much of the margin on both sides as fits, but no sheet is lowered for it. A
 // rectangle that's already fully visible moves nothing, whatever its margin.
@@ -99,7 +99,7 @@ fn Tree.aim(self, chain: [Size], target: Rect, margin: Margin) -> Aim? {
 
   claim if result is none {
     every other: List<Node> {
-      if same_layout(@nodes, other) { not is_seen(other, chain[0], target) }
+      if is_option(@nodes, other, chain[0]) { not is_seen(other, chain[0], target) }
     }
   }
 
@@ -107,8 +107,9 @@ fn Tree.aim(self, chain: [Size], target: Rect, margin: Margin) -> Aim? {
     every after: List<Node> {
       if is_aimed(@nodes, after, chain, aim) {
         is_seen(after, chain[0], target)
-          and is_best_view(after, chain[0], target)
+          and is_best_view(@nodes, after, chain[0], target)
           and moves_only_holders_and_covers(@nodes, after, chain[0])
+          and dismisses_no_sheet(@nodes, after, chain[0])
           and is_least_lowering(@nodes, after, chain[0], target)
           and is_least_move(@nodes, after, chain[0], target, margin)
           and leaves_margin(@nodes, after, chain[0], target, margin)
@@ -149,7 +150,7 @@ fn Tree.aim(self, chain: [Size], target: Rect, margin: Margin) -> Aim? {
   x = try approach(tracks_x, span_x, given.x)
   y = try approach(tracks_y, span_y, given.y)
   prove every other: List<Node> {
-    if same_layout(@nodes, other) {
+    if is_option(@nodes, other, chain[0]) {
       width_shown(other, chain[0], target) <= x.shown
         and height_shown(other, chain[0], target) <= y.shown
     }
@@ -176,8 +177,9 @@ fn Tree.aim(self, chain: [Size], target: Rect, margin: Margin) -> Aim? {
     if is_aimed(@nodes, after, chain, aim) {
       width_shown(after, chain[0], target) == width
         and height_shown(after, chain[0], target) == height
-        and is_best_view(after, chain[0], target)
+        and is_best_view(@nodes, after, chain[0], target)
         and moves_only_holders_and_covers(@nodes, after, chain[0])
+        and dismisses_no_sheet(@nodes, after, chain[0])
         and is_least_lowering(@nodes, after, chain[0], target)
         and is_least_move(@nodes, after, chain[0], target, margin)
         and leaves_margin(@nodes, after, chain[0], target, margin)
@@ -228,7 +230,7 @@ spec fn is_revealed(
     and has_holders_first(before, innermost, plan.moves)
     and moves_only_holders_and_covers(before, after, innermost)
     and dismisses_no_sheet(before, after, innermost)
-    and is_best_view(after, innermost, target)
+    and is_best_view(before, after, innermost, target)
     and is_least_lowering(before, after, innermost, target)
     and is_least_move(before, after, innermost, target, margin)
     and (plan.visibility is :hidden or leaves_margin(before, after, innermost, target, margin))
@@ -255,7 +257,7 @@ spec fn is_split_at(nodes: [Node], innermost: Int, moves: [Move], count: Int) ->
 }
 
 // Nothing moves but the target's holders and the sheets that cover them, which only go down, and to
-// a stop if they have any.
+// zero or a higher stop if they have any.
 spec fn moves_only_holders_and_covers(before: [Node], after: [Node], innermost: Int) -> Bool {
   before.size == after.size and every at in 0..before.size {
     (from, to) = (before[at].offset, after[at].offset)
@@ -264,7 +266,7 @@ spec fn moves_only_holders_and_covers(before: [Node], after: [Node], innermost: 
       or (covers_holder(before, at, innermost)
         and to.x == from.x
         and to.y < from.y
-        and can_rest(before[at], :y, to.y))
+        and can_lower_to(before[at], to.y))
   }
 }
 
@@ -275,6 +277,11 @@ spec fn dismisses_no_sheet(before: [Node], after: [Node], innermost: Int) -> Boo
       after[sheet].offset.y >= min(before[sheet].offset.y, 0)
     }
   }
+}
+
+// Whether `other` has offsets that count for a reveal in the node at `innermost`.
+spec fn is_option(nodes: [Node], other: [Node], innermost: Int) -> Bool {
+  same_layout(nodes, other) and dismisses_no_sheet(nodes, other, innermost)
 }
 
 // Whether the node at `sheet` covers the one at `innermost` or one of its ancestors.
@@ -389,12 +396,12 @@ spec fn is_seen(nodes: [Node], at: Int, target: Rect) -> Bool {
     and height_shown(nodes, at, target) >= min(target.height, 1)
 }
 
-// No other offsets would show more of the target.
-spec fn is_best_view(nodes: [Node], at: Int, target: Rect) -> Bool {
+// No other offsets would show more of the target, short of dismissing a sheet.
+spec fn is_best_view(before: [Node], after: [Node], at: Int, target: Rect) -> Bool {
   every other: List<Node> {
-    if same_layout(nodes, other) and is_seen(other, at, target) {
-      width_shown(other, at, target) <= width_shown(nodes, at, target)
-        and height_shown(other, at, target) <= height_shown(nodes, at, target)
+    if is_option(before, other, at) and is_seen(other, at, target) {
+      width_shown(other, at, target) <= width_shown(after, at, target)
+        and height_shown(other, at, target) <= height_shown(after, at, target)
     }
   }
 }
@@ -403,7 +410,7 @@ spec fn is_best_view(nodes: [Node], at: Int, target: Rect) -> Bool {
 // between its stops and still lower than it was.
 spec fn is_least_lowering(before: [Node], after: [Node], innermost: Int, target: Rect) -> Bool {
   before.size == after.size and every other: List<Node> {
-    if same_layout(before, other)
+    if is_option(before, other, innermost)
         and height_shown(other, innermost, target) >= height_shown(after, innermost, target) {
       every at, node in after {
         if node.offset.y < before[at].offset.y and not encloses(before, at, innermost) {

@@ -184,9 +184,10 @@ pub spec fn is_preferred(stops: Stops, from: Int, to: Int, rival: Int) -> Bool {
       })
 }
 
-// Whether `to` is where a sheet goes from `from`, if it may be no higher than `limit`.
+// Whether `to` is where a sheet goes from `from`, if it may be no higher than `limit`. Zero
+// will do as a stop, and those below it won't.
 pub spec fn is_lowered_to(stops: Stops, from: Int, limit: Int, to: Int) -> Bool {
   if from <= limit { return to == from }
   if stops.listed.size == 0 { return to == limit }
-  is_stop(stops, to) and to <= limit and has_none_between(stops, to, limit + 1)
+  (to == 0 or is_stop(stops, to)) and 0 <= to <= limit and has_none_between(stops, to, limit + 1)
 }

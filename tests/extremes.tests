@@ -1,4 +1,4 @@
-import handoff { Margin, Member, Movement, Pixels, Point, Range, Rect, Tree, Wheel }
+import handoff { Margin, Member, Movement, Pixels, Point, Range, Rect, Tree, Visibility, Wheel }
 import ./screens { screen }
 
 test "a tree can be nested far deeper than a stack" {
@@ -67,19 +67,26 @@ test "a reveal doesn't look through the siblings that aren't sheets" {
   }
 }
 
-test "a sheet is lowered exactly, from one end of the coordinates to the other" {
+test "a sheet is lowered exactly, from the end of the coordinates to zero and no farther" {
   far = 1 << 53
+  (top, visibility, offset) = each(
+    (2, Visibility.whole, 1),
+    (1, Visibility.whole, 0),
+    (0, Visibility.partial, 0),
+    (1 - far, Visibility.hidden, far),
+  )
+
   sheet = Member {
     name: "sheet",
     kind: :sheet,
-    frame: Rect { ..screen, y: 1 - far, height: far },
+    frame: Rect { ..screen, y: top, height: far },
     range_y: Range { min: -far, max: far },
   }
 
   var tree = Tree.new([Member.pane("page", Rect { ..screen, y: -799 }), sheet])
   tree.set_offset("sheet", Point { y: far })
-  expect tree.reveal("page", screen).visibility == :whole
-  expect tree.offset("sheet") == Point { y: -far }
+  expect tree.reveal("page", screen).visibility == visibility
+  expect tree.offset("sheet") == Point { y: offset }
 }
 
 test "the settling is exact even if it's too large for an Int" {
