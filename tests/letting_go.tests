@@ -99,9 +99,34 @@ test "a sheet that settles back where it was has no move" {
     == down([("list", 100, 0)], consumed: -130, settling: 30)
 }
 
-test "a member that gets none of a throw still settles the throw's way" {
+test "a member that takes none of a throw settles as if there were none" {
   expect list_thrown(drawer(690, 100), -10)
-    == down([("list", 100, 90), ("sheet", 690, 350)], consumed: -10, settling: -340)
+    == down([("list", 100, 90), ("sheet", 690, 700)], consumed: -10, settling: 10)
+  expect list_thrown(drawer(340, 500), -10)
+    == down([("list", 500, 490), ("sheet", 340, 350)], consumed: -10, settling: 10)
+  expect list_thrown(drawer(176, 500), -10)
+    == down([("list", 500, 490), ("sheet", 176, 350)], consumed: -10, settling: 174)
+  expect list_thrown(drawer(175, 500), -10)
+    == down([("list", 500, 490), ("sheet", 175, 0)], consumed: -10, settling: -175)
+}
+
+test "a single pixel of a throw decides which way a member settles" {
+  expect list_thrown(drawer(340, 500), -500)
+    == down([("list", 500, 0), ("sheet", 340, 350)], consumed: -500, settling: 10)
+  expect list_thrown(drawer(340, 500), -501)
+    == down([("list", 500, 0), ("sheet", 340, 0)], consumed: -501, settling: -339)
+}
+
+test "a tie goes to the lower stop for a member that a pager leaves none of a throw" {
+  outer = Member.pane("outer", Rect { width: 400, height: 300 }, content_width: 900)
+  var tree = pager_at(30, [
+    Member { ..outer, stops_x: [0] },
+    Member { ..pager(), parent: "outer", is_paged: true },
+  ])
+
+  tree.set_offset("outer", Point { x: 250 })
+  expect pager_thrown(tree, 1000)
+    == across([("pager", 30, 400), ("outer", 250, 0)], consumed: 370, leftover: 630, settling: -250)
 }
 
 test "a paged member goes no farther than the next stop, and hands nothing on" {
