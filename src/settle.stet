@@ -4,7 +4,7 @@ must only panic explicitly
 
 import ./geometry { Pixels }
 import ./share { Shares, is_part_of, is_thrown, share }
-import ./stops { has_none_between, is_rising, is_stop }
+import ./stops { has_none_between, is_nearest_stop, is_rising, is_stop }
 import ./track { Track, have_rising_stops, stops_of }
 
 // `offsets` has the new offset of each track. `leftover` is what they didn't take of the throw, and
@@ -31,6 +31,7 @@ pub fn come_to_rest(tracks: [Track], throw: Int) -> Rest {
     invariant every at, each in tracks {
       if at < level {
         is_settled(each, carried.offsets[at], throw, offsets[at])
+          and heeds_only_its_share(each, carried.offsets[at], throw, offsets[at])
           and is_fair_rest(each, throw, offsets[at])
       } else {
         offsets[at] == carried.offsets[at]
@@ -83,7 +84,15 @@ spec fn is_rest_after(tracks: [Track], throw: Int, carried: Shares, offsets: [Pi
     and carried.offsets.sum() + carried.leftover == tracks.sum(track => track.offset) + throw
     and every level, track in tracks {
       is_settled(track, carried.offsets[level], throw, offsets[level])
+        and heeds_only_its_share(track, carried.offsets[level], throw, offsets[level])
     }
+}
+
+// A track that took some of the throw doesn't end up against it. One that took none isn't pushed
+// by it, and so passes up no nearer stop.
+spec fn heeds_only_its_share(track: Track, carried: Int, throw: Int, to: Int) -> Bool {
+  if carried != track.offset { return not is_behind(to, track.offset, throw) }
+  to == track.offset or is_nearest_stop(stops_of(track), track.offset, to)
 }
 
 // Whether `to` is the nearest to `carried` of the stops that count, with ties broken by the throw.

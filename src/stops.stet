@@ -127,7 +127,7 @@ pub spec fn has_none_between(stops: Stops, low: Int, high: Int) -> Bool {
 }
 
 // Whether `to` is the stop nearest to the offset, or the lower in a tie.
-spec fn is_nearest_stop(stops: Stops, offset: Int, to: Int) -> Bool {
+pub spec fn is_nearest_stop(stops: Stops, offset: Int, to: Int) -> Bool {
   is_stop(stops, to) and every other: Int {
     if is_stop(stops, other) {
       (to - offset).abs() < (other - offset).abs()

@@ -551,10 +551,10 @@ fn Model.let_go(edit self, gesture: [Member], throw: Pair) -> Landing {
   for member in path {
     for axis in 0..2 {
       (from, carried) = (before[member.name][axis], @offsets[member.name][axis])
-      choices = stops(member, axis).filter(stop => (stop - from) * throw[axis] >= 0)
-      rest = choices.min_by(
-        stop => ((stop - carried).abs(), if throw[axis] > 0 { -stop } else { stop })
-      ) else continue
+      felt = if carried == from { 0 } else { throw[axis] }
+      choices = stops(member, axis).filter(stop => (stop - from) * felt >= 0)
+      rest = choices.min_by(stop => ((stop - carried).abs(), if felt > 0 { -stop } else { stop }))
+        else continue
       settling[axis] += rest - carried
       @offsets[member.name][axis] = rest
     }
