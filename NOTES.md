@@ -9,8 +9,8 @@
 ## Rules that must always hold
 1. No pixel is lost or invented: what's consumed and what's left over add up to the movement or the
    throw. The moves come to what's consumed, plus any settling.
-2. Nothing scrolls outside its range, or against the movement or the throw. Nothing takes a share of
-   either out of its turn.
+2. Nothing scrolls outside its range, or against a movement, or against a throw that it took some of.
+   Nothing takes a share of either out of its turn.
 3. Scrolling never sticks: movement is left over only when every member involved is at its end. The
    same goes for a throw, unless a paged member took some of it.
 4. A burst of wheel events, or a touch, stays where it began, whatever slides under the pointer.
@@ -23,7 +23,7 @@
 7. What's called whole is neither cut off nor behind a sheet that covers it.
 8. Every offset that changes is reported, and a call that's refused changes nothing.
 9. After letting go, every involved member that has stops is on one, and letting go again with no
-   throw moves nothing.
+   throw moves nothing. On each axis, one that takes none of the throw settles as if there were none.
 10. A member that was on a stop, and still has stops on that axis, is on one after an update. One on
     a stop at zero stays there while that's a stop, and a sheet with stops that's raised to its top
     stays at its top. Updating with the same description moves nothing.

@@ -85,8 +85,9 @@ landing = tree.let_go(grip, Movement { x: 1000 })
 for move in landing.moves { Console.print("{move.member} is now at {move.to.x}") }
 ```
 
-A *throw* is how far momentum would carry, perhaps zero. **Even a throw of 1 is a flick,** which takes
-a member that's between stops on to the next. So give zero on an axis where the finger was slow.
+A *throw* is how far momentum would carry, perhaps zero. **Even a throw of 1 is a flick,** and the
+member that takes it goes on to its next stop, if it's between two. So give zero on an axis where the
+finger was slow.
 
 Letting go involves the members that would share the gesture's next movement. If there are none, as
 with a wheel that has no burst, the whole throw is left over. A pause alone settles nothing. On each
@@ -94,9 +95,10 @@ axis:
 1. The throw is shared like any movement, in the usual turns. But a member that `is_paged`, and has
    stops on that axis, goes no farther than the first stop strictly ahead of it. If it takes any of
    the throw, those after it get none, and the rest is left over.
-2. Each involved member with stops *settles* on the stop nearest to where that left it. If the throw
-   isn't zero, stops behind where it was before the throw don't count. A tie goes the throw's way, or
-   with no throw to the lower offset.
+2. Each involved member with stops *settles* on the stop nearest to where that left it. If it took any
+   of the throw, stops behind where it was before don't count, and a tie goes the throw's way. If it
+   took none, it settles as if there were no throw, even if that's against it, and a tie goes to the
+   lower offset.
 
 The answer is a `Landing`. Its `moves` has each member that ends up changed, innermost first.
 `consumed` and `leftover` are those of step 1, and `settling` is the signed total of step 2. That's an
@@ -202,8 +204,9 @@ These hold for every tree and every input.
 - Every involved member that has stops ends on one, and letting go again with no throw moves nothing.
 - What's consumed and left over add up to the throw, and the moves come to what's consumed plus the
   settling.
-- Only the involved members move. None goes against the throw, and a paged one passes no stop. On an
-  axis with no throw, none moves that's on a stop or has no stops.
+- Only the involved members move, and a paged one passes no stop. None that took some of the throw
+  goes against it. One that took none goes to its nearest stop, and so stays if it's on one or has
+  none.
 - The offsets are those that the two steps under "Stops and letting go" give.
 - A plan gives the same answer as letting go does.
 

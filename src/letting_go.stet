@@ -11,8 +11,8 @@ pub data Landing { moves: List<Move>, consumed: Movement, leftover: Movement, se
 pub data Settling { x: i128 = 0, y: i128 = 0 }
 
 // Ends a touch. The throw is how far its momentum would carry, and is shared among the members that
-// a drag would reach. Each that has stops then settles on one. Even a throw of 1 is a flick, so
-// give zero on an axis where the finger was slow.
+// a drag would reach. Each that has stops then settles on one, as if there were no throw if it took
+// none. Even a throw of 1 is a flick, so give zero on an axis where the finger was slow.
 pub fn Tree.let_go(edit self, grip: Grip, throw: Movement) -> Landing {
   claim is_let_go(old self, self, grip, throw, result)
   claim result == (old self).plan_let_go(grip, throw)
@@ -180,12 +180,12 @@ spec fn throw_adds_up(throw: Movement, landing: Landing) -> Bool {
     and is_part_of(landing.leftover.y, throw.y)
 }
 
-// Whether the node can rest at `to`, and gets there without going against the throw, skipping a
-// page, or leaving its rest with no throw.
+// Whether the node can rest at `to`, and gets there without skipping a page, leaving its rest with
+// no throw, or going against the throw to any stop but its nearest.
 spec fn rests_fairly(node: Node, axis: Axis, throw: Int, to: Int) -> Bool {
   (stops, from) = (stops_along(node.member, axis), along(node.offset, axis))
   can_rest(node, axis, to)
-    and not is_behind(to, from, throw)
+    and (not is_behind(to, from, throw) or is_nearest_stop(stops, from, to))
     and (not node.member.is_paged or has_none_between(stops, min(from, to), max(from, to)))
     and if throw == 0 and can_rest(node, axis, from) { to == from }
 }

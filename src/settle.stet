@@ -30,7 +30,7 @@ pub fn come_to_rest(tracks: [Track], throw: Int) -> Rest {
     invariant -level * (1 << 54) <= settling <= level * (1 << 54)
     invariant every at, each in tracks {
       if at < level {
-        is_settled(each, carried.offsets[at], throw, offsets[at])
+        is_settled(each, carried.offsets[at], offsets[at])
           and heeds_only_its_share(each, carried.offsets[at], throw, offsets[at])
           and is_fair_rest(each, throw, offsets[at])
       } else {
@@ -39,7 +39,7 @@ pub fn come_to_rest(tracks: [Track], throw: Int) -> Rest {
     }
 
     if track.stops().is_empty() { continue }
-    stop = settle(track, offsets[level], throw)
+    stop = settle(track, offsets[level])
     settling += stop - offsets[level]
     offsets[level] = stop
   }
@@ -48,20 +48,21 @@ pub fn come_to_rest(tracks: [Track], throw: Int) -> Rest {
   Rest { offsets, leftover, settling }
 }
 
-// Returns the stop nearest to where the throw carried a track, of those that aren't behind where it
-// started. A tie goes the throw's way, or with no throw to the lower.
-fn settle(track: Track, carried: Pixels, throw: Int) -> Pixels {
+// Returns the stop nearest to where the throw carried a track. If the track took any of the throw,
+// stops behind where it started don't count, and a tie goes that way. If not, it goes to the lower.
+fn settle(track: Track, carried: Pixels) -> Pixels {
   proved require is_rising(track.listed_stops), not track.listed_stops.is_empty()
-  proved require track.range.has(carried), is_part_of(carried - track.offset, throw)
-  claim is_settled(track, carried, throw, result)
+  proved require track.range.has(carried)
+  claim is_settled(track, carried, result)
   claim has_none_between(stops_of(track), min(carried, result), max(carried, result))
   claim if is_stop(stops_of(track), carried) { result == carried }
 
   (below, above) = (track.stops().at_or_below(carried), track.stops().at_or_above(carried))
-  goes_up = if throw > 0 {
+  taken = carried - track.offset
+  goes_up = if taken > 0 {
     below < track.offset or above - carried <= carried - below
   } else {
-    (throw == 0 or above <= track.offset) and above - carried < carried - below
+    (taken == 0 or above <= track.offset) and above - carried < carried - below
   }
 
   if goes_up { above } else { below }
@@ -83,7 +84,7 @@ spec fn is_rest_after(tracks: [Track], throw: Int, carried: Shares, offsets: [Pi
     and is_thrown(tracks, throw, carried)
     and carried.offsets.sum() + carried.leftover == tracks.sum(track => track.offset) + throw
     and every level, track in tracks {
-      is_settled(track, carried.offsets[level], throw, offsets[level])
+      is_settled(track, carried.offsets[level], offsets[level])
         and heeds_only_its_share(track, carried.offsets[level], throw, offsets[level])
     }
 }
@@ -95,14 +96,16 @@ spec fn heeds_only_its_share(track: Track, carried: Int, throw: Int, to: Int) ->
   to == track.offset or is_nearest_stop(stops_of(track), track.offset, to)
 }
 
-// Whether `to` is the nearest to `carried` of the stops that count, with ties broken by the throw.
-spec fn is_settled(track: Track, carried: Int, throw: Int, to: Int) -> Bool {
+// Whether `to` is the nearest to `carried` of the stops that count, with ties broken by what the
+// track took of the throw.
+spec fn is_settled(track: Track, carried: Int, to: Int) -> Bool {
   if track.listed_stops.size == 0 { return to == carried }
-  is_stop(stops_of(track), to) and not is_behind(to, track.offset, throw) and every other: Int {
-    if is_stop(stops_of(track), other) and not is_behind(other, track.offset, throw) {
+  taken = carried - track.offset
+  is_stop(stops_of(track), to) and not is_behind(to, track.offset, taken) and every other: Int {
+    if is_stop(stops_of(track), other) and not is_behind(other, track.offset, taken) {
       (to - carried).abs() < (other - carried).abs()
         or ((to - carried).abs() == (other - carried).abs()
-          and if throw > 0 { to >= other } else { to <= other })
+          and if taken > 0 { to >= other } else { to <= other })
     }
   }
 }
@@ -112,12 +115,13 @@ pub spec fn is_behind(offset: Int, from: Int, throw: Int) -> Bool {
 }
 
 // What a user relies on, however the stop is chosen. The track ends in its range, and on a stop if
-// it has any. It doesn't go against the throw, skip a page, or leave its rest with no throw.
+// it has any. It goes against the throw only to its nearest stop, and doesn't skip a page, or leave
+// its rest with no throw.
 pub spec fn is_fair_rest(track: Track, throw: Int, to: Int) -> Bool {
   (stops, from) = (stops_of(track), track.offset)
   track.range.min <= to <= track.range.max
     and (stops.listed.size == 0 or is_stop(stops, to))
-    and not is_behind(to, from, throw)
+    and (not is_behind(to, from, throw) or is_nearest_stop(stops, from, to))
     and (not track.is_paged or has_none_between(stops, min(from, to), max(from, to)))
     and if throw == 0 and (stops.listed.size == 0 or is_stop(stops, from)) { to == from }
 }

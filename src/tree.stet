@@ -17,7 +17,8 @@ import ./margin { goal_for, goal_holds_what_fits }
 import ./settle { come_to_rest, is_behind, is_rest }
 import ./share { Shares, is_part_of, is_shared, share }
 import ./stops {
-  Stops, has_none_between, is_carried_over, is_lowered_to, is_preferred, is_rising, is_stop,
+  Stops, has_none_between, is_carried_over, is_lowered_to, is_nearest_stop, is_preferred, is_rising,
+  is_stop,
 }
 import ./track { Track, have_rising_stops }
 

@@ -91,13 +91,16 @@ test "a sheet is lowered exactly, from the end of the coordinates to zero and no
 
 test "the settling is exact even if it's too large for an Int" {
   (far, depth) = (1 << 53, 2000)
+
+  // The innermost member takes the throw. The rest go to the nearer end, or the lower in a tie.
+  (top, rest) = each((far - 1, far - 1), (far, -far))
   var members = List<Member>(), parent: Text? = none
   for n in 0..depth {
     members.push(Member {
       name: "{n}",
       parent,
       frame: screen,
-      range_y: Range { min: -far, max: far },
+      range_y: Range { min: -far, max: top },
       stops_y: [far],
     })
 
@@ -106,7 +109,7 @@ test "the settling is exact even if it's too large for an Int" {
 
   var tree = Tree.new(members)
   landing = tree.let_go_of("{depth - 1}", Movement { y: 1 })
-  expect landing.consumed.y == 1 and landing.settling.y == i128(far) * depth - 1
+  expect landing.consumed.y == 1 and landing.settling.y == i128(rest) * (depth - 1) + top - 1
 }
 
 test "a throw may be as large as an Int" {
