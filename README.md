@@ -44,6 +44,11 @@ Give a list in a sheet or under a header the size that it has when that's fully 
 For other ranges or turns, set the fields: `Member { ..header, backward: :before }` is a header that
 comes back as soon as the movement reverses.
 
+**List what's in a header's pinned bar, such as tabs, after the header and with the same parent,** or
+with none if the header has none. Give its frame in that parent's content. As the header's child it
+would lie beneath the bar, where it can't be dragged or revealed. As a sibling it hands movement on
+to that parent, so a drag that begins on it doesn't collapse the header.
+
 Pixels are whole numbers, and positions go up to 2^53 either way. For fractions, pick a smaller unit,
 such as 1/64 of a pixel, and use it everywhere. A positive movement makes offsets grow.
 

@@ -1,4 +1,4 @@
-import handoff { Member, Movement, Outcome, Point, Rect, Tree }
+import handoff { Member, Move, Movement, Outcome, Plan, Point, Rect, Tree }
 import ./screens { phone, phone_offsets, screen }
 
 fn name_at(tree: Tree, x: u16, y: u16) -> Text { tree.grab(Point { x, y }).member() else "nothing" }
@@ -77,4 +77,28 @@ test "a touch outside every member leaves all of its movement over" {
   movement = Movement { x: -3, y: 9 }
   outcome = tree.drag(tree.grab(Point { x: -1 }), movement)
   expect outcome == Outcome { moves: [], consumed: Movement {}, leftover: movement }
+}
+
+test "tabs in a header's bar work as its later sibling, but not as its child" {
+  header = Member.header("header", screen, bar: 50, shrinks_by: 150)
+  tabs = Member.pane("tabs", Rect { width: 400, height: 50 }, content_width: 1000)
+  (on_tabs, movement) = (Point { x: 100, y: 20 }, Movement { x: 100 })
+  tab = Rect { x: 800, width: 100, height: 50 }
+
+  var tree = Tree.new([header, tabs])
+  tree.set_offset("header", Point { y: each(0, 150) })
+  expect tree.plan_reveal("tabs", tab) == Plan {
+    moves: [Move { member: "tabs", from: Point {}, to: Point { x: 500 } }],
+    visibility: :whole,
+  }
+
+  expect tree.drag(tree.grab(on_tabs), movement).moves
+    == [Move { member: "tabs", from: Point {}, to: Point { x: 100 } }]
+
+  // They hand nothing on to the header.
+  expect tree.drag(tree.grab(on_tabs), Movement { y: 10 }).moves.is_empty()
+
+  tree = Tree.new([header, Member { ..tabs, parent: "header" }])
+  expect tree.plan_reveal("tabs", tab) == Plan { moves: [], visibility: :hidden }
+  expect tree.drag(tree.grab(on_tabs), movement).leftover == movement
 }
