@@ -1,11 +1,5 @@
 # Notes
 
-## Open questions about the spec
-- Should a margin move a rectangle that's already fully visible, but has less room than it asks for?
-  The steps in the ticket for margins would. But SPEC.md and rule 5 say that nothing moves, and the
-  ticket neither names that rule nor has such a case. So the rule is kept, and a row that's wholly in
-  view stays put, even hard against an edge.
-
 ## Rules that must always hold
 1. No pixel is lost or invented: what's consumed and what's left over add up to the movement or the
    throw. The moves come to what's consumed, plus any settling.
@@ -49,7 +43,8 @@
   removed. A member that's removed and later comes back counts as new.
 - An offset starts at zero, or at the end of its range that's nearest to zero.
 - A reveal ignores turns. A rectangle comes in at the nearest edge, with its margin, and one that's
-  too large stays put if it already fills the view and no covering sheet could make more room.
+  too large stays put if it already fills the view and nothing could make more room. A holder can, as
+  a header does by collapsing, and so can a covering sheet.
 - A margin leaves out what no offsets of the holders could show, and then shrinks until the rest can
   be shown at once. It shrinks alike on both sides, so an odd pixel of room is left spare.
 - Unless a rectangle is hidden or already fully visible, it gets its margin on both axes, even on one
@@ -60,7 +55,8 @@
   other holder, anywhere in its range.
 - A reveal that could show none of its rectangle moves nothing, on either axis.
 - A header's pinned bar isn't part of its content. Revealing the header's own top rows can expand it,
-  or give `:hidden`, so reveal an item in the bar through the header's parent, if it has one.
+  or give `:hidden`, so reveal an item in the bar through the header's parent, if it has one, or
+  through a later sibling that holds it.
 - Nothing bounces or coasts by itself, and a gesture settles only when the caller lets go of it.
 - Letting go of a wheel takes no time. It settles the latest burst however long ago its last event
   was, so a caller can let go from a timer. After `end_burst` there's no burst, and nothing settles.

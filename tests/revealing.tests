@@ -76,6 +76,19 @@ test "a target that's too tall fills the view from its nearest end, and then sta
   expect tree.reveal("page", row(1000, 2000)) == Plan { moves: [], visibility: :partial }
 }
 
+test "a header makes more room for a target that already fills the view" {
+  var tree = Tree.new([
+    Member.header("header", screen, bar: 50, shrinks_by: 150),
+    Member.pane("list", row(200, 750), content_height: 2000, parent: "header"),
+  ])
+
+  moves: List<Move> = [Move { member: "header", from: Point {}, to: Point { y: 150 } }]
+  plan = tree.plan_reveal("list", row(0, 1500))
+  expect plan == Plan { moves, visibility: :partial }
+  expect tree.reveal("list", row(0, 1500)) == plan
+  expect tree.offset("header").y == 150 and tree.offset("list").y == 0
+}
+
 test "a target that's out of reach on either axis moves nothing" {
   target = each(row(5000), row(-50), Rect { ..row(2000), x: 400 })
   expect page().plan_reveal("page", target) == Plan { moves: [], visibility: :hidden }
