@@ -1,24 +1,8 @@
 // Reveals in a member that has a sheet over it.
 import handoff { Margin, Member, Move, Movement, Pixels, Plan, Point, Range, Rect, Tree }
-import ./screens { screen }
+import ./screens { header_and_list, page, page_with_sheet_at, row, screen, sheet, tree_with }
 
-const foot = Rect { y: 700, width: 400, height: 100 }
-
-fn row(y: i32) -> Rect { Rect { y, width: 400, height: 50 } }
-
-fn page() -> Member { Member.pane("page", screen, content_height: 3000) }
-
-fn sheet(frame: Rect = foot) -> Member { Member.sheet("sheet", frame, rises_by: 700) }
-
-fn second_sheet() -> Member {
-  Member.sheet("second", Rect { ..foot, y: 750, height: 50 }, rises_by: 700)
-}
-
-fn page_with_sheet_at(offset: i32) -> Tree {
-  var tree = Tree.new([page(), sheet()])
-  tree.set_offset("sheet", Point { y: offset })
-  tree
-}
+fn second_sheet() -> Member { Member.sheet("second", row(750), rises_by: 700) }
 
 fn moved(member: Str, from: i32, to: i32) -> Move {
   Move { member, from: Point { y: from }, to: Point { y: to } }
@@ -54,10 +38,10 @@ test "a row that no offsets would bring out from behind a sheet is hidden, and n
 test "what doesn't cover the page is left out of account" {
   members: List<Member> = each(
     [sheet(), page()],
-    [page(), sheet(Rect { ..foot, width: 200 })],
-    [page(), sheet(Rect { ..foot, y: 600 })],
+    [page(), Member { ..sheet(), frame: Rect { ..sheet().frame, width: 200 } }],
+    [page(), Member { ..sheet(), frame: row(600, 100) }],
     [page(), Member { ..sheet(), range_x: Range { min: -1 } }],
-    [page(), Member.pane("toolbar", foot)],
+    [page(), Member.pane("toolbar", sheet().frame)],
     [page(), Member { ..sheet(), parent: "page" }],
   )
 
@@ -65,15 +49,7 @@ test "what doesn't cover the page is left out of account" {
 }
 
 fn header_with_sheet_at(offset: i32) -> Tree {
-  body = Rect { y: 200, width: 400, height: 750 }
-  var tree = Tree.new([
-    Member.header("header", screen, bar: 50, shrinks_by: 150),
-    Member.pane("list", body, content_height: 2000, parent: "header"),
-    sheet(),
-  ])
-
-  tree.set_offset("sheet", Point { y: offset })
-  tree
+  tree_with("sheet", offset, header_and_list() + [sheet()])
 }
 
 test "a sheet covers all that its member holds" {
@@ -151,10 +127,8 @@ test "no sheet is lowered for a rectangle that's out of reach sideways" {
 
 // The sheet can be swiped away, to -100.
 fn page_with_dismissible_at(offset: i32, stops: List<Pixels> = [-100, 0, 350, 700]) -> Tree {
-  dismissible = Member { ..sheet(), range_y: Range { min: -100, max: 700 }, stops_y: stops }
-  var tree = Tree.new([page(), dismissible])
-  tree.set_offset("sheet", Point { y: offset })
-  tree
+  dismissible = Member { ..sheet(stops: stops), range_y: Range { min: -100, max: 700 } }
+  tree_with("sheet", offset, [page(), dismissible])
 }
 
 test "a row that only a dismissed sheet would show is hidden" {
@@ -165,7 +139,7 @@ test "a row that only a dismissed sheet would show is hidden" {
 test "a sheet goes no lower than zero, though that shows only part of a rectangle" {
   expect revealed(page_with_dismissible_at(700), "page", row(2880))
     == Plan { moves: [moved("page", 0, 2200), moved("sheet", 700, 0)], visibility: :partial }
-  expect revealed(page_with_dismissible_at(700), "page", Rect { ..row(1000), height: 750 })
+  expect revealed(page_with_dismissible_at(700), "page", row(1000, 750))
     == Plan { moves: [moved("page", 0, 1000), moved("sheet", 700, 0)], visibility: :partial }
 }
 

@@ -1,19 +1,12 @@
 // Lays out pagers, sheets and headers again, and checks that each keeps its place.
-import handoff { Member, Move, Pixels, Point, Range, Rect, Tree }
-import ./screens { screen }
+import handoff { Member, Move, Pixels, Point, Range, Tree }
+import ./screens { header, screen, sheet }
 
 fn pager(min: i32, max: i32, stops: List<Pixels>) -> Member {
   Member { name: "pager", frame: screen, range_x: Range { min, max }, stops_x: stops }
 }
 
-fn sheet(rises_by: u16 = 700, stops: List<Pixels> = [0, 350, 700]) -> Member {
-  plain = Member.sheet("sheet", Rect { y: 700, width: 400, height: 100 }, rises_by)
-  Member { ..plain, stops_y: stops }
-}
-
-fn header(shrinks_by: u16, stops: List<Pixels>) -> Member {
-  Member { ..Member.header("header", screen, bar: 50, shrinks_by: shrinks_by), stops_y: stops }
-}
+fn sheet_with_stops(rises_by: u16 = 700) -> Member { sheet(rises_by, [0, 350, 700]) }
 
 // Starts a member at an offset in its first layout, and returns where each later one takes it. Also
 // checks that just the changes are reported, and that giving a layout again moves nothing.
@@ -51,7 +44,7 @@ test "a closed sheet stays closed" {
   expect ys(0, [sheet(700, [350]), sheet(0, [350]), sheet(700, [350])]) == [0, 0]
 
   dismissible = Member { ..sheet(700, [-100, 0, 350, 700]), range_y: Range { min: -100, max: 700 } }
-  expect ys(0, [sheet(), dismissible]) == [0]
+  expect ys(0, [sheet_with_stops(), dismissible]) == [0]
 }
 
 test "a member at zero follows its place if zero is no longer a stop" {
@@ -88,32 +81,32 @@ test "the lists are read forwards if either range has anything above zero" {
 }
 
 test "an open sheet comes back open after it has been shortened" {
-  expect ys(700, [sheet(), sheet(300), sheet()]) == [300, 700]
+  expect ys(700, [sheet_with_stops(), sheet_with_stops(300), sheet_with_stops()]) == [300, 700]
 }
 
 test "a half-open sheet comes back fully open only if it was squeezed to its top" {
-  expect ys(350, [sheet(), sheet(300), sheet()]) == [300, 700]
-  expect ys(350, [sheet(), sheet(400), sheet()]) == [350, 350]
+  expect ys(350, [sheet_with_stops(), sheet_with_stops(300), sheet_with_stops()]) == [300, 700]
+  expect ys(350, [sheet_with_stops(), sheet_with_stops(400), sheet_with_stops()]) == [350, 350]
 }
 
 test "a sheet that's squeezed to zero comes back closed" {
-  expect ys(each(350, 700), [sheet(), sheet(0), sheet()]) == [0, 0]
+  expect ys(each(350, 700), [sheet_with_stops(), sheet_with_stops(0), sheet_with_stops()]) == [0, 0]
 }
 
 test "a sheet or a header at its top goes to the new top" {
-  expect ys(300, [sheet(300, [0, 300]), sheet()]) == [700]
+  expect ys(300, [sheet(300, [0, 300]), sheet_with_stops()]) == [700]
   expect ys(150, [header(150, [0, 150]), header(200, [0, 100, 200])]) == [200]
 }
 
 test "a sheet with no stops, before or after, doesn't follow its top" {
-  expect ys(300, [sheet(300, []), sheet()]) == [300]
+  expect ys(300, [sheet(300, []), sheet_with_stops()]) == [300]
   expect ys(300, [sheet(300, [0, 300]), sheet(700, [])]) == [300]
   expect ys(300, [sheet(300, []), sheet(700, [])]) == [300]
 }
 
 test "only what's now a sheet or a header follows its top, and only along y" {
-  expect ys(300, [Member { ..sheet(300, [0, 300]), kind: :pane }, sheet()]) == [700]
-  expect ys(300, [sheet(300, [0, 300]), Member { ..sheet(), kind: :pane }]) == [350]
+  expect ys(300, [Member { ..sheet(300, [0, 300]), kind: :pane }, sheet_with_stops()]) == [700]
+  expect ys(300, [sheet(300, [0, 300]), Member { ..sheet_with_stops(), kind: :pane }]) == [350]
 
   sideways = [pager(0, 300, [0, 300]), pager(0, 700, [0, 350, 700])]
   expect xs(300, sideways.map(member => Member { ..member, kind: :sheet })) == [350]

@@ -1,23 +1,10 @@
 // Reveals with a margin.
 import handoff { Length, Margin, Member, Plan, Point, Rect, Tree, Visibility }
-import ./screens { drawer, pager_at, screen }
-
-fn row(y: i32, height: u16 = 50) -> Rect { Rect { y, width: 400, height } }
-
-fn tile(x: i32, y: i32 = 0) -> Rect { Rect { x, y, width: 100, height: 100 } }
-
-fn page_at(offset: i32, others: [Member] = []) -> Tree {
-  var tree = Tree.new([Member.pane("page", screen, content_height: 3000)] + others)
-  tree.set_offset("page", Point { y: offset })
-  tree
+import ./screens {
+  drawer, header_and_list, page, page_with_sheet_at, pager_at, row, screen, tile, tree_with,
 }
 
-fn page_with_sheet_at(offset: i32) -> Tree {
-  sheet = Member.sheet("sheet", Rect { y: 700, width: 400, height: 100 }, rises_by: 700)
-  var tree = page_at(0, [sheet])
-  tree.set_offset("sheet", Point { y: offset })
-  tree
-}
+fn page_at(offset: i32) -> Tree { tree_with("page", offset, [page()]) }
 
 fn to(member: Str, y: i32 = 0, x: i32 = 0) -> (Text, Point) { (member, Point { x, y }) }
 
@@ -71,11 +58,7 @@ test "partial and hidden speak of the rectangle, and not of its margin" {
 }
 
 test "the holders make room for a margin from the inside out" {
-  var tree = Tree.new([
-    Member.header("header", screen, bar: 50, shrinks_by: 150),
-    Member.pane("list", row(200, 750), content_height: 2000, parent: "header"),
-  ])
-
+  var tree = Tree.new(header_and_list())
   expect revealed(tree, "list", row(1500)) == [to("list", 820), to("header", 150)]
   expect revealed(tree, "list", row(650)) == [to("header", 120)]
 

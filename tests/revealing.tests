@@ -1,11 +1,7 @@
 import handoff { Member, Move, Movement, Plan, Point, Rect, Tree }
-import ./screens { phone, phone_offsets, screen }
+import ./screens { header_and_list, page, phone, phone_offsets, row, screen, tile }
 
-fn row(y: i32, height: u16 = 50) -> Rect { Rect { y, width: 400, height } }
-
-fn page() -> Tree {
-  Tree.new([Member.pane("page", screen, content_height: 5000)])
-}
+fn long_page() -> Tree { Tree.new([page(5000)]) }
 
 test "what's already fully visible moves nothing" {
   var tree = phone()
@@ -14,7 +10,7 @@ test "what's already fully visible moves nothing" {
 }
 
 test "a target comes in at the nearest edge" {
-  var tree = page()
+  var tree = long_page()
   _ = tree.reveal("page", row(2000))
   expect tree.offset("page").y == 1250
   _ = tree.reveal("page", row(1000))
@@ -59,12 +55,12 @@ test "both axes are revealed at once" {
     Member.pane("carousel", row(2000, 100), content_width: 3000, parent: "feed"),
   ])
 
-  _ = tree.reveal("carousel", Rect { x: 1000, width: 100, height: 100 })
+  _ = tree.reveal("carousel", tile(1000))
   expect tree.offset("carousel") == Point { x: 700 } and tree.offset("feed") == Point { y: 1300 }
 }
 
 test "a target that's too tall fills the view from its nearest end, and then stays" {
-  var tree = page()
+  var tree = long_page()
   expect tree.reveal("page", row(1000, 2000)).visibility == :partial
   expect tree.offset("page").y == 1000
 
@@ -77,11 +73,7 @@ test "a target that's too tall fills the view from its nearest end, and then sta
 }
 
 test "a header makes more room for a target that already fills the view" {
-  var tree = Tree.new([
-    Member.header("header", screen, bar: 50, shrinks_by: 150),
-    Member.pane("list", row(200, 750), content_height: 2000, parent: "header"),
-  ])
-
+  var tree = Tree.new(header_and_list())
   moves: List<Move> = [Move { member: "header", from: Point {}, to: Point { y: 150 } }]
   plan = tree.plan_reveal("list", row(0, 1500))
   expect plan == Plan { moves, visibility: :partial }
@@ -91,11 +83,11 @@ test "a header makes more room for a target that already fills the view" {
 
 test "a target that's out of reach on either axis moves nothing" {
   target = each(row(5000), row(-50), Rect { ..row(2000), x: 400 })
-  expect page().plan_reveal("page", target) == Plan { moves: [], visibility: :hidden }
+  expect long_page().plan_reveal("page", target) == Plan { moves: [], visibility: :hidden }
 }
 
 test "a caret with no width can be revealed" {
-  var tree = page()
+  var tree = long_page()
   expect tree.reveal("page", Rect { x: 400, y: 900, width: 0, height: 20 }).visibility == :whole
   expect tree.offset("page").y == 120
 }
@@ -110,7 +102,7 @@ test "a point shows on any corner of a frame, but not a pixel beyond" {
 }
 
 test "revealing in an unknown member is refused" {
-  var tree = page()
+  var tree = long_page()
   expect tree.reveal("pgae", row(0)) fails :unknown_member("pgae")
   expect tree.plan_reveal("pgae", row(0)) fails :unknown_member("pgae")
 }

@@ -1,21 +1,44 @@
-// The trees that several files of tests share.
-import handoff { Member, Point, Rect, Tree }
+// The rectangles, members and trees that several files of tests share.
+import handoff { Member, Pixels, Point, Rect, Tree }
 
 pub const screen = Rect { width: 400, height: 800 }
+
+pub fn row(y: i32, height: u16 = 50) -> Rect { Rect { y, width: 400, height } }
+
+pub fn tile(x: i32, y: i32 = 0) -> Rect { Rect { x, y, width: 100, height: 100 } }
+
+pub fn page(height: u16 = 3000) -> Member { Member.pane("page", screen, content_height: height) }
+
+// At zero, it shows in the last 100 pixels of the screen.
+pub fn sheet(rises_by: u16 = 700, stops: List<Pixels> = []) -> Member {
+  Member { ..Member.sheet("sheet", row(700, 100), rises_by), stops_y: stops }
+}
+
+pub fn header(shrinks_by: u16 = 150, stops: List<Pixels> = []) -> Member {
+  Member { ..Member.header("header", screen, bar: 50, shrinks_by: shrinks_by), stops_y: stops }
+}
+
+pub fn header_and_list() -> List<Member> {
+  [header(), Member.pane("list", row(200, 750), content_height: 2000, parent: "header")]
+}
+
+// Builds a tree, and gives one of its members a vertical offset.
+pub fn tree_with(name: Str, offset: i32, members: [Member]) -> Tree {
+  var tree = Tree.new(members)
+  tree.set_offset(name, Point { y: offset })
+  tree
+}
+
+pub fn page_with_sheet_at(offset: i32) -> Tree { tree_with("sheet", offset, [page(), sheet()]) }
 
 // A list in a sheet, under a header, on a page. With nothing scrolled, the header's bar ends at
 // y = 50 on the screen, the header ends at 200, and the sheet begins at 600.
 pub fn phone_members() -> List<Member> {
   [
-    Member.pane("page", screen, content_height: 1100),
-    Member.header("header", screen, bar: 50, shrinks_by: 150, parent: "page"),
-    Member.sheet(
-      "sheet",
-      Rect { y: 600, width: 400, height: 350 },
-      rises_by: 400,
-      parent: "header",
-    ),
-    Member.pane("list", Rect { width: 400, height: 750 }, content_height: 2000, parent: "sheet"),
+    page(1100),
+    Member { ..header(), parent: "page" },
+    Member.sheet("sheet", row(600, 350), rises_by: 400, parent: "header"),
+    Member.pane("list", row(0, 750), content_height: 2000, parent: "sheet"),
   ]
 }
 
@@ -28,17 +51,11 @@ pub fn phone_offsets(tree: Tree) -> List<Int> {
 
 // A sheet with one listed stop lies over a page, and holds a list.
 pub fn drawer_members() -> List<Member> {
-  sheet = Member.sheet("sheet", Rect { y: 700, width: 400, height: 100 }, rises_by: 700)
-  [
-    Member.pane("page", screen, content_height: 3000),
-    Member { ..sheet, stops_y: [350] },
-    Member.pane("list", screen, content_height: 2000, parent: "sheet"),
-  ]
+  [page(), sheet(stops: [350]), Member.pane("list", screen, content_height: 2000, parent: "sheet")]
 }
 
 pub fn drawer(sheet_at: i32, list_at: i32 = 0) -> Tree {
-  var tree = Tree.new(drawer_members())
-  tree.set_offset("sheet", Point { y: sheet_at })
+  var tree = tree_with("sheet", sheet_at, drawer_members())
   tree.set_offset("list", Point { y: list_at })
   tree
 }

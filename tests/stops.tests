@@ -1,6 +1,6 @@
 // Describes members that have stops, lays them out again, and reveals things in them.
 import handoff { Member, Move, Movement, Pixels, Plan, Point, Range, Rect, Tree, Wheel }
-import ./screens { drawer, pager, pager_at }
+import ./screens { drawer, pager, pager_at, row, tile }
 
 test "stops that don't rise strictly are refused" {
   stops: List<Pixels> = each([0, 600, 600], [400, 0], [0, 800, 400, 1200], [9000, 8000])
@@ -82,10 +82,6 @@ test "an update whose stops don't rise is refused, and changes nothing" {
   expect tree.offset("pager").x == 800
   expect tree.scroll("pager", Movement { x: 9000 }).consumed.x == 800
 }
-
-fn row(y: i32) -> Rect { Rect { y, width: 400, height: 50 } }
-
-fn tile(x: i32) -> Rect { Rect { x, width: 100, height: 100 } }
 
 // Returns each member that a reveal moves, and where it goes. Also checks that planning gives the
 // same answer, that the target is then whole, and that a second reveal moves nothing.

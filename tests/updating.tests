@@ -1,16 +1,17 @@
-import handoff { Member, Move, Movement, Point, Rect, Tree, Wheel }
-import ./screens { phone, phone_members, phone_offsets, screen }
+import handoff { Member, Move, Movement, Point, Tree, Wheel }
+import ./screens { phone, phone_members, phone_offsets, row, screen }
 
 fn feed(height: u16) -> Member { Member.pane("feed", screen, content_height: height) }
 
-fn row(name: Str) -> Member {
-  Member.pane(name, Rect { width: 400, height: 200 }, content_height: 1000, parent: "feed")
+// A list in the feed.
+fn card(name: Str) -> Member {
+  Member.pane(name, row(0, 200), content_height: 1000, parent: "feed")
 }
 
 test "offsets are kept by name, and a new member starts at zero" {
-  var tree = Tree.new([feed(2000), row("old"), row("kept")])
+  var tree = Tree.new([feed(2000), card("old"), card("kept")])
   _ = tree.scroll("kept", Movement { y: 850 })
-  expect tree.update([feed(3000), row("kept"), row("new")]).is_empty()
+  expect tree.update([feed(3000), card("kept"), card("new")]).is_empty()
   expect tree.offset("feed").y == 50 and tree.offset("kept").y == 800 and tree.offset("new").y == 0
   expect tree.offset("old") fails :unknown_member("old")
 }
@@ -31,17 +32,17 @@ test "an update that's refused changes nothing" {
 }
 
 test "a burst stays with its pane when an update puts another on top" {
-  var tree = Tree.new([feed(2000), row("a")]), wheel = Wheel.new()
+  var tree = Tree.new([feed(2000), card("a")]), wheel = Wheel.new()
   _ = wheel.scroll(edit tree, Point {}, Movement { y: 10 }, 0ms)
-  _ = tree.update([feed(2000), row("under"), row("a"), row("over")])
+  _ = tree.update([feed(2000), card("under"), card("a"), card("over")])
   _ = wheel.scroll(edit tree, Point {}, Movement { y: 10 }, 16ms)
   expect tree.offset("a").y == 20
 }
 
 test "a gesture whose member is removed carries on with what held it" {
-  var tree = Tree.new([feed(2000), row("a")])
+  var tree = Tree.new([feed(2000), card("a")])
   grip = tree.grab(Point {})
-  _ = tree.update([feed(2000), row("b")])
+  _ = tree.update([feed(2000), card("b")])
   _ = tree.drag(grip, Movement { y: 10 })
   expect tree.offset("feed").y == 10 and tree.offset("b").y == 0
 
@@ -50,20 +51,20 @@ test "a gesture whose member is removed carries on with what held it" {
 }
 
 test "a burst goes back to its member when that's listed again" {
-  var tree = Tree.new([feed(2000), row("a")]), wheel = Wheel.new()
+  var tree = Tree.new([feed(2000), card("a")]), wheel = Wheel.new()
   _ = wheel.scroll(edit tree, Point {}, Movement { y: 10 }, 0ms)
   _ = tree.update([feed(2000)])
   _ = wheel.scroll(edit tree, Point {}, Movement { y: 20 }, 16ms)
-  _ = tree.update([feed(2000), row("a")])
+  _ = tree.update([feed(2000), card("a")])
   _ = wheel.scroll(edit tree, Point {}, Movement { y: 30 }, 32ms)
   expect tree.offset("feed").y == 20 and tree.offset("a").y == 30
 }
 
 test "a touch whose member is moved hands on to its new parent, and falls back on its first" {
-  var tree = Tree.new([feed(2000), row("a")])
+  var tree = Tree.new([feed(2000), card("a")])
   grip = tree.grab(Point {})
   tray = Member.pane("tray", screen, content_height: 2000)
-  _ = tree.update([feed(2000), tray, Member { ..row("a"), parent: "tray" }])
+  _ = tree.update([feed(2000), tray, Member { ..card("a"), parent: "tray" }])
   _ = tree.drag(grip, Movement { y: 810 })
   expect tree.offset("tray").y == 10 and tree.offset("feed").y == 0
 
