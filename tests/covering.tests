@@ -1,24 +1,9 @@
 // Reveals in a member that has a sheet over it.
-import handoff { Margin, Member, Move, Movement, Pixels, Plan, Point, Range, Rect, Tree }
+import handoff { Margin, Member, Movement, Pixels, Point, Range, Rect, Tree }
+import ./answers { hidden, moved, partial, revealed, whole }
 import ./screens { header_and_list, page, page_with_sheet_at, row, screen, sheet, tree_with }
 
 fn second_sheet() -> Member { Member.sheet("second", row(750), rises_by: 700) }
-
-fn moved(member: Str, from: i32, to: i32) -> Move {
-  Move { member, from: Point { y: from }, to: Point { y: to } }
-}
-
-fn whole(moves: List<Move>) -> Plan { Plan { moves, visibility: :whole } }
-
-// Also checks that planning gives the same answer, that the moves are made, and that a second
-// reveal moves nothing.
-fn revealed(take tree: Tree, name: Str, target: Rect) -> Plan {
-  plan = tree.plan_reveal(name, target)
-  expect tree.reveal(name, target) == plan
-  for move in plan.moves { expect tree.offset(move.member) == move.to }
-  expect tree.reveal(name, target) == Plan { ..plan, moves: [] }
-  plan
-}
 
 test "a row is scrolled clear of a sheet" {
   expect revealed(page_with_sheet_at(0), "page", row(1500)) == whole([moved("page", 0, 850)])
@@ -31,8 +16,7 @@ test "a sheet stays where it is if scrolling is enough" {
 }
 
 test "a row that no offsets would bring out from behind a sheet is hidden, and nothing moves" {
-  expect revealed(page_with_sheet_at(400), "page", row(2950))
-    == Plan { moves: [], visibility: :hidden }
+  expect revealed(page_with_sheet_at(400), "page", row(2950)) == hidden()
 }
 
 test "what doesn't cover the page is left out of account" {
@@ -97,9 +81,8 @@ test "a sheet is lowered just as far as scrolling falls short" {
 }
 
 test "a sheet goes all the way down to show part of a row" {
-  moves: List<Move> = [moved("page", 0, 2200), moved("sheet", 400, 0)]
   expect revealed(page_with_sheet_at(400), "page", row(2880))
-    == Plan { moves, visibility: :partial }
+    == partial([moved("page", 0, 2200), moved("sheet", 400, 0)])
 }
 
 test "each sheet that's in the way is lowered" {
@@ -121,8 +104,7 @@ test "sheets at different depths are reported in the order of the description" {
 }
 
 test "no sheet is lowered for a rectangle that's out of reach sideways" {
-  expect revealed(page_with_sheet_at(700), "page", Rect { ..row(1500), x: 400 })
-    == Plan { moves: [], visibility: :hidden }
+  expect revealed(page_with_sheet_at(700), "page", Rect { ..row(1500), x: 400 }) == hidden()
 }
 
 // The sheet can be swiped away, to -100.
@@ -132,15 +114,14 @@ fn page_with_dismissible_at(offset: i32, stops: List<Pixels> = [-100, 0, 350, 70
 }
 
 test "a row that only a dismissed sheet would show is hidden" {
-  expect revealed(page_with_dismissible_at(each(0, 700)), "page", row(2950))
-    == Plan { moves: [], visibility: :hidden }
+  expect revealed(page_with_dismissible_at(each(0, 700)), "page", row(2950)) == hidden()
 }
 
 test "a sheet goes no lower than zero, though that shows only part of a rectangle" {
   expect revealed(page_with_dismissible_at(700), "page", row(2880))
-    == Plan { moves: [moved("page", 0, 2200), moved("sheet", 700, 0)], visibility: :partial }
+    == partial([moved("page", 0, 2200), moved("sheet", 700, 0)])
   expect revealed(page_with_dismissible_at(700), "page", row(1000, 750))
-    == Plan { moves: [moved("page", 0, 1000), moved("sheet", 700, 0)], visibility: :partial }
+    == partial([moved("page", 0, 1000), moved("sheet", 700, 0)])
 }
 
 test "a sheet that can be dismissed still takes the highest stop that's low enough" {
@@ -151,10 +132,9 @@ test "a sheet that can be dismissed still takes the highest stop that's low enou
 test "a sheet that's already below zero stays where it is" {
   expect revealed(page_with_dismissible_at(-100), "page", row(2950))
     == whole([moved("page", 0, 2200)])
-  expect revealed(page_with_dismissible_at(-20), "page", row(2950))
-    == Plan { moves: [], visibility: :hidden }
+  expect revealed(page_with_dismissible_at(-20), "page", row(2950)) == hidden()
   expect revealed(page_with_dismissible_at(-20), "page", row(2880))
-    == Plan { moves: [moved("page", 0, 2200)], visibility: :partial }
+    == partial([moved("page", 0, 2200)])
 }
 
 test "a sheet goes to zero if no stop from there up is low enough" {
@@ -166,8 +146,7 @@ test "a sheet goes to zero if no stop from there up is low enough" {
 
 test "a sheet whose range starts above zero goes no lower than that" {
   tree = Tree.new([page(), Member { ..sheet(), range_y: Range { min: 30, max: 700 } }])
-  expect revealed(tree, "page", row(2850))
-    == Plan { moves: [moved("page", 0, 2200)], visibility: :partial }
+  expect revealed(tree, "page", row(2850)) == partial([moved("page", 0, 2200)])
 }
 
 test "a margin doesn't dismiss a sheet either" {

@@ -1,21 +1,9 @@
 // Lets go of gestures, and brings their members to rest.
-import handoff { Landing, Member, Move, Movement, Point, Rect, Settling, Tree, Wheel }
+import handoff { Landing, Member, Movement, Point, Rect, Settling, Tree, Wheel }
+import ./answers { landed, landing }
 import ./screens { drawer, drawer_members, pager, pager_at, phone, phone_offsets }
 
 const on_list = Point { x: 10, y: 790 }
-
-// Lets go by touch or by name. Also checks that planning gives the same answer, that the moves are
-// made, and that letting go again moves nothing.
-fn landed(take tree: Tree, name: Str, point: Point, throw: Movement) -> Landing {
-  grip = tree.grab(point)
-  plan = tree.plan_let_go(grip, throw)
-  expect grip.member() == name and tree.plan_let_go_of(name, throw) == plan
-  expect plan
-    == if each(true, false) { tree.let_go(grip, throw) } else { tree.let_go_of(name, throw) }
-  for move in plan.moves { expect tree.offset(move.member) == move.to }
-  expect tree.let_go(grip, Movement {}) == down([])
-  plan
-}
 
 fn list_thrown(take tree: Tree, throw: Int) -> Landing {
   landed(tree, "list", on_list, Movement { y: throw })
@@ -25,96 +13,64 @@ fn pager_thrown(take tree: Tree, throw: Int) -> Landing {
   landed(tree, "pager", Point {}, Movement { x: throw })
 }
 
-fn down(
-  moves: [(Str, i32, i32)],
-  consumed: Int = 0,
-  leftover: Int = 0,
-  settling: Int = 0,
-) -> Landing {
-  Landing {
-    moves: moves.map(((member, from, to)) => Move {
-      member,
-      from: Point { y: from },
-      to: Point { y: to },
-    }),
-    consumed: Movement { y: consumed },
-    leftover: Movement { y: leftover },
-    settling: Settling { y: settling },
-  }
-}
-
-fn across(
-  moves: [(Str, i32, i32)],
-  consumed: Int = 0,
-  leftover: Int = 0,
-  settling: Int = 0,
-) -> Landing {
-  Landing {
-    moves: moves.map(((member, from, to)) => Move {
-      member,
-      from: Point { x: from },
-      to: Point { x: to },
-    }),
-    consumed: Movement { x: consumed },
-    leftover: Movement { x: leftover },
-    settling: Settling { x: settling },
-  }
-}
-
 fn framed(inner: Member, offset: i32) -> Tree {
   outer = Member.pane("outer", Rect { width: 400, height: 300 }, content_width: 900)
   pager_at(offset, [outer, Member { ..inner, parent: "outer" }])
 }
 
 test "with no throw, a sheet settles on the nearest stop, or the lower in a tie" {
-  expect list_thrown(drawer(130), 0) == down([("sheet", 130, 0)], settling: -130)
-  expect list_thrown(drawer(175), 0) == down([("sheet", 175, 0)], settling: -175)
-  expect list_thrown(drawer(176), 0) == down([("sheet", 176, 350)], settling: 174)
-  expect list_thrown(drawer(350), 0) == down([])
+  expect list_thrown(drawer(130), 0) == landing(:y, [("sheet", 130, 0)], settling: -130)
+  expect list_thrown(drawer(175), 0) == landing(:y, [("sheet", 175, 0)], settling: -175)
+  expect list_thrown(drawer(176), 0) == landing(:y, [("sheet", 176, 350)], settling: 174)
+  expect list_thrown(drawer(350), 0) == landing(:y, [])
 }
 
 test "a thrown sheet never settles behind where it started" {
-  expect list_thrown(drawer(130), 10) == down([("sheet", 130, 350)], consumed: 10, settling: 210)
-  expect list_thrown(drawer(130), 300) == down([("sheet", 130, 350)], consumed: 300, settling: -80)
-  expect list_thrown(drawer(340), -1) == down([("sheet", 340, 0)], consumed: -1, settling: -339)
+  expect list_thrown(drawer(130), 10)
+    == landing(:y, [("sheet", 130, 350)], consumed: 10, settling: 210)
+  expect list_thrown(drawer(130), 300)
+    == landing(:y, [("sheet", 130, 350)], consumed: 300, settling: -80)
+  expect list_thrown(drawer(340), -1)
+    == landing(:y, [("sheet", 340, 0)], consumed: -1, settling: -339)
 }
 
 test "a tie goes the throw's way" {
-  expect list_thrown(drawer(130), 395) == down([("sheet", 130, 700)], consumed: 395, settling: 175)
+  expect list_thrown(drawer(130), 395)
+    == landing(:y, [("sheet", 130, 700)], consumed: 395, settling: 175)
   expect list_thrown(drawer(700), -175)
-    == down([("sheet", 700, 350)], consumed: -175, settling: -175)
+    == landing(:y, [("sheet", 700, 350)], consumed: -175, settling: -175)
 }
 
 test "a throw is handed on like any movement" {
   expect list_thrown(drawer(130), 2000)
-    == down([("list", 0, 1200), ("sheet", 130, 700)], consumed: 1770, leftover: 230)
+    == landing(:y, [("list", 0, 1200), ("sheet", 130, 700)], consumed: 1770, leftover: 230)
   expect list_thrown(drawer(700, 100), -500)
-    == down([("list", 100, 0), ("sheet", 700, 350)], consumed: -500, settling: 50)
+    == landing(:y, [("list", 100, 0), ("sheet", 700, 350)], consumed: -500, settling: 50)
   expect pager_thrown(framed(pager(), 30), 1000)
-    == across([("pager", 30, 1200)], consumed: 1000, settling: 170)
+    == landing(:x, [("pager", 30, 1200)], consumed: 1000, settling: 170)
 }
 
 test "a sheet that settles back where it was has no move" {
   expect list_thrown(drawer(700, 100), -130)
-    == down([("list", 100, 0)], consumed: -130, settling: 30)
+    == landing(:y, [("list", 100, 0)], consumed: -130, settling: 30)
 }
 
 test "a member that takes none of a throw settles as if there were none" {
   expect list_thrown(drawer(690, 100), -10)
-    == down([("list", 100, 90), ("sheet", 690, 700)], consumed: -10, settling: 10)
+    == landing(:y, [("list", 100, 90), ("sheet", 690, 700)], consumed: -10, settling: 10)
   expect list_thrown(drawer(340, 500), -10)
-    == down([("list", 500, 490), ("sheet", 340, 350)], consumed: -10, settling: 10)
+    == landing(:y, [("list", 500, 490), ("sheet", 340, 350)], consumed: -10, settling: 10)
   expect list_thrown(drawer(176, 500), -10)
-    == down([("list", 500, 490), ("sheet", 176, 350)], consumed: -10, settling: 174)
+    == landing(:y, [("list", 500, 490), ("sheet", 176, 350)], consumed: -10, settling: 174)
   expect list_thrown(drawer(175, 500), -10)
-    == down([("list", 500, 490), ("sheet", 175, 0)], consumed: -10, settling: -175)
+    == landing(:y, [("list", 500, 490), ("sheet", 175, 0)], consumed: -10, settling: -175)
 }
 
 test "a single pixel of a throw decides which way a member settles" {
   expect list_thrown(drawer(340, 500), -500)
-    == down([("list", 500, 0), ("sheet", 340, 350)], consumed: -500, settling: 10)
+    == landing(:y, [("list", 500, 0), ("sheet", 340, 350)], consumed: -500, settling: 10)
   expect list_thrown(drawer(340, 500), -501)
-    == down([("list", 500, 0), ("sheet", 340, 0)], consumed: -501, settling: -339)
+    == landing(:y, [("list", 500, 0), ("sheet", 340, 0)], consumed: -501, settling: -339)
 }
 
 test "a tie goes to the lower stop for a member that a pager leaves none of a throw" {
@@ -125,41 +81,46 @@ test "a tie goes to the lower stop for a member that a pager leaves none of a th
   ])
 
   tree.set_offset("outer", Point { x: 250 })
-  expect pager_thrown(tree, 1000)
-    == across([("pager", 30, 400), ("outer", 250, 0)], consumed: 370, leftover: 630, settling: -250)
+  expect pager_thrown(tree, 1000) == landing(
+    :x,
+    [("pager", 30, 400), ("outer", 250, 0)],
+    consumed: 370,
+    leftover: 630,
+    settling: -250,
+  )
 }
 
 test "a paged member goes no farther than the next stop, and hands nothing on" {
   paged = Member { ..pager(), is_paged: true }
   expect pager_thrown(framed(paged, 30), 1000)
-    == across([("pager", 30, 400)], consumed: 370, leftover: 630)
+    == landing(:x, [("pager", 30, 400)], consumed: 370, leftover: 630)
   expect pager_thrown(framed(paged, 400), 1000)
-    == across([("pager", 400, 800)], consumed: 400, leftover: 600)
+    == landing(:x, [("pager", 400, 800)], consumed: 400, leftover: 600)
   expect pager_thrown(framed(paged, 400), -1000)
-    == across([("pager", 400, 0)], consumed: -400, leftover: -600)
+    == landing(:x, [("pager", 400, 0)], consumed: -400, leftover: -600)
   expect pager_thrown(framed(paged, 1590), 1000)
-    == across([("pager", 1590, 1600)], consumed: 10, leftover: 990)
+    == landing(:x, [("pager", 1590, 1600)], consumed: 10, leftover: 990)
 }
 
 test "a paged member at its end lets a throw pass" {
   expect pager_thrown(framed(Member { ..pager(), is_paged: true }, 1600), 1000)
-    == across([("outer", 0, 500)], consumed: 500, leftover: 500)
+    == landing(:x, [("outer", 0, 500)], consumed: 500, leftover: 500)
 }
 
 test "a small throw leaves a member on its stop, paged or not" {
   expect pager_thrown(framed(Member { ..pager(), is_paged: each(false, true) }, 400), 1)
-    == across([], consumed: 1, settling: -1)
+    == landing(:x, [], consumed: 1, settling: -1)
 }
 
 test "being paged doesn't matter on an axis with no stops" {
   paged = Member { ..pager(), is_paged: true, stops_x: [], stops_y: [0] }
   expect pager_thrown(framed(paged, 1000), 1000)
-    == across([("pager", 1000, 1600), ("outer", 0, 400)], consumed: 1000)
+    == landing(:x, [("pager", 1000, 1600), ("outer", 0, 400)], consumed: 1000)
 }
 
 test "a throw on one axis is no throw on the other" {
   expect landed(drawer(130), "list", on_list, Movement { x: 10 })
-    == Landing { ..down([("sheet", 130, 0)], settling: -130), leftover: Movement { x: 10 } }
+    == Landing { ..landing(:y, [("sheet", 130, 0)], settling: -130), leftover: Movement { x: 10 } }
 }
 
 test "members with no stops stay where the throw leaves them" {
@@ -170,8 +131,9 @@ test "members with no stops stay where the throw leaves them" {
 
 test "a member that isn't involved stays between its stops" {
   var tree = drawer(130)
-  expect tree.let_go_of("page", Movement {}) == down([])
-  expect tree.let_go(tree.grab(Point { y: -5 }), Movement { y: 50 }) == down([], leftover: 50)
+  expect tree.let_go_of("page", Movement {}) == landing(:y, [])
+  expect tree.let_go(tree.grab(Point { y: -5 }), Movement { y: 50 })
+    == landing(:y, [], leftover: 50)
   expect tree.offset("sheet").y == 130
 }
 
@@ -179,7 +141,7 @@ test "a touch whose member is removed lets go of what held it" {
   var tree = drawer(130)
   grip = tree.grab(on_list)
   _ = tree.update(drawer_members()[..2])
-  expect tree.let_go(grip, Movement {}) == down([("sheet", 130, 0)], settling: -130)
+  expect tree.let_go(grip, Movement {}) == landing(:y, [("sheet", 130, 0)], settling: -130)
 }
 
 test "letting go of an unknown name is refused" {
@@ -192,9 +154,9 @@ test "letting go of an unknown name is refused" {
 test "letting go of a wheel settles its burst, and planning changes nothing" {
   var tree = pager_at(0), wheel = Wheel.new()
   _ = wheel.scroll(edit tree, Point {}, Movement { x: 120 }, 0ms)
-  expect wheel.plan_let_go(tree, Movement {}) == across([("pager", 120, 0)], settling: -120)
+  expect wheel.plan_let_go(tree, Movement {}) == landing(:x, [("pager", 120, 0)], settling: -120)
 
-  flicked = across([("pager", 120, 400)], consumed: 1, settling: 279)
+  flicked = landing(:x, [("pager", 120, 400)], consumed: 1, settling: 279)
   expect wheel.plan_let_go(tree, Movement { x: 1 }) == flicked
   expect wheel.let_go(edit tree, Movement { x: 1 }) == flicked
   expect tree.offset("pager").x == 400
@@ -214,8 +176,8 @@ test "a wheel with no burst leaves the whole throw over" {
     wheel.end_burst()
   }
 
-  expect wheel.plan_let_go(tree, Movement { x: 50 }) == across([], leftover: 50)
-  expect wheel.let_go(edit tree, Movement { x: 50 }) == across([], leftover: 50)
+  expect wheel.plan_let_go(tree, Movement { x: 50 }) == landing(:x, [], leftover: 50)
+  expect wheel.let_go(edit tree, Movement { x: 50 }) == landing(:x, [], leftover: 50)
   expect tree.offset("pager").x == 120
 }
 

@@ -1,11 +1,12 @@
-import handoff { Member, Move, Movement, Plan, Point, Rect, Tree }
+import handoff { Member, Movement, Point, Rect, Tree }
+import ./answers { hidden, moved, partial, whole }
 import ./screens { header_and_list, page, phone, phone_offsets, row, screen, tile }
 
 fn long_page() -> Tree { Tree.new([page(5000)]) }
 
 test "what's already fully visible moves nothing" {
   var tree = phone()
-  expect tree.reveal("list", row(each(0, 70, 150))) == Plan { moves: [], visibility: :whole }
+  expect tree.reveal("list", row(each(0, 70, 150))) == whole([])
   expect phone_offsets(tree) == [0, 0, 0, 0]
 }
 
@@ -26,7 +27,7 @@ test "a row deep in the list takes the list, the sheet and the header" {
 test "planning moves nothing, and gives the moves that revealing makes" {
   var tree = phone()
   plan = tree.plan_reveal("list", row(151))
-  expect plan.moves == [Move { member: "header", from: Point {}, to: Point { y: 1 } }]
+  expect plan.moves == [moved("header", 0, 1)]
   expect phone_offsets(tree) == [0, 0, 0, 0]
   expect tree.reveal("list", row(151)) == plan
   expect phone_offsets(tree) == [0, 1, 0, 0]
@@ -69,21 +70,20 @@ test "a target that's too tall fills the view from its nearest end, and then sta
   expect tree.offset("page").y == 2200
 
   tree.set_offset("page", Point { y: 1500 })
-  expect tree.reveal("page", row(1000, 2000)) == Plan { moves: [], visibility: :partial }
+  expect tree.reveal("page", row(1000, 2000)) == partial([])
 }
 
 test "a header makes more room for a target that already fills the view" {
   var tree = Tree.new(header_and_list())
-  moves: List<Move> = [Move { member: "header", from: Point {}, to: Point { y: 150 } }]
   plan = tree.plan_reveal("list", row(0, 1500))
-  expect plan == Plan { moves, visibility: :partial }
+  expect plan == partial([moved("header", 0, 150)])
   expect tree.reveal("list", row(0, 1500)) == plan
   expect tree.offset("header").y == 150 and tree.offset("list").y == 0
 }
 
 test "a target that's out of reach on either axis moves nothing" {
   target = each(row(5000), row(-50), Rect { ..row(2000), x: 400 })
-  expect long_page().plan_reveal("page", target) == Plan { moves: [], visibility: :hidden }
+  expect long_page().plan_reveal("page", target) == hidden()
 }
 
 test "a caret with no width can be revealed" {
@@ -95,10 +95,10 @@ test "a caret with no width can be revealed" {
 test "a point shows on any corner of a frame, but not a pixel beyond" {
   tree = Tree.new([Member.pane("page", screen)])
   corner = Rect { x: each(0, 400), y: each(0, 800), width: 0, height: 0 }
-  expect tree.plan_reveal("page", corner) == Plan { moves: [], visibility: :whole }
+  expect tree.plan_reveal("page", corner) == whole([])
 
   beyond = each(Rect { ..corner, x: each(-1, 401) }, Rect { ..corner, y: each(-1, 801) })
-  expect tree.plan_reveal("page", beyond) == Plan { moves: [], visibility: :hidden }
+  expect tree.plan_reveal("page", beyond) == hidden()
 }
 
 test "revealing in an unknown member is refused" {

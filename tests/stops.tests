@@ -1,5 +1,6 @@
 // Describes members that have stops, lays them out again, and reveals things in them.
-import handoff { Member, Move, Movement, Pixels, Plan, Point, Range, Rect, Tree, Wheel }
+import handoff { Member, Move, Movement, Pixels, Point, Range, Rect, Tree, Wheel }
+import ./answers { moved, revealed, whole }
 import ./screens { drawer, pager, pager_at, row, tile }
 
 test "stops that don't rise strictly are refused" {
@@ -83,47 +84,37 @@ test "an update whose stops don't rise is refused, and changes nothing" {
   expect tree.scroll("pager", Movement { x: 9000 }).consumed.x == 800
 }
 
-// Returns each member that a reveal moves, and where it goes. Also checks that planning gives the
-// same answer, that the target is then whole, and that a second reveal moves nothing.
-fn revealed(take tree: Tree, name: Str, target: Rect) -> List<(Text, Point)> {
-  plan = tree.plan_reveal(name, target)
-  expect tree.reveal(name, target) == plan and plan.visibility == :whole
-  for move in plan.moves { expect tree.offset(move.member) == move.to }
-  expect tree.reveal(name, target) == Plan { ..plan, moves: [] }
-  plan.moves.map(move => (move.member, move.to))
-}
-
 test "a holder that has to move takes the nearest stop that shows as much" {
-  expect revealed(pager_at(0), "pager", tile(850)) == [("pager", Point { x: 800 })]
-  expect revealed(pager_at(1600), "pager", tile(850)) == [("pager", Point { x: 800 })]
-  expect revealed(drawer(0), "list", row(300)) == [("sheet", Point { y: 350 })]
+  expect revealed(pager_at(0), "pager", tile(850)) == whole([moved("pager", 0, 800, :x)])
+  expect revealed(pager_at(1600), "pager", tile(850)) == whole([moved("pager", 1600, 800, :x)])
+  expect revealed(drawer(0), "list", row(300)) == whole([moved("sheet", 0, 350)])
 }
 
 test "a holder moves as little as it can if no stop shows as much" {
-  expect revealed(pager_at(0), "pager", tile(750)) == [("pager", Point { x: 450 })]
+  expect revealed(pager_at(0), "pager", tile(750)) == whole([moved("pager", 0, 450, :x)])
 }
 
 test "what needn't move for a reveal stays between its stops" {
-  expect revealed(pager_at(30), "pager", tile(100)) == []
-  expect revealed(drawer(130), "page", row(1500)) == [("page", Point { y: 980 })]
+  expect revealed(pager_at(30), "pager", tile(100)) == whole([])
+  expect revealed(drawer(130), "page", row(1500)) == whole([moved("page", 0, 980)])
 }
 
 test "a holder takes a stop even if the one around it then has to move" {
   outer = Member.pane("outer", Rect { width: 200, height: 300 }, content_width: 400)
   tree = pager_at(1600, [outer, Member { ..pager(), parent: "outer" }])
   expect revealed(tree, "pager", tile(1100))
-    == [("pager", Point { x: 800 }), ("outer", Point { x: 200 })]
+    == whole([moved("pager", 1600, 800, :x), moved("outer", 0, 200, :x)])
 }
 
 test "a covering sheet is lowered to the highest stop that's low enough" {
   expect revealed(drawer(700), "page", row(1500))
-    == [("page", Point { y: 1200 }), ("sheet", Point { y: 350 })]
+    == whole([moved("page", 0, 1200), moved("sheet", 700, 350)])
   expect revealed(drawer(700), "page", row(2500))
-    == [("page", Point { y: 2200 }), ("sheet", Point { y: 350 })]
+    == whole([moved("page", 0, 2200), moved("sheet", 700, 350)])
   expect revealed(drawer(700), "page", row(2501))
-    == [("page", Point { y: 1851 }), ("sheet", Point {})]
+    == whole([moved("page", 0, 1851), moved("sheet", 700, 0)])
 }
 
 test "a sheet that's lowered to a stop may leave the page nothing to do" {
-  expect revealed(drawer(700), "page", row(100)) == [("sheet", Point { y: 350 })]
+  expect revealed(drawer(700), "page", row(100)) == whole([moved("sheet", 700, 350)])
 }
