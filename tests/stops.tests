@@ -1,5 +1,5 @@
-// Describes members that have stops, lays them out again, and reveals things in them.
-import handoff { Member, Move, Movement, Pixels, Point, Range, Rect, Tree, Wheel }
+// Describes members that have stops, and reveals things in them.
+import handoff { Member, Movement, Pixels, Point, Range, Rect, Tree, Wheel }
 import ./answers { moved, revealed, whole }
 import ./screens { drawer, pager, pager_at, row, tile }
 
@@ -26,62 +26,6 @@ test "setting an offset, dragging, scrolling and turning a wheel ignore stops" {
   expect tree.scroll("pager", movement).consumed == movement
   expect wheel.scroll(edit tree, Point {}, movement, 0ms).consumed == movement
   expect tree.offset("pager").x == 1530
-}
-
-fn wide_pager(stops: List<Pixels> = [0, 600, 1200, 1800, 2400]) -> Member {
-  pane = Member.pane("pager", Rect { width: 600, height: 300 }, content_width: 3000)
-  Member { ..pane, stops_x: stops }
-}
-
-// Returns where the pager goes from an offset, and checks that any change is reported.
-fn carried(earlier: Member, from: i32, later: Member) -> Int {
-  var tree = pager_at(from, [earlier])
-  moves = tree.update([later])
-  move = Move { member: "pager", from: Point { x: from }, to: tree.offset("pager") }
-  expect moves == if move.to == move.from { [] } else { [move] }
-  move.to.x
-}
-
-test "a member on a listed stop goes to the one at the same place in its new list" {
-  expect carried(pager(), 800, wide_pager()) == 1200
-  expect carried(pager(), 800, wide_pager([0, 600, 9000])) == 2400
-  expect carried(pager(), 800, pager()) == 800
-}
-
-test "of several stops that count as one offset, the first gives the place" {
-  crowded = Member { ..pager(), stops_x: [-5, 0, 1600, 1700, 1800] }
-  expect carried(crowded, 0, wide_pager([10, 20, 30, 40, 50])) == 0  // Zero is still a stop.
-  expect carried(crowded, 1600, wide_pager([10, 20, 30, 40, 50])) == 30
-
-  from_one = Member { ..crowded, range_x: Range { min: 1, max: 1600 } }
-  expect carried(from_one, 1, wide_pager([10, 20, 30, 40, 50])) == 10
-}
-
-test "a member whose place is gone goes to the nearest stop, or the lower in a tie" {
-  expect carried(pager(), 800, wide_pager([0, 600])) == 600
-  expect carried(pager(), 800, wide_pager([600, 1000])) == 600
-  expect carried(pager(), 800, wide_pager([600, 999])) == 999
-  expect carried(wide_pager(), 2400, Member { ..pager(), stops_x: [400] }) == 1600
-}
-
-test "an end that isn't listed has no place" {
-  earlier = Member { ..pager(), stops_x: [1000] }
-  expect carried(earlier, 1600, wide_pager([1000])) == 1000
-  expect carried(earlier, 1600, wide_pager([700])) == 2400
-  expect carried(earlier, 0, wide_pager([700])) == 0
-}
-
-test "a member that wasn't on a stop, or no longer has any, keeps its offset" {
-  expect carried(pager(), 810, wide_pager()) == 810
-  expect carried(pager(), 800, wide_pager([])) == 800
-  expect carried(Member { ..pager(), stops_x: [] }, 1600, wide_pager()) == 1600
-}
-
-test "an update whose stops don't rise is refused, and changes nothing" {
-  var tree = pager_at(800)
-  expect tree.update([wide_pager([0, 600, 600])]) fails :stops_not_rising("pager")
-  expect tree.offset("pager").x == 800
-  expect tree.scroll("pager", Movement { x: 9000 }).consumed.x == 800
 }
 
 test "a holder that has to move takes the nearest stop that shows as much" {
