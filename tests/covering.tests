@@ -1,6 +1,6 @@
 // Reveals in a member that has a sheet over it.
 import handoff { Margin, Member, Movement, Pixels, Point, Range, Rect, Tree }
-import ./answers { hidden, moved, partial, revealed, whole }
+import ./answers { hidden, landed, landing, moved, partial, revealed, whole }
 import ./screens { header_and_list, page, page_with_sheet_at, row, screen, sheet, tree_with }
 
 fn second_sheet() -> Member { Member.sheet("second", row(750), rises_by: 700) }
@@ -142,6 +142,25 @@ test "a sheet goes to zero if no stop from there up is low enough" {
     == whole([moved("page", 0, 2050), moved("sheet", 350, 0)])
   expect revealed(page_with_dismissible_at(350, []), "page", row(2700))
     == whole([moved("page", 0, 2200), moved("sheet", 350, 150)])
+}
+
+test "letting go dismisses a sheet that a reveal left at zero, if zero isn't a stop" {
+  var tree = page_with_dismissible_at(350, [350])
+  expect tree.reveal("page", row(2700)) == whole([moved("page", 0, 2050), moved("sheet", 350, 0)])
+  expect landed(tree, "sheet", Point { y: 750 }, Movement {})
+    == landing(:y, [("sheet", 0, -100)], settling: -100)
+}
+
+test "a sheet that holds the rectangle may go below zero" {
+  holder = Member {
+    ..sheet(),
+    parent: "frame",
+    frame: row(-30, 100),
+    range_y: Range { min: -100, max: 700 },
+  }
+
+  expect revealed(Tree.new([Member.pane("frame", screen), holder]), "sheet", row(0))
+    == whole([moved("sheet", 0, -30)])
 }
 
 test "a sheet whose range starts above zero goes no lower than that" {

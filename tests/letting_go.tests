@@ -1,7 +1,7 @@
 // Lets go of gestures, and brings their members to rest.
 import handoff { Landing, Member, Movement, Point, Rect, Settling, Tree, Wheel }
-import ./answers { landed, landing }
-import ./screens { drawer, drawer_members, pager, pager_at, phone, phone_offsets }
+import ./answers { landed, landing, moved }
+import ./screens { drawer, drawer_members, page, pager, pager_at, phone, phone_offsets }
 
 const on_list = Point { x: 10, y: 790 }
 
@@ -144,6 +144,17 @@ test "a touch whose member is removed lets go of what held it" {
   expect tree.let_go(grip, Movement {}) == landing(:y, [("sheet", 130, 0)], settling: -130)
 }
 
+test "letting go of a second finger settles a pager that the first is still dragging" {
+  var tree = pager_at(0)
+  (first, second) = (tree.grab(Point { x: 100, y: 100 }), tree.grab(Point { x: 300, y: 100 }))
+  _ = tree.drag(first, Movement { x: 150 })
+
+  settled = landing(:x, [("pager", 150, 0)], settling: -150)
+  expect tree.plan_let_go(second, Movement {}) == settled
+  expect tree.let_go(second, Movement {}) == settled
+  expect tree.drag(first, Movement { x: 30 }).moves == [moved("pager", 0, 30, :x)]
+}
+
 test "letting go of an unknown name is refused" {
   var tree = drawer(130)
   expect tree.plan_let_go_of("lsit", Movement {}) fails :unknown_member("lsit")
@@ -186,4 +197,15 @@ test "a pause alone settles nothing" {
   _ = wheel.scroll(edit tree, Point {}, Movement { x: 120 }, 0ms)
   _ = wheel.scroll(edit tree, Point {}, Movement { x: 10 }, 1h)
   expect tree.offset("pager").x == 130
+}
+
+test "a burst that begins elsewhere leaves a pager between stops, until it's let go of by name" {
+  var tree = Tree.new([page(), pager()]), wheel = Wheel.new()
+  expect wheel.scroll(edit tree, Point { x: 100, y: 100 }, Movement { x: 120 }, 0s).moves
+    == [moved("pager", 0, 120, :x)]
+  expect wheel.scroll(edit tree, Point { x: 100, y: 500 }, Movement { y: 50 }, 1s).moves
+    == [moved("page", 0, 50)]
+  expect wheel.plan_let_go(tree, Movement {}) == landing(:x, [])
+  expect wheel.let_go(edit tree, Movement {}) == landing(:x, [])
+  expect pager_thrown(tree, 0) == landing(:x, [("pager", 120, 0)], settling: -120)
 }

@@ -1,5 +1,5 @@
 // The rectangles, members and trees that several files of tests share.
-import handoff { Member, Pixels, Point, Rect, Tree }
+import handoff { Member, Pixels, Point, Range, Rect, Tree }
 
 pub const screen = Rect { width: 400, height: 800 }
 
@@ -64,6 +64,10 @@ pub fn drawer(sheet_at: i32, list_at: i32 = 0) -> Tree {
 pub fn pager() -> Member {
   pane = Member.pane("pager", Rect { width: 400, height: 300 }, content_width: 2000)
   Member { ..pane, stops_x: [0, 400, 800, 1200, 1600] }
+}
+
+pub fn pager_over(min: i32, max: i32, stops: List<Pixels>) -> Member {
+  Member { ..pager(), range_x: Range { min, max }, stops_x: stops }
 }
 
 pub fn pager_at(offset: i32, members: [Member] = [pager()]) -> Tree {

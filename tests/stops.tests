@@ -1,7 +1,7 @@
 // Describes members that have stops, and reveals things in them.
 import handoff { Member, Movement, Pixels, Point, Range, Rect, Tree, Wheel }
 import ./answers { moved, revealed, whole }
-import ./screens { drawer, pager, pager_at, row, tile }
+import ./screens { drawer, pager, pager_at, pager_over, row, tile }
 
 test "stops that don't rise strictly are refused" {
   stops: List<Pixels> = each([0, 600, 600], [400, 0], [0, 800, 400, 1200], [9000, 8000])
@@ -36,6 +36,12 @@ test "a holder that has to move takes the nearest stop that shows as much" {
 
 test "a holder moves as little as it can if no stop shows as much" {
   expect revealed(pager_at(0), "pager", tile(750)) == whole([moved("pager", 0, 450, :x)])
+}
+
+test "a right-to-left pager also takes a stop only if that shows as much" {
+  tree = Tree.new([pager_over(-1600, 0, [-1600, -1200, -800, -400, 0])])
+  expect revealed(tree, "pager", tile(-750)) == whole([moved("pager", 0, -800, :x)])
+  expect revealed(tree, "pager", tile(-450)) == whole([moved("pager", 0, -450, :x)])
 }
 
 test "what needn't move for a reveal stays between its stops" {

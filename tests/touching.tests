@@ -1,5 +1,6 @@
-import handoff { Member, Move, Movement, Outcome, Plan, Point, Rect, Tree }
-import ./screens { phone, phone_offsets, screen }
+import handoff { Member, Movement, Outcome, Point, Rect, Tree }
+import ./answers { hidden, moved, whole }
+import ./screens { header, page, phone, phone_offsets, row, screen, tree_with }
 
 fn name_at(tree: Tree, x: u16, y: u16) -> Text { tree.grab(Point { x, y }).member() else "nothing" }
 
@@ -21,7 +22,7 @@ test "a sheet can be grabbed where it has risen to" {
 
 test "what has slid beneath a header's bar can't be grabbed" {
   var tree = Tree.new([
-    Member.header("header", screen, bar: 50, shrinks_by: 150),
+    header(),
     Member.pane("tabs", Rect { y: 100, width: 400, height: 100 }, parent: "header"),
   ])
 
@@ -79,26 +80,33 @@ test "a touch outside every member leaves all of its movement over" {
   expect outcome == Outcome { moves: [], consumed: Movement {}, leftover: movement }
 }
 
+fn tabs() -> Member { Member.pane("tabs", row(0), content_width: 1000) }
+
 test "tabs in a header's bar work as its later sibling, but not as its child" {
-  header = Member.header("header", screen, bar: 50, shrinks_by: 150)
-  tabs = Member.pane("tabs", Rect { width: 400, height: 50 }, content_width: 1000)
   (on_tabs, movement) = (Point { x: 100, y: 20 }, Movement { x: 100 })
   tab = Rect { x: 800, width: 100, height: 50 }
 
-  var tree = Tree.new([header, tabs])
-  tree.set_offset("header", Point { y: each(0, 150) })
-  expect tree.plan_reveal("tabs", tab) == Plan {
-    moves: [Move { member: "tabs", from: Point {}, to: Point { x: 500 } }],
-    visibility: :whole,
-  }
-
-  expect tree.drag(tree.grab(on_tabs), movement).moves
-    == [Move { member: "tabs", from: Point {}, to: Point { x: 100 } }]
+  var tree = tree_with("header", each(0, 150), [header(), tabs()])
+  expect tree.plan_reveal("tabs", tab) == whole([moved("tabs", 0, 500, :x)])
+  expect tree.drag(tree.grab(on_tabs), movement).moves == [moved("tabs", 0, 100, :x)]
 
   // They hand nothing on to the header.
   expect tree.drag(tree.grab(on_tabs), Movement { y: 10 }).moves.is_empty()
 
-  tree = Tree.new([header, Member { ..tabs, parent: "header" }])
-  expect tree.plan_reveal("tabs", tab) == Plan { moves: [], visibility: :hidden }
+  tree = Tree.new([header(), Member { ..tabs(), parent: "header" }])
+  expect tree.plan_reveal("tabs", tab) == hidden()
   expect tree.drag(tree.grab(on_tabs), movement).leftover == movement
+}
+
+test "tabs beside a header hand movement on to the page, and not to the header" {
+  members = [header(), tabs()].map(member => Member { ..member, parent: "page" })
+  var tree = Tree.new([page()] + members)
+  movement = Movement { x: 100, y: 40 }
+  expect tree.drag(tree.grab(Point { x: 100, y: 20 }), movement) == Outcome {
+    moves: [moved("tabs", 0, 100, :x), moved("page", 0, 40)],
+    consumed: movement,
+    leftover: Movement {},
+  }
+
+  expect tree.offset("header") == Point {}
 }

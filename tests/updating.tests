@@ -1,8 +1,9 @@
 // Lays members out again, and checks what becomes of their offsets and of gestures.
 import handoff { Member, Move, Movement, Pixels, Point, Range, Rect, Tree, Wheel }
-import ./answers { Axis, moved, point_on }
+import ./answers { Axis, landed, landing, moved, point_on }
 import ./screens {
-  header, pager, pager_at, phone, phone_members, phone_offsets, row, screen, sheet,
+  header, page, pager, pager_at, pager_over, phone, phone_members, phone_offsets, row, screen,
+  sheet, tree_with,
 }
 
 fn feed(height: u16) -> Member { Member.pane("feed", screen, content_height: height) }
@@ -27,6 +28,13 @@ test "an offset that no longer fits is pulled in and reported" {
   expect tree.offset("feed").y == 100
 }
 
+test "a member that's left out of one layout loses its offset, and no move says so" {
+  var tree = tree_with("page", 1500, [page()])
+  expect tree.update([]).is_empty()
+  expect tree.update([page()]).is_empty()
+  expect tree.offset("page") == Point {}
+}
+
 test "an update that's refused changes nothing" {
   var tree = phone()
   _ = tree.scroll("list", Movement { y: 600 })
@@ -46,10 +54,6 @@ test "an update whose stops don't rise is refused, and changes nothing" {
 fn wide_pager(stops: List<Pixels> = [0, 600, 1200, 1800, 2400]) -> Member {
   pane = Member.pane("pager", Rect { width: 600, height: 300 }, content_width: 3000)
   Member { ..pane, stops_x: stops }
-}
-
-fn pager_over(min: i32, max: i32, stops: List<Pixels>) -> Member {
-  Member { ..pager(), range_x: Range { min, max }, stops_x: stops }
 }
 
 fn sheet_with_stops(rises_by: u16 = 700) -> Member { sheet(rises_by, [0, 350, 700]) }
@@ -107,6 +111,16 @@ test "a member that wasn't on a stop, or no longer has any, keeps its offset" {
   expect visited(:x, 810, [pager(), wide_pager()]) == [810]
   expect visited(:x, 800, [pager(), wide_pager([])]) == [800]
   expect visited(:x, 1600, [Member { ..pager(), stops_x: [] }, wide_pager()]) == [1600]
+}
+
+test "a pager that's a pixel short of a stop loses its page when it's resized" {
+  pane = Member.pane("pager", Rect { width: 800, height: 300 }, content_width: 4000)
+  doubled = Member { ..pane, stops_x: [0, 800, 1600, 2400, 3200] }
+  var tree = pager_at(1199)
+  expect tree.update([doubled]).is_empty()
+  expect landed(tree, "pager", Point {}, Movement {})
+    == landing(:x, [("pager", 1199, 800)], settling: -399)
+  expect visited(:x, 1200, [pager(), doubled]) == [2400]
 }
 
 test "a pager stays at zero when its content loads" {
