@@ -1,10 +1,11 @@
 // Compares the package with the slow model, on small random trees.
-import handoff { Margin, Member, Movement, Point, Rect, Tree, Wheel }
+import handoff { Margin, Member, Plan, Point, Rect, Tree, Wheel }
 import random
-import ./model { Model, Pair, most_shown, point, range, stops }
+import ./model { Model, most_shown, movement_of, point, range, stops }
 import ./random_trees {
   add_stops, between, mirrored, random_layout, random_margin, random_member, random_model,
-  random_model_with_sheets, random_offset, random_target, random_throw, with_stops,
+  random_model_with_sheets, random_offset, random_pair, random_reveal, random_scene, random_target,
+  random_throw, with_stops,
 }
 
 fn Model.tree(self) -> Tree {
@@ -17,25 +18,33 @@ fn Model.matches(self, tree: Tree) -> Bool {
   @offsets.all((name, offset) => tree.offset(name) == point(offset))
 }
 
+// Reveals in both, and checks that they report the same moves and end at the same offsets.
+fn reveal_in_both(
+  edit model: Model,
+  edit tree: Tree,
+  name: Str,
+  target: Rect,
+  margin: Margin = Margin {},
+) -> Plan {
+  plan = tree.reveal(name, target, margin)
+  expect plan.moves == model.reveal(name, target, margin)
+  expect model.matches(tree)
+  plan
+}
+
 test "wheel events go where the model sends them, pixel by pixel" (seed: u64) {
   var rng = random.new(seed)
   var model = random_model(edit rng, 6), tree = model.tree(), wheel = Wheel.new(pause: 3ms)
-  var time = 0ms, began_on: Text? = none
+  var time = 0ms, burst = List<Member>()
   for event in 0..12 {
     gap = between(edit rng, 0, 4)
     time += gap * 1ms
-    pointer = [between(edit rng, -1, 9), between(edit rng, -1, 9)]
-    movement = [between(edit rng, -9, 9), between(edit rng, -9, 9)]
-    if event == 0 or gap >= 3 { began_on = model.painted_at(none, pointer) }
+    (pointer, amounts) = (random_pair(edit rng, -1, 9), random_pair(edit rng, -9, 9))
+    if event == 0 or gap >= 3 { burst = model.path_at(pointer) }
 
-    var reported = copy model
-    left = model.scroll(began_on, movement)
-    outcome =
-      wheel.scroll(edit tree, point(pointer), Movement { x: movement[0], y: movement[1] }, time)
-    reported.follow(outcome.moves)
-    expect model.matches(tree) and reported.matches(tree)
-    expect outcome.leftover == Movement { x: left[0], y: left[1] }
-    expect outcome.consumed == Movement { x: movement[0] - left[0], y: movement[1] - left[1] }
+    expect wheel.scroll(edit tree, point(pointer), movement_of(amounts), time)
+      == model.drag(burst, amounts)
+    expect model.matches(tree)
   }
 }
 
@@ -43,22 +52,15 @@ test "a movement is shared as in the model, however deep it starts" (seed: u64) 
   var rng = random.new(seed)
   var model = random_model(edit rng, 6), tree = model.tree()
   for member in copy model.members {
-    movement = [between(edit rng, -9, 9), between(edit rng, -9, 9)]
-    left = model.scroll(member.name, movement)
-    outcome = tree.scroll(member.name, Movement { x: movement[0], y: movement[1] })
-    expect model.matches(tree) and outcome.leftover == Movement { x: left[0], y: left[1] }
+    amounts = random_pair(edit rng, -9, 9)
+    expect tree.scroll(member.name, movement_of(amounts)) == model.drag([member], amounts)
+    expect model.matches(tree)
   }
 }
 
 test "a reveal shows as much as any offsets would, and moves only if that shows more" (seed: u64) {
   var rng = random.new(seed)
-  var model = if each(false, true) {
-    random_model_with_sheets(edit rng)
-  } else {
-    random_model(edit rng, 4)
-  }
-
-  if each(false, true) { add_stops(edit rng, edit model) }
+  var model = random_scene(edit rng, has_sheets: each(false, true), has_stops: each(false, true))
   var tree = model.tree()
   for member in copy model.members {
     target = random_target(edit rng)
@@ -80,19 +82,11 @@ test "a reveal shows as much as any offsets would, and moves only if that shows 
 
 test "a reveal moves each member as little as the model does" (seed: u64) {
   var rng = random.new(seed)
-  var model = if each(false, true) {
-    random_model_with_sheets(edit rng)
-  } else {
-    random_model(edit rng, 4)
-  }
-
-  if each(false, true) { add_stops(edit rng, edit model) }
+  var model = random_scene(edit rng, has_sheets: each(false, true), has_stops: each(false, true))
   var tree = model.tree()
   for _ in 0..8 {
-    name = model.members[rng.below(model.members.size)].name
-    target = random_target(edit rng)
-    expect tree.reveal(name, target).moves == model.reveal(name, target)
-    expect model.matches(tree)
+    (name, target) = random_reveal(edit rng, model)
+    _ = reveal_in_both(edit model, edit tree, name, target)
   }
 }
 
@@ -101,10 +95,8 @@ test "a reveal lowers each sheet as little as the model does" (seed: u64) {
   var rng = random.new(seed)
   has_stops = each(false, true)
   for _ in 0..100 {
-    var model = random_model_with_sheets(edit rng)
-    if has_stops { add_stops(edit rng, edit model) }
-    name = model.members[rng.below(model.members.size)].name
-    target = random_target(edit rng)
+    var model = random_scene(edit rng, has_sheets: true, has_stops: has_stops)
+    (name, target) = random_reveal(edit rng, model)
     path = model.path(name)
     if model.best(path, 0, target) == 0 { continue }
 
@@ -112,8 +104,7 @@ test "a reveal lowers each sheet as little as the model does" (seed: u64) {
     if most_shown(edit trial, path, path, 1, target) == model.best(path, 1, target) { continue }
 
     var tree = model.tree()
-    expect tree.reveal(name, target).moves == model.reveal(name, target)
-    expect model.matches(tree)
+    _ = reveal_in_both(edit model, edit tree, name, target)
     return
   }
 }
@@ -128,15 +119,12 @@ test "a reveal stops a sheet at zero as the model does" (seed: u64) {
     }
 
     add_stops(edit rng, edit model)
-    name = model.members[rng.below(model.members.size)].name
-    target = random_target(edit rng)
+    (name, target) = random_reveal(edit rng, model)
     var tree = model.tree()
-    moves = tree.reveal(name, target).moves
-    for move in moves {
+    plan = reveal_in_both(edit model, edit tree, name, target)
+    for move in plan.moves {
       expect model.path(name).any(holder => holder.name == move.member) or move.to.y >= 0
     }
-
-    expect moves == model.reveal(name, target) and model.matches(tree)
   }
 }
 
@@ -145,31 +133,20 @@ test "a reveal leaves the margin that the model does" (seed: u64) {
   var rng = random.new(seed)
   (has_sheets, has_stops) = (each(false, true), each(false, true))
   for _ in 0..100 {
-    var model = if has_sheets {
-      random_model_with_sheets(edit rng)
-    } else {
-      random_model(edit rng, 3)
-    }
-
-    if has_stops { add_stops(edit rng, edit model) }
-    name = model.members[rng.below(model.members.size)].name
-    (target, margin) = (random_target(edit rng), random_margin(edit rng))
-
-    var tree = model.tree()
-    plan = tree.reveal(name, target, margin)
-    expect plan.moves == model.reveal(name, target, margin) and model.matches(tree)
+    var model = random_scene(edit rng, has_sheets, has_stops, size: 3), tree = model.tree()
+    (name, target) = random_reveal(edit rng, model)
+    plan = reveal_in_both(edit model, edit tree, name, target, random_margin(edit rng))
     if plan.visibility is not :hidden { return }
   }
 }
 
 test "a margin changes neither how much of a rectangle shows, nor where a sheet goes" (seed: u64) {
   var rng = random.new(seed)
-  var model = random_model_with_sheets(edit rng)
-  if each(false, true) { add_stops(edit rng, edit model) }
+  var model = random_scene(edit rng, has_sheets: true, has_stops: each(false, true))
   var tree = model.tree()
   for _ in 0..20 {
-    name = model.members[rng.below(model.members.size)].name
-    (path, target) = (model.path(name), random_target(edit rng))
+    (name, target) = random_reveal(edit rng, model)
+    path = model.path(name)
     bare_plan = tree.plan_reveal(name, target)
     plan = tree.reveal(name, target, random_margin(edit rng))
 
@@ -194,7 +171,7 @@ test "letting go brings each member to rest where the model does" (seed: u64) {
     add_stops(edit rng, edit model)
     var tree = model.tree()
     amounts = [random_throw(edit rng), random_throw(edit rng)]
-    throw = Movement { x: amounts[0], y: amounts[1] }
+    throw = movement_of(amounts)
     landing = model.let_go([member], amounts)
     expect tree.plan_let_go_of(member.name, throw) == landing
     expect tree.let_go_of(member.name, throw) == landing
@@ -267,9 +244,9 @@ test "a wheel and two fingers keep their members through updates and other calls
   var touches = [model.path_at([2, 2]), model.path_at([5, 5])]
 
   for step in steps {
-    pointer = [between(edit rng, -1, 9), between(edit rng, -1, 9)]
-    amounts = [between(edit rng, -9, 9), between(edit rng, -9, 9)]
-    movement = Movement { x: amounts[0], y: amounts[1] }
+    pointer = random_pair(edit rng, -1, 9)
+    amounts = random_pair(edit rng, -9, 9)
+    movement = movement_of(amounts)
     match step {
       :turn_wheel => {
         time += 2ms
@@ -314,7 +291,7 @@ test "a wheel and two fingers keep their members through updates and other calls
         expect tree.update(members) fails :parent_not_listed("stray")
       }
       :set_offset => if rng.choice(model.members) is some(member) {
-        offset = [between(edit rng, -2, 3), between(edit rng, -2, 3)]
+        offset = random_pair(edit rng, -2, 3)
         if [0, 1].all(axis => range(member, axis).min <= offset[axis] <= range(member, axis).max) {
           tree.set_offset(member.name, point(offset))
           model.offsets[member.name] = offset

@@ -11,6 +11,8 @@ pub data Model { members: List<Member>, offsets: Map<Text, Pair> }
 
 pub fn point(pair: Pair) -> Point { Point { x: pair[0], y: pair[1] } }
 
+pub fn movement_of(pair: Pair) -> Movement { Movement { x: pair[0], y: pair[1] } }
+
 pub fn range(member: Member, axis: Int) -> Range { [member.range_x, member.range_y][axis] }
 
 fn listed(member: Member, axis: Int) -> [Pixels] {
@@ -60,7 +62,7 @@ fn Model.offer(edit self, path: [Member], axis: Int, step: Int) -> Bool {
 }
 
 // Returns what's left over.
-pub fn Model.scroll(edit self, name: Str?, movement: Pair) -> Pair {
+fn Model.scroll(edit self, name: Str?, movement: Pair) -> Pair {
   path = @path(name)
   var left = movement
   for axis in 0..2 {
@@ -134,8 +136,8 @@ pub fn Model.update(edit self, members: [Member]) -> List<Move> {
   moves
 }
 
-// Returns the pixels that a member covers in its parent's content.
-fn Model.cover(self, member: Member, axis: Int) -> (Int, Int) {
+// Returns the pixels that a member takes up in its parent's content.
+fn Model.extent(self, member: Member, axis: Int) -> (Int, Int) {
   (start, end) = pixels(member.frame, axis)
   (if member.kind is :sheet { start - @offsets[member.name][axis] } else { start }, end)
 }
@@ -145,7 +147,7 @@ fn Model.cover(self, member: Member, axis: Int) -> (Int, Int) {
 fn Model.on_screen(self, path: [Member], axis: Int, pixel: Int, is_caret: Bool = false) -> Int? {
   member = path.last() else return pixel
   outside = pixels(member.frame, axis).0 + pixel - @offsets[member.name][axis]
-  (start, end) = @cover(member, axis)
+  (start, end) = @extent(member, axis)
   if not (start <= outside < end or (is_caret and start <= outside == end)) { return none }
   if member.kind is :header(bar) and axis == 1 and outside < start + bar { return none }
   @on_screen(path[..path.size - 1], axis, outside, is_caret)
@@ -158,7 +160,7 @@ pub fn Model.painted_at(self, parent: Str?, pointer: Pair) -> Text? {
   for member in @members.filter(each => each.parent == parent) {
     var is_hit = [false, false]
     for axis in 0..2 {
-      (start, end) = @cover(member, axis)
+      (start, end) = @extent(member, axis)
       for pixel in start..end {
         if @on_screen(path, axis, pixel) == pointer[axis] { is_hit[axis] = true }
       }
@@ -201,7 +203,7 @@ fn Model.is_behind_sheet(self, path: [Member], row: Int, is_caret: Bool) -> Bool
   for member in reverse path {
     y += member.frame.y - @offsets[member.name][1]
     for sheet in @sheets_over(member) {
-      top = @cover(sheet, 1).0
+      top = @extent(sheet, 1).0
       if y > top or (y == top and not is_caret) { return true }
     }
   }
@@ -370,7 +372,7 @@ pub fn Model.drag(edit self, gesture: [Member], movement: Pair) -> Outcome {
   Outcome {
     moves: @moves_since(before, @path(name).reversed()),
     consumed: Movement { x: movement[0] - left[0], y: movement[1] - left[1] },
-    leftover: Movement { x: left[0], y: left[1] },
+    leftover: movement_of(left),
   }
 }
 
@@ -396,7 +398,7 @@ pub fn Model.let_go(edit self, gesture: [Member], throw: Pair) -> Landing {
   Landing {
     moves: @moves_since(before, path.reversed()),
     consumed: Movement { x: throw[0] - left[0], y: throw[1] - left[1] },
-    leftover: Movement { x: left[0], y: left[1] },
+    leftover: movement_of(left),
     settling: Settling { x: settling[0], y: settling[1] },
   }
 }

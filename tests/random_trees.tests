@@ -5,6 +5,10 @@ import ./model { Model, Pair }
 
 pub fn between(edit rng: random.Rng, low: Int, high: Int) -> Int { low + rng.below(high - low + 1) }
 
+pub fn random_pair(edit rng: random.Rng, low: Int, high: Int) -> Pair {
+  [between(edit rng, low, high), between(edit rng, low, high)]
+}
+
 // Most are near the origin and not tiny, or a deep member would hardly ever show.
 fn random_rect(edit rng: random.Rng, longest: Int) -> Rect {
   (farthest, shortest) = if rng.below(5) == 0 { (4, 0) } else { (1, longest / 2) }
@@ -167,4 +171,27 @@ pub fn random_model_with_sheets(edit rng: random.Rng) -> Model {
   }
 
   model
+}
+
+// A tree to reveal things in. One that has no sheets made to fit has `size` members.
+pub fn random_scene(
+  edit rng: random.Rng,
+  has_sheets: Bool,
+  has_stops: Bool,
+  size: Int = 4,
+) -> Model {
+  var model = if has_sheets {
+    random_model_with_sheets(edit rng)
+  } else {
+    random_model(edit rng, size)
+  }
+
+  if has_stops { add_stops(edit rng, edit model) }
+  model
+}
+
+// Returns the name of one of the members, and a rectangle in its content.
+pub fn random_reveal(edit rng: random.Rng, model: Model) -> (Text, Rect) {
+  name = model.members[rng.below(model.members.size)].name
+  (name, random_target(edit rng))
 }
