@@ -46,12 +46,12 @@ pub fn approach(tracks: [Track], target: Span, margin: Length) -> Approach? {
   goal = with_margin(target, margin, reach, room)
   var offsets = List<Pixels>(), part = goal.overlap(reach)
   length = min(part.length(), room)
-  spec is_settled = shown_by(tracks, current, goal) >= length
+  spec is_already_shown = shown_by(tracks, current, goal) >= length
   for level, track in tracks {
     invariant part.start == max(seen(tracks, offsets, goal).start, reach_of(tracks, level).start)
     invariant part.end == min(seen(tracks, offsets, goal).end, reach_of(tracks, level).end)
     invariant part.is_bounded() and part.end - part.start >= length
-    invariant if is_settled { offsets == current[..level] }
+    invariant if is_already_shown { offsets == current[..level] }
 
     // No track so far had a better choice.
     invariant chooses_best(tracks, offsets, goal, length)

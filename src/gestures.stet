@@ -103,13 +103,13 @@ spec fn is_on_top(nodes: [Node], at: Int, point: Point) -> Bool {
   }
 }
 
-// Whether the node covers a point on the screen, where no ancestor's edge or bar cuts it off.
+// Whether the node lies under a point on the screen, where no ancestor's edge or bar cuts it off.
 spec fn shows_at(nodes: [Node], at: Int, point: Point) -> Bool {
   decreases max(at, 0)
 
   node = nodes.get(at) else return false
-  covers(node, :x, in_parent(nodes, at, point, :x))
-    and covers(node, :y, in_parent(nodes, at, point, :y))
+  is_within_edges(node, :x, in_parent(nodes, at, point, :x))
+    and is_within_edges(node, :y, in_parent(nodes, at, point, :y))
     and if node.parent is some(parent) and parent < at {
       shows_at(nodes, parent, point)
         and not is_on_bar(nodes[parent], in_parent(nodes, parent, point, :y))
@@ -130,7 +130,7 @@ spec fn in_parent(nodes: [Node], at: Int, point: Point, axis: Axis) -> Int {
 }
 
 // Whether a position in the parent's content is within the node's edges.
-spec fn covers(node: Node, axis: Axis, position: Int) -> Bool {
+spec fn is_within_edges(node: Node, axis: Axis, position: Int) -> Bool {
   frame = node.member.frame
   (origin, size) = if axis is :x { (frame.x, frame.width) } else { (frame.y, frame.height) }
   edge = if node.member.kind is :sheet { origin - along(node.offset, axis) } else { origin }

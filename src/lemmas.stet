@@ -81,7 +81,7 @@ proof fn aim_is_reported(before: [Node], after: [Node], chain: [Size], aim: Aim,
 }
 
 // What's claimed of the covers is true of the sheets.
-proof fn lowering_carries_over(
+proof fn sheets_are_lowered_least(
   before: [Node],
   after: [Node],
   chain: [Size],
@@ -115,7 +115,7 @@ proof fn chain_is_ancestry(nodes: [Node], chain: [Size], level: Int) {
 }
 
 // What `share` claims of the tracks is true of their members.
-proof fn shares_carry_over(
+proof fn nodes_take_shares(
   before: [Node],
   after: [Node],
   chain: [Size],
@@ -145,13 +145,7 @@ proof fn shares_carry_over(
 }
 
 // What's claimed of a course is true of the nodes, once they have moved.
-proof fn course_carries_over(
-  before: [Node],
-  after: [Node],
-  chain: [Size],
-  throw: Movement,
-  course: Course,
-) {
+proof fn nodes_land(before: [Node], after: [Node], chain: [Size], throw: Movement, course: Course) {
   require is_course(before, chain, throw, course),
     is_moved(before, after, chain, course.xs, course.ys)
   claim is_landed(before, after, chain[0], throw, course.landing)
@@ -255,7 +249,7 @@ proof fn scope_agrees(tracks: [Track], nodes: [Node], chain: [Size], axis: Axis,
 }
 
 // If the tracks meet their goal, so do their members.
-proof fn goal_carries_over(
+proof fn holders_meet_goal(
   before: [Node],
   after: [Node],
   chain: [Size],
@@ -297,7 +291,7 @@ proof fn goal_carries_over(
     goal_leaves_room(tracks, after, other, chain, axis, target, margin, goal)
   }
 
-  least_carries_over(
+  holders_move_least(
     before,
     after,
     chain,
@@ -353,7 +347,7 @@ proof fn same_sheets_cut_alike(
 }
 
 // If the tracks choose their best offsets, so do their members.
-proof fn least_carries_over(
+proof fn holders_move_least(
   before: [Node],
   after: [Node],
   chain: [Size],

@@ -65,7 +65,7 @@ fn Tree.land(edit self, innermost: Size, throw: Movement) -> Landing {
   chain = @chain(innermost)
   course = @course(chain, throw)
   @move_to(chain, course.xs, course.ys)
-  proof course_carries_over(before, @nodes, chain, throw, course)
+  proof nodes_land(before, @nodes, chain, throw, course)
   course.landing
 }
 

@@ -35,7 +35,7 @@ spec fn enlarged(target: Stretch, margin: Int, reach: Stretch) -> Stretch {
   }
 }
 
-spec fn fits(target: Stretch, margin: Int, reach: Stretch, room: Int) -> Bool {
+spec fn margin_fits(target: Stretch, margin: Int, reach: Stretch, room: Int) -> Bool {
   enlarged(target, margin, reach).end - enlarged(target, margin, reach).start <= room
 }
 
@@ -48,7 +48,7 @@ pub spec fn goal_for(target: Stretch, margin: Int, reach: Stretch, room: Int) ->
       and min(target.end, reach.end) <= result.end <= reach.end)
 
   if margin <= 0 { return target }
-  if fits(target, margin, reach, room) { return enlarged(target, margin, reach) }
+  if margin_fits(target, margin, reach, room) { return enlarged(target, margin, reach) }
   goal_for(target, margin - 1, reach, room)
 }
 
@@ -60,7 +60,8 @@ proof fn largest_margin_wins(
   room: Int,
   largest: Int,
 ) {
-  require 0 <= largest <= margin, largest == margin or not fits(target, largest + 1, reach, room)
+  require 0 <= largest <= margin,
+    largest == margin or not margin_fits(target, largest + 1, reach, room)
   decreases margin
   claim goal_for(target, margin, reach, room) == goal_for(target, largest, reach, room)
 
@@ -77,7 +78,7 @@ pub proof fn goal_holds_what_fits(
   room: Int,
   smaller: Int,
 ) {
-  require 0 <= smaller <= margin, fits(target, smaller, reach, room)
+  require 0 <= smaller <= margin, margin_fits(target, smaller, reach, room)
   decreases margin
   claim goal_for(target, margin, reach, room).start <= enlarged(target, smaller, reach).start
   claim goal_for(target, margin, reach, room).end >= enlarged(target, smaller, reach).end

@@ -54,7 +54,7 @@ pub fn Member.pane(
   }
 }
 
-// A collapsing header. Its frame covers both the header and the body beneath it, which starts at
+// A collapsing header. Its frame takes in both the header and the body beneath it, which starts at
 // y = bar + shrinks_by in its content. It collapses before its children scroll, and expands only
 // once they're back at the top.
 pub fn Member.header(

@@ -90,7 +90,7 @@ data Aim { xs: List<Pixels>, ys: List<Pixels>, covers: List<Cover>, visibility: 
 fn Tree.aim(self, chain: [Size], target: Rect, margin: Margin) -> Aim? {
   proved require is_chain(@nodes, chain)
   claim if result is some(aim) {
-    fits(@nodes, chain, aim.xs, aim.ys) and lists_covers(@nodes, chain, aim.covers)
+    are_in_range(@nodes, chain, aim.xs, aim.ys) and lists_covers(@nodes, chain, aim.covers)
   }
 
   claim if is_fully_visible(@nodes, chain[0], target) {
@@ -189,9 +189,9 @@ fn Tree.aim(self, chain: [Size], target: Rect, margin: Margin) -> Aim? {
     tracks_agree(tracks_y, after, chain, :y, span_y)
     prove offsets_of(after, chain, :x) == aim.xs and offsets_of(after, chain, :y) == aim.ys
 
-    lowering_carries_over(@nodes, after, chain, aim, target)
-    goal_carries_over(@nodes, after, chain, :x, tracks_x, span_x, given.x, goal_x, aim.xs)
-    goal_carries_over(@nodes, after, chain, :y, tracks_y, span_y, given.y, goal_y, aim.ys)
+    sheets_are_lowered_least(@nodes, after, chain, aim, target)
+    holders_meet_goal(@nodes, after, chain, :x, tracks_x, span_x, given.x, goal_x, aim.xs)
+    holders_meet_goal(@nodes, after, chain, :y, tracks_y, span_y, given.y, goal_y, aim.ys)
     prove if is_fully_visible(@nodes, chain[0], target) {
       is_least_move(@nodes, after, chain[0], target, margin)
     } by {
@@ -204,7 +204,8 @@ fn Tree.aim(self, chain: [Size], target: Rect, margin: Margin) -> Aim? {
 
 // Lists what would change if the aim's offsets were set.
 fn Tree.moves_for(self, chain: [Size], aim: Aim) -> List<Move> {
-  proved require fits(@nodes, chain, aim.xs, aim.ys) and lists_covers(@nodes, chain, aim.covers)
+  proved require are_in_range(@nodes, chain, aim.xs, aim.ys)
+    and lists_covers(@nodes, chain, aim.covers)
   claim lists_aim(@nodes, chain, aim, result)
   claim has_holders_first(@nodes, chain[0], result)
   claim if changes_nothing(@nodes, chain, aim) { result.is_empty() }
@@ -293,7 +294,7 @@ spec fn covers_holder(nodes: [Node], sheet: Int, innermost: Int) -> Bool {
 
 // Whether the moves are just the changes that the aim would make.
 spec fn lists_aim(nodes: [Node], chain: [Size], aim: Aim, moves: [Move]) -> Bool {
-  fits(nodes, chain, aim.xs, aim.ys)
+  are_in_range(nodes, chain, aim.xs, aim.ys)
     and lists_covers(nodes, chain, aim.covers)
     and (every move in moves {
       (any level, at in chain {
@@ -316,7 +317,7 @@ spec fn lists_aim(nodes: [Node], chain: [Size], aim: Aim, moves: [Move]) -> Bool
 
 // Whether the aim's offsets are those that the nodes already have.
 spec fn changes_nothing(nodes: [Node], chain: [Size], aim: Aim) -> Bool {
-  fits(nodes, chain, aim.xs, aim.ys)
+  are_in_range(nodes, chain, aim.xs, aim.ys)
     and (every level, at in chain {
       nodes[at].offset == Point { x: aim.xs[level], y: aim.ys[level] }
     })
@@ -327,7 +328,7 @@ spec fn changes_nothing(nodes: [Node], chain: [Size], aim: Aim) -> Bool {
 
 // Whether the aim's offsets have been set, and nothing else has changed.
 spec fn is_aimed(before: [Node], after: [Node], chain: [Size], aim: Aim) -> Bool {
-  fits(before, chain, aim.xs, aim.ys)
+  are_in_range(before, chain, aim.xs, aim.ys)
     and same_layout(before, after)
     and (every level, at in chain {
       after[at].offset == Point { x: aim.xs[level], y: aim.ys[level] }

@@ -48,8 +48,8 @@ fn Tree.scroll_from(edit self, innermost: Size, movement: Movement) -> Outcome {
     chain_is_ancestry(before, chain, 0)
   }
 
-  proof shares_carry_over(before, @nodes, chain, :x, before_x, movement.x, x)
-  proof shares_carry_over(before, @nodes, chain, :y, before_y, movement.y, y)
+  proof nodes_take_shares(before, @nodes, chain, :x, before_x, movement.x, x)
+  proof nodes_take_shares(before, @nodes, chain, :y, before_y, movement.y, y)
   outcome
 }
 

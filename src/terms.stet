@@ -170,7 +170,7 @@ spec fn offsets_of(nodes: [Node], chain: [Size], axis: Axis) -> [Pixels] {
 }
 
 // Whether there's an offset for each node of the chain, within its range.
-spec fn fits(nodes: [Node], chain: [Size], xs: [Pixels], ys: [Pixels]) -> Bool {
+spec fn are_in_range(nodes: [Node], chain: [Size], xs: [Pixels], ys: [Pixels]) -> Bool {
   is_chain(nodes, chain)
     and xs.size == chain.size
     and ys.size == chain.size
@@ -188,7 +188,7 @@ spec fn lists_changes(
   levels: Int,
   moves: [Move],
 ) -> Bool {
-  fits(nodes, chain, xs, ys)
+  are_in_range(nodes, chain, xs, ys)
     and levels <= chain.size
     and is_innermost_first(nodes, moves)
     and (every move in moves {
@@ -288,7 +288,7 @@ spec fn named(tree: Tree, name: Text) -> Node? {
 
 // Whether the chain's nodes have been given these offsets, and nothing else has changed.
 spec fn is_moved(before: [Node], after: [Node], chain: [Size], xs: [Pixels], ys: [Pixels]) -> Bool {
-  fits(before, chain, xs, ys)
+  are_in_range(before, chain, xs, ys)
     and same_layout(before, after)
     and (every level, at in chain { after[at].offset == Point { x: xs[level], y: ys[level] } })
     and every at in 0..after.size { chain.has(at) or after[at].offset == before[at].offset }

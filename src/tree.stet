@@ -211,7 +211,7 @@ fn Tree.tracks(self, chain: [Size], axis: Axis) -> List<Track> {
 
 // Lists what would change if the chain's nodes had these offsets.
 fn Tree.moves_to(self, chain: [Size], xs: [Pixels], ys: [Pixels]) -> List<Move> {
-  proved require fits(@nodes, chain, xs, ys)
+  proved require are_in_range(@nodes, chain, xs, ys)
   claim lists_changes(@nodes, chain, xs, ys, chain.size, result)
   claim result.sum(move => move.to.x - move.from.x)
     == xs.sum() - chain.sum(at => @nodes[at].offset.x)
@@ -237,7 +237,7 @@ fn Tree.moves_to(self, chain: [Size], xs: [Pixels], ys: [Pixels]) -> List<Move> 
 }
 
 fn Tree.move_to(edit self, chain: [Size], xs: [Pixels], ys: [Pixels]) {
-  proved require fits(@nodes, chain, xs, ys)
+  proved require are_in_range(@nodes, chain, xs, ys)
   claim is_moved(old @nodes, @nodes, chain, xs, ys)
 
   for level, at in chain {
