@@ -28,7 +28,7 @@ pub fn approach(tracks: [Track], target: Span, margin: Length) -> Approach? {
   // No frame is longer than this, so whatever is in reach is bounded.
   proved require tracks[0].window.end - tracks[0].origin <= 1 << 53
 
-  spec best = most_shown(tracks, 0, Stretch { start: target.start, end: target.end })
+  spec best = most_shown(tracks, 0, stretch_of(target))
   spec current = tracks.map(track => track.offset)
 
   claim (result is none) == (best < min(target.end - target.start, 1))
@@ -113,7 +113,7 @@ data Survey { openings: List<Span>, reach: Span, room: Int, shown: Int }
 fn survey(tracks: [Track], target: Span) -> Survey? {
   require not tracks.is_empty(), target.is_bounded() and target.start <= target.end
 
-  spec best = most_shown(tracks, 0, Stretch { start: target.start, end: target.end })
+  spec best = most_shown(tracks, 0, stretch_of(target))
 
   claim (result is none) == (best < min(target.end - target.start, 1))
   claim if result is some(found) {
@@ -158,7 +158,7 @@ fn survey(tracks: [Track], target: Span) -> Survey? {
 pub fn least_ends(tracks: [Track], target: Span) -> List<Coordinate>? {
   require not tracks.is_empty(), target.is_bounded() and target.start <= target.end
 
-  spec whole = Stretch { start: target.start, end: target.end }
+  spec whole = stretch_of(target)
   spec best = most_shown(tracks, 0, whole)
 
   claim (result is none) == (best < min(target.end - target.start, 1))
@@ -217,7 +217,7 @@ pub spec fn are_allowed(tracks: [Track], offsets: [Pixels]) -> Bool {
 // What's left of the target once it has passed through as many tracks as there are offsets.
 pub spec fn seen(tracks: [Track], offsets: [Pixels], target: Span) -> Stretch {
   level = offsets.size - 1
-  if not 0 <= level < tracks.size { return Stretch { start: target.start, end: target.end } }
+  if not 0 <= level < tracks.size { return stretch_of(target) }
 
   track = tracks[level]
   inner = seen(tracks, offsets[..level], target)
@@ -282,9 +282,7 @@ pub spec fn reach_of(tracks: [Track], level: Int) -> Stretch {
   decreases max(tracks.size - level, 0)
 
   last = tracks.last() else return Stretch { start: 0, end: 0 }
-  if not 0 <= level < tracks.size {
-    return Stretch { start: last.window.start, end: last.window.end }
-  }
+  if not 0 <= level < tracks.size { return stretch_of(last.window) }
 
   track = tracks[level]
   outer = reach_of(tracks, level + 1)

@@ -12,7 +12,7 @@ data Cover { sheet: Size, level: Size, offset: Pixels }
 fn Tree.covers_for(self, chain: [Size], target: Span) -> List<Cover>? {
   proved require is_chain(@nodes, chain), target.is_bounded() and target.start <= target.end
 
-  spec whole = Stretch { start: target.start, end: target.end }
+  spec whole = stretch_of(target)
 
   claim if result is none {
     every other: List<Node> {

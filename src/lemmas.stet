@@ -94,7 +94,7 @@ proof fn sheets_are_lowered_least(
     before,
     chain[0],
     aim.covers,
-    Stretch { start: target.y, end: target.y + target.height },
+    stretch_along(target, :y),
     height_shown(after, chain[0], target),
   )
   claim moves_only_holders_and_covers(before, after, chain[0])
@@ -165,7 +165,7 @@ spec fn has_far_edges(tracks: [Track], nodes: [Node], chain: [Size], axis: Axis)
 
 // Whether the tracks show what the nodes do, which is no more than their best.
 spec fn agrees(tracks: [Track], nodes: [Node], chain: [Size], axis: Axis, target: Span) -> Bool {
-  whole = Stretch { start: target.start, end: target.end }
+  whole = stretch_of(target)
   chain.size > 0
     and length_shown(nodes, chain[0], axis, whole)
       == shown_by(tracks, offsets_of(nodes, chain, axis), target)
@@ -362,7 +362,7 @@ proof fn holders_move_least(
   require offsets == offsets_of(after, chain, axis), shown == shown_by(tracks, offsets, target)
   require chooses_best(tracks, offsets, target, shown), has_far_edges(tracks, after, chain, axis)
 
-  spec whole = Stretch { start: target.start, end: target.end }
+  spec whole = stretch_of(target)
   claim is_least_along(before, after, chain[0], axis, whole)
 
   tracks_agree(tracks, after, chain, axis, target)
@@ -425,7 +425,7 @@ proof fn lowest_shows_most(
   require are_under(tracks, nodes, chain, lowest)
   require every cover in lowest { cover.offset == nodes[cover.sheet].floor() }
 
-  spec whole = Stretch { start: target.start, end: target.end }
+  spec whole = stretch_of(target)
   claim every other: List<Node> {
     if is_option(nodes, other, chain[0]) {
       length_shown(other, chain[0], :y, whole) <= most_shown(tracks, 0, whole)
@@ -449,7 +449,7 @@ proof fn least_ends_lower_least(
   target: Span,
   ends: [Coordinate],
 ) {
-  spec whole = Stretch { start: target.start, end: target.end }
+  spec whole = stretch_of(target)
 
   require are_under(tracks, nodes, chain, lowest), are_under(cut, nodes, chain, covers)
   require every cover in lowest { cover.offset == nodes[cover.sheet].floor() }

@@ -90,10 +90,3 @@ spec fn scope_of(nodes: [Node], at: Int, axis: Axis) -> Scope {
     room: min(end - start, outer.room),
   }
 }
-
-spec fn stretch_along(rect: Rect, axis: Axis) -> Stretch {
-  match axis {
-    :x => Stretch { start: rect.x, end: rect.x + rect.width }
-    :y => Stretch { start: rect.y, end: rect.y + rect.height }
-  }
-}

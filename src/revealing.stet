@@ -128,7 +128,7 @@ fn Tree.aim(self, chain: [Size], target: Rect, margin: Margin) -> Aim? {
     tracks_agree(tracks_x, other, chain, :x, span_x)
   }
 
-  spec whole_y = Stretch { start: span_y.start, end: span_y.end }
+  spec whole_y = stretch_of(span_y)
   prove is_best_lowering(@nodes, chain[0], covers, whole_y, most_shown(tracks_y, 0, whole_y))
 
   // What's already fully visible mustn't move, so it gets no margin.
@@ -380,11 +380,11 @@ spec fn length_shown(nodes: [Node], at: Int, axis: Axis, part: Stretch) -> Int {
 }
 
 spec fn width_shown(nodes: [Node], at: Int, target: Rect) -> Int {
-  length_shown(nodes, at, :x, Stretch { start: target.x, end: target.x + target.width })
+  length_shown(nodes, at, :x, stretch_along(target, :x))
 }
 
 spec fn height_shown(nodes: [Node], at: Int, target: Rect) -> Int {
-  length_shown(nodes, at, :y, Stretch { start: target.y, end: target.y + target.height })
+  length_shown(nodes, at, :y, stretch_along(target, :y))
 }
 
 spec fn is_fully_visible(nodes: [Node], at: Int, target: Rect) -> Bool {

@@ -5,7 +5,8 @@ part scrolling, gestures, letting_go, revealing, covering, margin_terms, terms, 
 must only panic explicitly
 
 import ./geometry {
-  Axis, Coordinate, Length, Margin, Movement, Pixels, Point, Range, Rect, Span, Stretch, stretch_of,
+  Axis, Coordinate, Length, Margin, Movement, Pixels, Point, Range, Rect, Span, Stretch,
+  stretch_along, stretch_of,
 }
 import ./member { Member, spans }
 import ./approach {
