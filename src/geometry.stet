@@ -1,5 +1,7 @@
 // Positions, sizes and movements. x grows to the right, and y grows downward.
 
+part terms/geometry
+
 must only panic explicitly
 
 // A position or an offset. Pixels are whole, so that they add up exactly. The limit takes in every
@@ -58,18 +60,4 @@ pub fn Span.shifted(self, by: Int) -> Span {
 
 pub fn Span.overlap(self, other: Span) -> Span {
   Span { start: max(@start, other.start), end: min(@end, other.end) }
-}
-
-// The terms that the claims use.
-
-// Like a Span, but of any size.
-pub spec data Stretch { start: Int, end: Int }
-
-pub spec fn stretch_of(span: Span) -> Stretch { Stretch { start: span.start, end: span.end } }
-
-pub spec fn stretch_along(rect: Rect, axis: Axis) -> Stretch {
-  match axis {
-    :x => Stretch { start: rect.x, end: rect.x + rect.width }
-    :y => Stretch { start: rect.y, end: rect.y + rect.height }
-  }
 }

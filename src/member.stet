@@ -3,6 +3,8 @@
 // Every kind of member has content, which holds its children. The content's origin is at the top
 // left of the member's frame when the offset is zero, and a growing offset moves it up or left.
 
+part terms/member
+
 must only panic explicitly
 
 import ./geometry { Axis, Length, Pixels, Point, Range, Rect }
@@ -135,22 +137,4 @@ internal fn Member.can_cover(self, member: Member) -> Bool {
   @frame.x - @range_x.min <= member.frame.x - slide
     and @frame.x + @frame.width >= member.frame.x + member.frame.width
     and @frame.y + @frame.height >= member.frame.y + member.frame.height
-}
-
-// The terms that the claims use.
-
-// Whether a sheet spans a member's whole width, at every offset that either can have, and reaches
-// down at least as far.
-internal spec fn spans(sheet: Member, member: Member) -> Bool {
-  sheet.frame.x + sheet.frame.width >= member.frame.x + member.frame.width
-    and sheet.frame.y + sheet.frame.height >= member.frame.y + member.frame.height
-    and every sheet_x in sheet.range_x.min..=sheet.range_x.max {
-      every member_x in member.range_x.min..=member.range_x.max {
-        left_edge(sheet, sheet_x) <= left_edge(member, member_x)
-      }
-    }
-}
-
-spec fn left_edge(member: Member, offset: Int) -> Int {
-  if member.kind is :sheet { member.frame.x - offset } else { member.frame.x }
 }

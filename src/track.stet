@@ -1,6 +1,8 @@
 // One member, seen along one axis. The two axes never affect each other, so the rules work on
 // tracks.
 
+part terms/track
+
 must only panic explicitly
 
 import ./geometry { Axis, Pixels, Point, Range, Span }
@@ -67,14 +69,4 @@ pub fn Track.reach(self, opening: Span) -> Span {
     start: max(opening.start - @origin + @range.min, @content_start),
     end: opening.end - @origin + @range.max,
   }
-}
-
-// The terms that the claims use.
-
-pub spec fn have_rising_stops(tracks: [Track]) -> Bool {
-  every track in tracks { is_rising(track.listed_stops) }
-}
-
-pub spec fn stops_of(track: Track) -> Stops {
-  Stops { listed: track.listed_stops, range: track.range }
 }
