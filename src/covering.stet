@@ -308,16 +308,6 @@ spec fn lists_lowerings(nodes: [Node], covers: [Cover], moves: [Move]) -> Bool {
 
 spec fn lowered(sheet: Node, cover: Cover) -> Point { Point { x: sheet.offset.x, y: cover.offset } }
 
-// Whether each move's member was listed after that of the move ahead of it. So none comes twice.
-spec fn is_in_listed_order(nodes: [Node], moves: [Move]) -> Bool {
-  every later in 1..moves.size {
-    any second, node in nodes {
-      node.member.name == moves[later].member
-        and any first in 0..second { nodes[first].member.name == moves[later - 1].member }
-    }
-  }
-}
-
 // Whether the sheets have been given these offsets, and nothing else has changed.
 spec fn is_lowered(before: [Node], after: [Node], covers: [Cover]) -> Bool {
   same_layout(before, after)

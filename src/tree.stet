@@ -1,6 +1,7 @@
 // The members, how they nest, and their offsets.
 
-part scrolling, gestures, letting_go, revealing, covering, margin_terms, terms, lemmas
+part scrolling, gestures, letting_go, revealing, covering, margin_terms, lemmas
+part terms/tree, terms/moves, terms/updating, terms/scrolling, terms/gestures, terms/letting_go
 
 must only panic explicitly
 

@@ -1,4 +1,4 @@
-// The terms that the claims of tree.stet use, and those that its other parts share.
+// How a tree's nodes are linked, and how they're seen along one axis.
 
 part of tree
 
@@ -169,139 +169,9 @@ spec fn offsets_of(nodes: [Node], chain: [Size], axis: Axis) -> [Pixels] {
   })
 }
 
-// Whether there's an offset for each node of the chain, within its range.
-spec fn are_in_range(nodes: [Node], chain: [Size], xs: [Pixels], ys: [Pixels]) -> Bool {
-  is_chain(nodes, chain)
-    and xs.size == chain.size
-    and ys.size == chain.size
-    and every level, at in chain {
-      nodes[at].member.allows(Point { x: xs[level], y: ys[level] })
-    }
-}
-
-// Whether the moves are just the changes to the first `levels` nodes of the chain.
-spec fn lists_changes(
-  nodes: [Node],
-  chain: [Size],
-  xs: [Pixels],
-  ys: [Pixels],
-  levels: Int,
-  moves: [Move],
-) -> Bool {
-  are_in_range(nodes, chain, xs, ys)
-    and levels <= chain.size
-    and is_innermost_first(nodes, moves)
-    and (every move in moves {
-      any level in 0..levels {
-        is_change(move, nodes[chain[level]], Point { x: xs[level], y: ys[level] })
-      }
-    })
-    and every level in 0..levels {
-      nodes[chain[level]].offset == Point { x: xs[level], y: ys[level] } or any move in moves {
-        is_change(move, nodes[chain[level]], Point { x: xs[level], y: ys[level] })
-      }
-    }
-}
-
-spec fn is_change(move: Move, node: Node, to: Point) -> Bool {
-  move.member == node.member.name
-    and move.from == node.offset
-    and move.to == to
-    and to != node.offset
-}
-
-// Whether each move's member was listed before that of the move ahead of it, as an ancestor is. So
-// no member comes twice.
-spec fn is_innermost_first(nodes: [Node], moves: [Move]) -> Bool {
-  every later in 1..moves.size {
-    any inner, node in nodes {
-      node.member.name == moves[later - 1].member
-        and any outer in 0..inner { nodes[outer].member.name == moves[later].member }
-    }
-  }
-}
-
-// Whether only offsets changed, each move is a real change, and each change is among the moves.
-spec fn reports(before: [Node], after: [Node], moves: [Move]) -> Bool {
-  same_layout(before, after)
-    and (every move in moves {
-      any at in 0..before.size { is_change(move, before[at], after[at].offset) }
-    })
-    and every at in 0..before.size {
-      before[at].offset == after[at].offset
-        or any move in moves { is_change(move, before[at], after[at].offset) }
-    }
-}
-
-// Whether each node has carried over the offset that its name had before, or is as near as it can
-// be to zero if it's new, and the moves are just the changes that this took.
-spec fn are_carried_over(before: Tree, nodes: [Node], moves: [Move]) -> Bool {
-  (every node in nodes {
-    if named(before, node.member.name) is some(earlier) {
-      carries_over(earlier, node, :x)
-        and carries_over(earlier, node, :y)
-        and (node.offset == earlier.offset
-          or any move in moves { is_change(move, earlier, node.offset) })
-    } else {
-      is_nearest_allowed(node, Point {})
-    }
-  })
-    and every move in moves {
-      any node in nodes {
-        named(before, node.member.name) is some(earlier) and is_change(move, earlier, node.offset)
-      }
-    }
-}
-
-spec fn carries_over(earlier: Node, later: Node, axis: Axis) -> Bool {
-  is_carried_over(
-    stops_along(earlier.member, axis),
-    along(earlier.offset, axis),
-    stops_along(later.member, axis),
-    axis is :y and later.member.kind is :sheet | :header(_),
-    along(later.offset, axis),
-  )
-}
-
-// What a user relies on, however the stops are matched up. A member at zero stays there while
-// that's a stop, and a sheet or a header with stops that's raised to its top stays at its top.
-spec fn keeps_its_place(earlier: Node, later: Node) -> Bool {
-  (was, now) = (earlier.member, later.member)
-  is_raised = earlier.offset.y == was.range_y.max and earlier.offset.y > 0
-  stays_at_zero(earlier, later, :x)
-    and stays_at_zero(earlier, later, :y)
-    and if is_raised and now.kind is not :pane and was.stops_y.size > 0 and now.stops_y.size > 0 {
-      later.offset.y == now.range_y.max
-    }
-}
-
-spec fn stays_at_zero(earlier: Node, later: Node, axis: Axis) -> Bool {
-  if along(earlier.offset, axis) == 0 and is_stop(stops_along(later.member, axis), 0) {
-    along(later.offset, axis) == 0
-  }
-}
-
 spec fn named(tree: Tree, name: Text) -> Node? {
   at = try tree.positions.get(name)
   try tree.nodes.get(at)
-}
-
-// Whether the chain's nodes have been given these offsets, and nothing else has changed.
-spec fn is_moved(before: [Node], after: [Node], chain: [Size], xs: [Pixels], ys: [Pixels]) -> Bool {
-  are_in_range(before, chain, xs, ys)
-    and same_layout(before, after)
-    and (every level, at in chain { after[at].offset == Point { x: xs[level], y: ys[level] } })
-    and every at in 0..after.size { chain.has(at) or after[at].offset == before[at].offset }
-}
-
-// The nodes as they'd be if a caller set each offset that the moves give.
-spec fn followed(nodes: [Node], moves: [Move]) -> [Node] {
-  nodes.map(node => with_move(node, moves))
-}
-
-spec fn with_move(node: Node, moves: [Move]) -> Node {
-  move = moves.first_where(each => each.member == node.member.name) else return node
-  if node.member.allows(move.to) { Node { ..node, offset: move.to } } else { node }
 }
 
 // Whether `outer` is `inner` or one of its ancestors.
@@ -311,11 +181,4 @@ spec fn encloses(nodes: [Node], outer: Int, inner: Int) -> Bool {
   if not 0 <= inner < nodes.size { return false }
   outer == inner
     or (nodes[inner].parent is some(parent) and parent < inner and encloses(nodes, outer, parent))
-}
-
-// Whether every node has kept its offset, but for the one at `innermost` and its ancestors.
-spec fn moves_only_around(before: [Node], after: [Node], innermost: Int) -> Bool {
-  before.size == after.size and every at in 0..before.size {
-    encloses(before, at, innermost) or after[at].offset == before[at].offset
-  }
 }

@@ -1,0 +1,125 @@
+// What letting go promises.
+
+part of tree
+
+// Whether the throw went to the first of the grip's members that's still there, or else nowhere.
+internal spec fn is_let_go(
+  before: Tree,
+  after: Tree,
+  grip: Grip,
+  throw: Movement,
+  landing: Landing,
+) -> Bool {
+  if grip.names.first_where(each => before.positions.has(each)) is some(name) {
+    before.positions.get(name) is some(at)
+      and is_landed(before.nodes, after.nodes, at, throw, landing)
+  } else {
+    identical(before, after) and is_all_left_over(throw, landing)
+  }
+}
+
+internal spec fn is_all_left_over(throw: Movement, landing: Landing) -> Bool {
+  landing.moves.is_empty() and landing.leftover == throw and throw_adds_up(throw, landing)
+}
+
+// All that's promised of letting go of the node at `innermost`.
+spec fn is_landed(
+  before: [Node],
+  after: [Node],
+  innermost: Int,
+  throw: Movement,
+  landing: Landing,
+) -> Bool {
+  throw_adds_up(throw, landing)
+    and reports(before, after, landing.moves)
+    and is_innermost_first(before, landing.moves)
+    and moves_only_around(before, after, innermost)
+    and (every at, node in after {
+      if encloses(before, at, innermost) {
+        rests_fairly(before[at], :x, throw.x, node.offset.x)
+          and rests_fairly(before[at], :y, throw.y, node.offset.y)
+      }
+    })
+    and any chain: List<Size> {
+      is_chain(before, chain)
+        and chain[0] == innermost
+        and rests_by_rule(
+          before,
+          chain,
+          :x,
+          throw.x,
+          offsets_of(after, chain, :x),
+          landing.leftover.x,
+        )
+        and rests_by_rule(
+          before,
+          chain,
+          :y,
+          throw.y,
+          offsets_of(after, chain, :y),
+          landing.leftover.y,
+        )
+    }
+}
+
+// What's consumed and left over come to the throw, and the moves to what's consumed and the
+// settling.
+spec fn throw_adds_up(throw: Movement, landing: Landing) -> Bool {
+  landing.consumed.x + landing.leftover.x == throw.x
+    and landing.consumed.y + landing.leftover.y == throw.y
+    and landing.moves.sum(move => move.to.x - move.from.x)
+      == landing.consumed.x + landing.settling.x
+    and landing.moves.sum(move => move.to.y - move.from.y)
+      == landing.consumed.y + landing.settling.y
+    and is_part_of(landing.leftover.x, throw.x)
+    and is_part_of(landing.leftover.y, throw.y)
+}
+
+// Whether the node can rest at `to`, and gets there without skipping a page, leaving its rest with
+// no throw, or going against the throw to any stop but its nearest.
+spec fn rests_fairly(node: Node, axis: Axis, throw: Int, to: Int) -> Bool {
+  (stops, from) = (stops_along(node.member, axis), along(node.offset, axis))
+  can_rest(node, axis, to)
+    and (not is_behind(to, from, throw) or is_nearest_stop(stops, from, to))
+    and (not node.member.is_paged or has_none_between(stops, min(from, to), max(from, to)))
+    and if throw == 0 and can_rest(node, axis, from) { to == from }
+}
+
+// Whether these are the offsets that sharing the throw and then settling give the chain's nodes.
+spec fn rests_by_rule(
+  nodes: [Node],
+  chain: [Size],
+  axis: Axis,
+  throw: Int,
+  offsets: [Pixels],
+  leftover: Int,
+) -> Bool {
+  opaque
+
+  any tracks: List<Track> {
+    describes(tracks, nodes, chain, axis)
+      and (every level, at in chain { tracks[level].offset == along(nodes[at].offset, axis) })
+      and is_rest(tracks, throw, offsets, leftover)
+  }
+}
+
+// Whether the node at `innermost` and its ancestors are on stops, on each axis where they have any.
+spec fn is_at_rest(nodes: [Node], innermost: Int) -> Bool {
+  every at, node in nodes {
+    if encloses(nodes, at, innermost) {
+      can_rest(node, :x, node.offset.x) and can_rest(node, :y, node.offset.y)
+    }
+  }
+}
+
+// What `is_landed` says of the nodes, said of the offsets that they're to have.
+spec fn is_course(nodes: [Node], chain: [Size], throw: Movement, course: Course) -> Bool {
+  lists_changes(nodes, chain, course.xs, course.ys, chain.size, course.landing.moves)
+    and throw_adds_up(throw, course.landing)
+    and rests_by_rule(nodes, chain, :x, throw.x, course.xs, course.landing.leftover.x)
+    and rests_by_rule(nodes, chain, :y, throw.y, course.ys, course.landing.leftover.y)
+    and every level, at in chain {
+      rests_fairly(nodes[at], :x, throw.x, course.xs[level])
+        and rests_fairly(nodes[at], :y, throw.y, course.ys[level])
+    }
+}
