@@ -157,21 +157,6 @@ proof fn nodes_land(before: [Node], after: [Node], chain: [Size], throw: Movemen
   prove offsets_of(after, chain, :x) == course.xs and offsets_of(after, chain, :y) == course.ys
 }
 
-// Whether each window ends where its node stops showing, with the sheets at these nodes' offsets.
-spec fn has_far_edges(tracks: [Track], nodes: [Node], chain: [Size], axis: Axis) -> Bool {
-  tracks.size == chain.size
-    and every level, at in chain { tracks[level].window.end == far_edge(nodes, at, axis) }
-}
-
-// Whether the tracks show what the nodes do, which is no more than their best.
-spec fn agrees(tracks: [Track], nodes: [Node], chain: [Size], axis: Axis, target: Span) -> Bool {
-  whole = stretch_of(target)
-  chain.size > 0
-    and length_shown(nodes, chain[0], axis, whole)
-      == shown_by(tracks, offsets_of(nodes, chain, axis), target)
-    and length_shown(nodes, chain[0], axis, whole) <= most_shown(tracks, 0, whole)
-}
-
 proof fn tracks_agree(tracks: [Track], nodes: [Node], chain: [Size], axis: Axis, target: Span) {
   require describes(tracks, nodes, chain, axis), has_far_edges(tracks, nodes, chain, axis)
   claim agrees(tracks, nodes, chain, axis, target)
@@ -391,17 +376,6 @@ proof fn holders_move_least(
       }
     }
   }
-}
-
-// The tracks, with each window ending where these nodes' sheets make it end.
-spec fn cut_by(tracks: [Track], nodes: [Node], chain: [Size]) -> [Track] {
-  range_list(0, min(tracks.size, chain.size)).map(level => Track {
-    ..tracks[level],
-    window: Span {
-      start: tracks[level].window.start,
-      end: foot_of(nodes, chain[level], nodes.size),
-    },
-  })
 }
 
 proof fn cut_tracks_agree(tracks: [Track], nodes: [Node], chain: [Size], target: Span) {

@@ -214,275 +214,3 @@ fn Tree.moves_for(self, chain: [Size], aim: Aim) -> List<Move> {
   proof moves_can_be_joined(@nodes, @positions, chain, aim, scrolls, lowerings)
   scrolls + lowerings
 }
-
-// The terms that the claims use.
-
-// All that's promised of a plan to reveal a target in the node at `innermost`. `after` is what its
-// moves make of `before`.
-spec fn is_revealed(
-  before: [Node],
-  after: [Node],
-  innermost: Int,
-  target: Rect,
-  margin: Margin,
-  plan: Plan,
-) -> Bool {
-  reports(before, after, plan.moves)
-    and has_holders_first(before, innermost, plan.moves)
-    and moves_only_holders_and_covers(before, after, innermost)
-    and dismisses_no_sheet(before, after, innermost)
-    and is_best_view(before, after, innermost, target)
-    and is_least_lowering(before, after, innermost, target)
-    and is_least_move(before, after, innermost, target, margin)
-    and (plan.visibility is :hidden or leaves_margin(before, after, innermost, target, margin))
-    and (plan.visibility is :whole) == is_fully_visible(after, innermost, target)
-    and (plan.visibility is :hidden) == not is_seen(after, innermost, target)
-    and if plan.visibility is :hidden { plan.moves.is_empty() }
-}
-
-// Whether the holders' moves come first, from the inside out, and then the rest as they were
-// listed.
-spec fn has_holders_first(nodes: [Node], innermost: Int, moves: [Move]) -> Bool {
-  any count in 0..=moves.size { is_split_at(nodes, innermost, moves, count) }
-}
-
-spec fn is_split_at(nodes: [Node], innermost: Int, moves: [Move], count: Int) -> Bool {
-  0 <= count <= moves.size
-    and is_innermost_first(nodes, moves[..count])
-    and is_in_listed_order(nodes, moves[count..])
-    and every index, move in moves {
-      every at, node in nodes {
-        if node.member.name == move.member { encloses(nodes, at, innermost) == (index < count) }
-      }
-    }
-}
-
-// Nothing moves but the target's holders and the sheets that cover them, which only go down, and to
-// zero or a higher stop if they have any.
-spec fn moves_only_holders_and_covers(before: [Node], after: [Node], innermost: Int) -> Bool {
-  before.size == after.size and every at in 0..before.size {
-    (from, to) = (before[at].offset, after[at].offset)
-    to == from
-      or encloses(before, at, innermost)
-      or (covers_holder(before, at, innermost)
-        and to.x == from.x
-        and to.y < from.y
-        and can_lower_to(before[at], to.y))
-  }
-}
-
-// No sheet that covers a holder is lowered to below zero, or at all if it's already below.
-spec fn dismisses_no_sheet(before: [Node], after: [Node], innermost: Int) -> Bool {
-  before.size == after.size and every sheet in 0..before.size {
-    if covers_holder(before, sheet, innermost) {
-      after[sheet].offset.y >= min(before[sheet].offset.y, 0)
-    }
-  }
-}
-
-// Whether `other` has offsets that count for a reveal in the node at `innermost`.
-spec fn is_option(nodes: [Node], other: [Node], innermost: Int) -> Bool {
-  same_layout(nodes, other) and dismisses_no_sheet(nodes, other, innermost)
-}
-
-// Whether the node at `sheet` covers the one at `innermost` or one of its ancestors.
-spec fn covers_holder(nodes: [Node], sheet: Int, innermost: Int) -> Bool {
-  any at in 0..nodes.size {
-    encloses(nodes, at, innermost) and is_cover(nodes, sheet, at)
-  }
-}
-
-// Whether the moves are just the changes that the aim would make.
-spec fn lists_aim(nodes: [Node], chain: [Size], aim: Aim, moves: [Move]) -> Bool {
-  are_in_range(nodes, chain, aim.xs, aim.ys)
-    and lists_covers(nodes, chain, aim.covers)
-    and (every move in moves {
-      (any level, at in chain {
-        is_change(move, nodes[at], Point { x: aim.xs[level], y: aim.ys[level] })
-      })
-        or any cover in aim.covers {
-          is_change(move, nodes[cover.sheet], lowered(nodes[cover.sheet], cover))
-        }
-    })
-    and (every level, at in chain {
-      to = Point { x: aim.xs[level], y: aim.ys[level] }
-      nodes[at].offset == to or any move in moves { is_change(move, nodes[at], to) }
-    })
-    and every cover in aim.covers {
-      sheet = nodes[cover.sheet]
-      sheet.offset.y == cover.offset
-        or any move in moves { is_change(move, sheet, lowered(sheet, cover)) }
-    }
-}
-
-// Whether the aim's offsets are those that the nodes already have.
-spec fn changes_nothing(nodes: [Node], chain: [Size], aim: Aim) -> Bool {
-  are_in_range(nodes, chain, aim.xs, aim.ys)
-    and (every level, at in chain {
-      nodes[at].offset == Point { x: aim.xs[level], y: aim.ys[level] }
-    })
-    and every cover in aim.covers {
-      cover.sheet < nodes.size and nodes[cover.sheet].offset.y == cover.offset
-    }
-}
-
-// Whether the aim's offsets have been set, and nothing else has changed.
-spec fn is_aimed(before: [Node], after: [Node], chain: [Size], aim: Aim) -> Bool {
-  are_in_range(before, chain, aim.xs, aim.ys)
-    and same_layout(before, after)
-    and (every level, at in chain {
-      after[at].offset == Point { x: aim.xs[level], y: aim.ys[level] }
-    })
-    and (every cover in aim.covers {
-      cover.sheet < after.size and after[cover.sheet].offset == lowered(before[cover.sheet], cover)
-    })
-    and every at in 0..after.size {
-      after[at].offset == before[at].offset
-        or chain.has(at)
-        or any cover in aim.covers { cover.sheet == at }
-    }
-}
-
-// Where a stretch of a node's content appears in its parent's, once the node's edges and the sheets
-// that cover it have cut it.
-spec fn through(nodes: [Node], at: Int, axis: Axis, part: Stretch) -> Stretch {
-  node = nodes.get(at) else return part
-  (frame, offset) = (node.member.frame, along(node.offset, axis))
-  origin = if axis is :x { frame.x } else { frame.y }
-  Stretch {
-    start: max(origin + part.start - offset, near_edge(node.member, axis, offset)),
-    end: min(origin + part.end - offset, far_edge(nodes, at, axis)),
-  }
-}
-
-// Where a member starts showing at this offset, in its parent's content.
-spec fn near_edge(member: Member, axis: Axis, offset: Int) -> Int {
-  origin = if axis is :x { member.frame.x } else { member.frame.y }
-  match member.kind {
-    :pane => origin
-    :header(bar) => if axis is :y { origin + bar } else { origin }
-    :sheet => origin - offset
-  }
-}
-
-// How much of a stretch of a node's content is on screen. It's negative if none of it is near.
-spec fn length_shown(nodes: [Node], at: Int, axis: Axis, part: Stretch) -> Int {
-  decreases max(at, 0)
-  claim result <= part.end - part.start
-
-  if not 0 <= at < nodes.size { return part.end - part.start }
-  outer = through(nodes, at, axis, part)
-  if nodes[at].parent is some(parent) and parent < at {
-    length_shown(nodes, parent, axis, outer)
-  } else {
-    outer.end - outer.start
-  }
-}
-
-spec fn width_shown(nodes: [Node], at: Int, target: Rect) -> Int {
-  length_shown(nodes, at, :x, stretch_along(target, :x))
-}
-
-spec fn height_shown(nodes: [Node], at: Int, target: Rect) -> Int {
-  length_shown(nodes, at, :y, stretch_along(target, :y))
-}
-
-spec fn is_fully_visible(nodes: [Node], at: Int, target: Rect) -> Bool {
-  width_shown(nodes, at, target) == target.width
-    and height_shown(nodes, at, target) == target.height
-}
-
-spec fn is_seen(nodes: [Node], at: Int, target: Rect) -> Bool {
-  width_shown(nodes, at, target) >= min(target.width, 1)
-    and height_shown(nodes, at, target) >= min(target.height, 1)
-}
-
-// No other offsets would show more of the target, short of dismissing a sheet.
-spec fn is_best_view(before: [Node], after: [Node], at: Int, target: Rect) -> Bool {
-  every other: List<Node> {
-    if is_option(before, other, at) and is_seen(other, at, target) {
-      width_shown(other, at, target) <= width_shown(after, at, target)
-        and height_shown(other, at, target) <= height_shown(after, at, target)
-    }
-  }
-}
-
-// Any other offsets that show as much have each sheet that was lowered at least as low, or else
-// between its stops and still lower than it was.
-spec fn is_least_lowering(before: [Node], after: [Node], innermost: Int, target: Rect) -> Bool {
-  before.size == after.size and every other: List<Node> {
-    if is_option(before, other, innermost)
-        and height_shown(other, innermost, target) >= height_shown(after, innermost, target) {
-      every at, node in after {
-        if node.offset.y < before[at].offset.y and not encloses(before, at, innermost) {
-          is_least_descent(before[at], node.offset.y, other[at].offset.y)
-        }
-      }
-    }
-  }
-}
-
-// From the inside out, each holder stays if it can, or else goes to the nearest stop that will do,
-// or else moves as little as it can, to show the target with as much of its margin as fits.
-spec fn is_least_move(
-  before: [Node],
-  after: [Node],
-  innermost: Int,
-  target: Rect,
-  margin: Margin,
-) -> Bool {
-  goal_x = goal_in(after, innermost, :x, stretch_along(target, :x), margin.x)
-  goal_y = goal_in(after, innermost, :y, stretch_along(target, :y), margin.y)
-  is_least_along(before, after, innermost, :x, goal_x)
-    and is_least_along(before, after, innermost, :y, goal_y)
-}
-
-// Any other offsets that show as much, and that move the covering sheets and the members inside a
-// node alike, suit that node no better.
-spec fn is_least_along(
-  before: [Node],
-  after: [Node],
-  innermost: Int,
-  axis: Axis,
-  target: Stretch,
-) -> Bool {
-  opaque
-
-  before.size == after.size and every other: List<Node> {
-    if same_layout(before, other)
-        and (axis is :x or are_covered_alike(after, other, innermost))
-        and length_shown(other, innermost, axis, target)
-          >= length_shown(after, innermost, axis, target) {
-      every at, node in before {
-        if encloses(before, at, innermost) and are_alike_inside(after, other, at, innermost, axis) {
-          prefers(node, after[at], other[at], axis)
-        }
-      }
-    }
-  }
-}
-
-// Whether each sheet that covers a holder is at the same height in both.
-spec fn are_covered_alike(a: [Node], b: [Node], innermost: Int) -> Bool {
-  a.size == b.size and every sheet in 0..a.size {
-    if covers_holder(a, sheet, innermost) { a[sheet].offset.y == b[sheet].offset.y }
-  }
-}
-
-// Whether the offsets are the same from the node at `innermost` out to, but not including, `outer`.
-spec fn are_alike_inside(a: [Node], b: [Node], outer: Int, innermost: Int, axis: Axis) -> Bool {
-  a.size == b.size and every at in 0..a.size {
-    if at != outer and encloses(a, outer, at) and encloses(a, at, innermost) {
-      along(a[at].offset, axis) == along(b[at].offset, axis)
-    }
-  }
-}
-
-spec fn prefers(from: Node, to: Node, rival: Node, axis: Axis) -> Bool {
-  is_preferred(
-    stops_along(from.member, axis),
-    along(from.offset, axis),
-    along(to.offset, axis),
-    along(rival.offset, axis),
-  )
-}

@@ -1,7 +1,8 @@
 // The members, how they nest, and their offsets.
 
-part scrolling, gestures, letting_go, revealing, covering, margin_terms, lemmas
+part scrolling, gestures, letting_go, revealing, covering, lemmas
 part terms/tree, terms/moves, terms/updating, terms/scrolling, terms/gestures, terms/letting_go
+part terms/showing, terms/covering, terms/revealing
 
 must only panic explicitly
 
