@@ -1,8 +1,9 @@
 // The members, how they nest, and their offsets.
 
-part scrolling, gestures, letting_go, revealing, covering, lemmas
+part scrolling, gestures, letting_go, revealing, covering
 part terms/tree, terms/moves, terms/updating, terms/scrolling, terms/gestures, terms/letting_go
 part terms/showing, terms/covering, terms/revealing
+part lemmas/tree, lemmas/showing, lemmas/covering, lemmas/revealing
 
 must only panic explicitly
 

@@ -1,0 +1,69 @@
+// The lemmas about chains and moves, and those that scrolling and letting go need.
+
+part of tree
+
+proof fn chain_is_ancestry(nodes: [Node], chain: [Size], level: Int) {
+  require is_chain(nodes, chain), 0 <= level < chain.size
+  decreases chain.size - level
+  claim every at in 0..nodes.size {
+    encloses(nodes, at, chain[level]) == any outer in level..chain.size { chain[outer] == at }
+  }
+
+  if level + 1 < chain.size { chain_is_ancestry(nodes, chain, level + 1) }
+}
+
+proof fn changes_are_reported(
+  before: [Node],
+  after: [Node],
+  chain: [Size],
+  xs: [Pixels],
+  ys: [Pixels],
+  moves: [Move],
+) {
+  require is_moved(before, after, chain, xs, ys),
+    lists_changes(before, chain, xs, ys, chain.size, moves)
+  claim reports(before, after, moves)
+}
+
+// What `share` claims of the tracks is true of their members.
+proof fn nodes_take_shares(
+  before: [Node],
+  after: [Node],
+  chain: [Size],
+  axis: Axis,
+  tracks: [Track],
+  amount: Int,
+  shares: Shares,
+) {
+  require describes(tracks, before, chain, axis), same_layout(before, after)
+  require is_shared(tracks, amount, shares)
+  require every level, at in chain {
+    tracks[level].offset == along(before[at].offset, axis)
+      and shares.offsets[level] == along(after[at].offset, axis)
+  }
+
+  claim takes_shares(before, after, chain[0], axis, amount, shares.leftover)
+  claim takes_turns(before, after, chain[0], axis, amount)
+
+  chain_is_ancestry(before, chain, 0)
+  prove every level in 0..chain.size {
+    every at in 0..before.size {
+      encloses(before, at, chain[level]) == any outer in level..chain.size { chain[outer] == at }
+    }
+  } by {
+    chain_is_ancestry(before, chain, level)
+  }
+}
+
+// What's claimed of a course is true of the nodes, once they have moved.
+proof fn nodes_land(before: [Node], after: [Node], chain: [Size], throw: Movement, course: Course) {
+  require is_course(before, chain, throw, course),
+    is_moved(before, after, chain, course.xs, course.ys)
+  claim is_landed(before, after, chain[0], throw, course.landing)
+  claim is_at_rest(after, chain[0])
+
+  changes_are_reported(before, after, chain, course.xs, course.ys, course.landing.moves)
+  chain_is_ancestry(before, chain, 0)
+  chain_is_ancestry(after, chain, 0)
+  prove offsets_of(after, chain, :x) == course.xs and offsets_of(after, chain, :y) == course.ys
+}
