@@ -90,10 +90,8 @@ fn Tree.course(self, chain: [Size], throw: Movement) -> Course {
   // What's claimed of the tracks is true of their members.
   prove rests_by_rule(@nodes, chain, :x, throw.x, x.offsets, x.leftover)
   prove rests_by_rule(@nodes, chain, :y, throw.y, y.offsets, y.leftover)
-  prove every level, at in chain {
-    rests_fairly(@nodes[at], :x, throw.x, x.offsets[level])
-      and rests_fairly(@nodes[at], :y, throw.y, y.offsets[level])
-  }
+  proof nodes_rest_stably(@nodes, chain, :x, throw.x, x.offsets, x.leftover)
+  proof nodes_rest_stably(@nodes, chain, :y, throw.y, y.offsets, y.leftover)
 
   landing = Landing {
     moves: @moves_to(chain, x.offsets, y.offsets),

@@ -6,7 +6,7 @@ must only panic explicitly
 
 import ./geometry { Pixels }
 import ./share { Shares, is_part_of, is_thrown, share }
-import ./stops { has_none_between, is_nearest_stop, is_rising, is_stop }
+import ./stops { can_rest, has_none_between, is_nearest_stop, is_rising, is_stop }
 import ./track { Track, have_rising_stops, stops_of }
 
 // `offsets` has the new offset of each track. `leftover` is what they didn't take of the throw, and
@@ -20,23 +20,21 @@ pub fn come_to_rest(tracks: [Track], throw: Int) -> Rest {
   claim result.offsets.size == tracks.size and is_part_of(result.leftover, throw)
   claim result.offsets.sum() + result.leftover
     == tracks.sum(track => track.offset) + throw + result.settling
-  claim every level, track in tracks { is_fair_rest(track, throw, result.offsets[level]) }
   claim is_rest(tracks, throw, result.offsets, result.leftover)
 
   shares = share(tracks, throw, is_throw: true)
-  spec carried = shares
+  spec thrown = shares
   Shares { offsets: shared, leftover } = take shares
   var offsets = shared, settling: i128 = 0
   for level, track in tracks {
-    invariant offsets.size == tracks.size and offsets.sum() == carried.offsets.sum() + settling
+    invariant offsets.size == tracks.size and offsets.sum() == thrown.offsets.sum() + settling
     invariant -level * (1 << 54) <= settling <= level * (1 << 54)
     invariant every at, each in tracks {
       if at < level {
-        is_settled(each, carried.offsets[at], offsets[at])
-          and heeds_only_its_share(each, carried.offsets[at], throw, offsets[at])
-          and is_fair_rest(each, throw, offsets[at])
+        is_fair_rest(each, throw, thrown.offsets[at], offsets[at])
+          and is_settled(each, thrown.offsets[at], offsets[at])
       } else {
-        offsets[at] == carried.offsets[at]
+        offsets[at] == thrown.offsets[at]
       }
     }
 
@@ -46,25 +44,25 @@ pub fn come_to_rest(tracks: [Track], throw: Int) -> Rest {
     offsets[level] = stop
   }
 
-  prove is_rest_after(tracks, throw, carried, offsets)
+  prove is_rest_after(tracks, throw, thrown, offsets)
   Rest { offsets, leftover, settling }
 }
 
-// Returns the stop nearest to where the throw carried a track. If the track took any of the throw,
+// Returns the stop nearest to where the throw left a track. If the track took any of the throw,
 // stops behind where it started don't count, and a tie goes that way. If not, it goes to the lower.
-fn settle(track: Track, carried: Pixels) -> Pixels {
+fn settle(track: Track, thrown: Pixels) -> Pixels {
   proved require is_rising(track.listed_stops), not track.listed_stops.is_empty()
-  proved require track.range.has(carried)
-  claim is_settled(track, carried, result)
-  claim has_none_between(stops_of(track), min(carried, result), max(carried, result))
-  claim if is_stop(stops_of(track), carried) { result == carried }
+  proved require track.range.has(thrown)
+  claim is_settled(track, thrown, result)
+  claim has_none_between(stops_of(track), min(thrown, result), max(thrown, result))
+  claim if is_stop(stops_of(track), thrown) { result == thrown }
 
-  (below, above) = (track.stops().at_or_below(carried), track.stops().at_or_above(carried))
-  taken = carried - track.offset
+  (below, above) = (track.stops().at_or_below(thrown), track.stops().at_or_above(thrown))
+  taken = thrown - track.offset
   goes_up = if taken > 0 {
-    below < track.offset or above - carried <= carried - below
+    below < track.offset or above - thrown <= thrown - below
   } else {
-    (taken == 0 or above <= track.offset) and above - carried < carried - below
+    (taken == 0 or above <= track.offset) and above - thrown < thrown - below
   }
 
   if goes_up { above } else { below }

@@ -18,12 +18,9 @@ import ./approach {
   shows_all, meets_goal, narrowest, overlap_is_seen, reach_of,
 }
 import ./margin { goal_for, goal_holds_what_fits }
-import ./settle { come_to_rest, is_behind, is_rest }
+import ./settle { come_to_rest, is_rest }
 import ./share { Shares, is_part_of, is_shared, share }
-import ./stops {
-  Stops, has_none_between, is_carried_over, is_lowered_to, is_nearest_stop, is_preferred, is_rising,
-  is_stop,
-}
+import ./stops { Stops, can_rest, is_carried_over, is_lowered_to, is_preferred, is_rising, is_stop }
 import ./track { Track, have_rising_stops }
 
 // Why a call was refused. Each case holds the name of the member that it's about.

@@ -55,6 +55,24 @@ proof fn nodes_take_shares(
   }
 }
 
+// Draws out of `is_fair_rest` what it takes to show that letting go twice moves nothing.
+proof fn nodes_rest_stably(
+  nodes: [Node],
+  chain: [Size],
+  axis: Axis,
+  throw: Int,
+  offsets: [Pixels],
+  leftover: Int,
+) {
+  require is_chain(nodes, chain), rests_by_rule(nodes, chain, axis, throw, offsets, leftover)
+  claim offsets.size == chain.size and every level, at in chain {
+    (stops, from) = (stops_along(nodes[at].member, axis), along(nodes[at].offset, axis))
+    stops.range.has(offsets[level])
+      and can_rest(stops, offsets[level])
+      and if throw == 0 and can_rest(stops, from) { offsets[level] == from }
+  }
+}
+
 // What's claimed of a course is true of the nodes, once they have moved.
 proof fn nodes_land(before: [Node], after: [Node], chain: [Size], throw: Movement, course: Course) {
   require is_course(before, chain, throw, course),
@@ -65,5 +83,7 @@ proof fn nodes_land(before: [Node], after: [Node], chain: [Size], throw: Movemen
   changes_are_reported(before, after, chain, course.xs, course.ys, course.landing.moves)
   chain_is_ancestry(before, chain, 0)
   chain_is_ancestry(after, chain, 0)
+  nodes_rest_stably(before, chain, :x, throw.x, course.xs, course.landing.leftover.x)
+  nodes_rest_stably(before, chain, :y, throw.y, course.ys, course.landing.leftover.y)
   prove offsets_of(after, chain, :x) == course.xs and offsets_of(after, chain, :y) == course.ys
 }

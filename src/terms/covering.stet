@@ -97,7 +97,7 @@ spec fn is_lowered(before: [Node], after: [Node], covers: [Cover]) -> Bool {
 
 // Whether a reveal may lower the sheet to this offset: to zero, or above that where it can rest.
 spec fn can_lower_to(sheet: Node, to: Int) -> Bool {
-  to == 0 or (to > 0 and can_rest(sheet, :y, to))
+  to == 0 or (to > 0 and can_rest(stops_along(sheet.member, :y), to))
 }
 
 // Whether the sheet stays, or goes down to where it may be lowered.

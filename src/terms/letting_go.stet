@@ -22,7 +22,8 @@ internal spec fn is_all_left_over(throw: Movement, landing: Landing) -> Bool {
   landing.moves.is_empty() and landing.leftover == throw and throw_adds_up(throw, landing)
 }
 
-// All that's promised of letting go of the node at `innermost`.
+// All that's promised of letting go of the node at `innermost`. Through `rests_by_rule`, that takes
+// in `is_fair_rest` for it and each of its ancestors.
 spec fn is_landed(
   before: [Node],
   after: [Node],
@@ -34,12 +35,6 @@ spec fn is_landed(
     and reports(before, after, landing.moves)
     and is_innermost_first(before, landing.moves)
     and moves_only_around(before, after, innermost)
-    and (every at, node in after {
-      if encloses(before, at, innermost) {
-        rests_fairly(before[at], :x, throw.x, node.offset.x)
-          and rests_fairly(before[at], :y, throw.y, node.offset.y)
-      }
-    })
     and any chain: List<Size> {
       is_chain(before, chain)
         and chain[0] == innermost
@@ -75,16 +70,6 @@ spec fn throw_adds_up(throw: Movement, landing: Landing) -> Bool {
     and is_part_of(landing.leftover.y, throw.y)
 }
 
-// Whether the node can rest at `to`, and gets there without skipping a page, leaving its rest with
-// no throw, or going against the throw to any stop but its nearest.
-spec fn rests_fairly(node: Node, axis: Axis, throw: Int, to: Int) -> Bool {
-  (stops, from) = (stops_along(node.member, axis), along(node.offset, axis))
-  can_rest(node, axis, to)
-    and (not is_behind(to, from, throw) or is_nearest_stop(stops, from, to))
-    and (not node.member.is_paged or has_none_between(stops, min(from, to), max(from, to)))
-    and if throw == 0 and can_rest(node, axis, from) { to == from }
-}
-
 // Whether these are the offsets that sharing the throw and then settling give the chain's nodes.
 spec fn rests_by_rule(
   nodes: [Node],
@@ -107,7 +92,8 @@ spec fn rests_by_rule(
 spec fn is_at_rest(nodes: [Node], innermost: Int) -> Bool {
   every at, node in nodes {
     if encloses(nodes, at, innermost) {
-      can_rest(node, :x, node.offset.x) and can_rest(node, :y, node.offset.y)
+      can_rest(stops_along(node.member, :x), node.offset.x)
+        and can_rest(stops_along(node.member, :y), node.offset.y)
     }
   }
 }
@@ -118,8 +104,4 @@ spec fn is_course(nodes: [Node], chain: [Size], throw: Movement, course: Course)
     and throw_adds_up(throw, course.landing)
     and rests_by_rule(nodes, chain, :x, throw.x, course.xs, course.landing.leftover.x)
     and rests_by_rule(nodes, chain, :y, throw.y, course.ys, course.landing.leftover.y)
-    and every level, at in chain {
-      rests_fairly(nodes[at], :x, throw.x, course.xs[level])
-        and rests_fairly(nodes[at], :y, throw.y, course.ys[level])
-    }
 }

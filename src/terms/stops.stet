@@ -23,6 +23,11 @@ pub spec fn is_stop(stops: Stops, offset: Int) -> Bool {
       or any stop in stops.listed { counted_as(stops.range, stop) == offset })
 }
 
+// Whether the offset is a stop, or there are none.
+pub spec fn can_rest(stops: Stops, offset: Int) -> Bool {
+  stops.listed.size == 0 or is_stop(stops, offset)
+}
+
 // Whether no stop lies strictly between the two.
 pub spec fn has_none_between(stops: Stops, low: Int, high: Int) -> Bool {
   every other: Int {

@@ -17,12 +17,6 @@ spec fn stops_along(member: Member, axis: Axis) -> Stops {
   }
 }
 
-// Whether the offset is one of the node's stops, or it has none on this axis.
-spec fn can_rest(node: Node, axis: Axis, offset: Int) -> Bool {
-  stops = stops_along(node.member, axis)
-  stops.listed.size == 0 or is_stop(stops, offset)
-}
-
 // A parent comes before its children, so there are no cycles.
 spec fn is_linked(nodes: [Node], roots: [Size]) -> Bool {
   (every root in roots { root < nodes.size })
