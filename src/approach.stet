@@ -47,6 +47,7 @@ pub fn approach(tracks: [Track], target: Span, margin: Length) -> Approach? {
   Survey { openings, reach, room, shown } = try survey(tracks, target)
   goal = with_margin(target, margin, reach, room)
   var offsets = List<Pixels>(), part = goal.overlap(reach)
+  offsets.reserve(tracks.size + 1)  // A reveal may add a lowered sheet's offset.
   length = min(part.length(), room)
   spec is_already_shown = shown_by(tracks, current, goal) >= length
   for level, track in tracks {

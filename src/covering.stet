@@ -163,32 +163,23 @@ fn Tree.tracks_under(self, chain: [Size], covers: [Cover]) -> List<Track> {
   tracks
 }
 
-// Lists what would change if the sheets had these offsets.
-fn Tree.lowerings(self, covers: [Cover]) -> List<Move> {
-  proved require are_in_order(@nodes, covers)
-  claim lists_lowerings(@nodes, covers, result)
+// Adds the sheets that are lowered to a placement of the nodes that they cover.
+fn Tree.with_sheets(self, take holders: Placement, covers: [Cover]) -> Placement {
+  proved require can_place(@nodes, holders), lists_covers(@nodes, holders.positions, covers)
+  claim adds_sheets(@nodes, old holders, covers, result)
 
-  var moves = List<Move>()
+  proof covers_are_apart(@nodes, holders.positions, covers)
+  spec start = holders
+  var placement = holders
   for count, cover in covers {
-    invariant lists_lowerings(@nodes, covers[..count], moves)
+    invariant adds_sheets(@nodes, start, covers[..count], placement)
 
-    node = @nodes[cover.sheet]
-    to = Point { ..node.offset, y: cover.offset }
-    if to != node.offset {
-      moves.push(Move { member: node.member.name, from: node.offset, to })
-    }
+    from = @nodes[cover.sheet].offset
+    if from.y == cover.offset { continue }
+    placement.positions.push(cover.sheet)
+    placement.xs.push(from.x)
+    placement.ys.push(cover.offset)
   }
 
-  moves
-}
-
-fn Tree.lower(edit self, covers: [Cover]) {
-  proved require are_in_order(@nodes, covers)
-  claim is_lowered(old @nodes, @nodes, covers)
-
-  for count, cover in covers {
-    invariant is_lowered(old @nodes, @nodes, covers[..count])
-
-    @nodes[cover.sheet].offset.y = cover.offset
-  }
+  placement
 }

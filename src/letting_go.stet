@@ -25,7 +25,7 @@ pub fn Tree.let_go(edit self, grip: Grip, throw: Movement) -> Landing {
 // Works out what `let_go` would do, and changes nothing.
 pub fn Tree.plan_let_go(self, grip: Grip, throw: Movement) -> Landing {
   at = @held_by(grip) else return Landing.untouched(throw)
-  @course(@chain(at), throw).landing
+  @course(at, throw).landing
 }
 
 // Lets go of the named member and those around it, as at the end of a scroll bar's drag.
@@ -47,7 +47,7 @@ pub fn Tree.let_go_of(edit self, name: Str, throw: Movement) -> Landing fails Pr
 pub fn Tree.plan_let_go_of(self, name: Str, throw: Movement) -> Landing fails Problem {
   claim fails == not @positions.has(name)
 
-  @course(@chain(@position(name)), throw).landing
+  @course(@position(name), throw).landing
 }
 
 // What comes of a throw that no member is involved in.
@@ -58,25 +58,27 @@ internal fn Landing.untouched(throw: Movement) -> Landing {
 fn Tree.land(edit self, innermost: Size, throw: Movement) -> Landing {
   proved require innermost < @nodes.size
   claim is_landed(old @nodes, @nodes, innermost, throw, result)
-  claim result == (old self).course((old self).chain(innermost), throw).landing
-  claim @course(@chain(innermost), Movement {}).landing.moves.is_empty()
+  claim result == (old self).course(innermost, throw).landing
+  claim @course(innermost, Movement {}).landing.moves.is_empty()
 
   spec before = @nodes
-  chain = @chain(innermost)
-  course = @course(chain, throw)
-  @move_to(chain, course.xs, course.ys)
-  proof nodes_land(before, @nodes, chain, throw, course)
+  course = @course(innermost, throw)
+  @move_to(course.placement)
+  proof nodes_land(before, @nodes, innermost, throw, course)
   course.landing
 }
 
-// The offsets where a chain's nodes come to rest, and the answer that reports them.
-data Course { xs: List<Pixels>, ys: List<Pixels>, landing: Landing }
+// Where a node and its ancestors come to rest, and the answer that reports it.
+data Course { placement: Placement, landing: Landing }
 
-fn Tree.course(self, chain: [Size], throw: Movement) -> Course {
-  proved require is_chain(@nodes, chain)
-  claim is_course(@nodes, chain, throw, result)
-  claim if throw == Movement {} and is_at_rest(@nodes, chain[0]) { result.landing.moves.is_empty() }
+fn Tree.course(self, innermost: Size, throw: Movement) -> Course {
+  proved require innermost < @nodes.size
+  claim is_course(@nodes, innermost, throw, result)
+  claim if throw == Movement {} and is_at_rest(@nodes, innermost) {
+    result.landing.moves.is_empty()
+  }
 
+  chain = @chain(innermost)
   (tracks_x, tracks_y) = (@tracks(chain, :x), @tracks(chain, :y))
 
   // On each axis, the tracks' offsets add up to the members'.
@@ -93,12 +95,13 @@ fn Tree.course(self, chain: [Size], throw: Movement) -> Course {
   proof nodes_rest_stably(@nodes, chain, :x, throw.x, x.offsets, x.leftover)
   proof nodes_rest_stably(@nodes, chain, :y, throw.y, y.offsets, y.leftover)
 
+  placement = Placement { positions: chain, xs: x.offsets, ys: y.offsets }
   landing = Landing {
-    moves: @moves_to(chain, x.offsets, y.offsets),
+    moves: @moves_to(placement),
     consumed: Movement { x: throw.x - x.leftover, y: throw.y - y.leftover },
     leftover: Movement { x: x.leftover, y: y.leftover },
     settling: Settling { x: x.settling, y: y.settling },
   }
 
-  Course { xs: x.offsets, ys: y.offsets, landing }
+  Course { placement, landing }
 }

@@ -27,12 +27,9 @@ pub fn Tree.plan_reveal(self, name: Str, target: Rect, margin: Margin = Margin {
     result.moves.is_empty() and result.visibility is :whole
   }
 
-  chain = @chain(@position(name))
-  aim = @aim(chain, target, margin) else return Plan { moves: [], visibility: :hidden }
-  moves = @moves_for(chain, aim)
-  proof moves_can_be_followed(@nodes, @positions, chain, aim, moves)
-  proof aim_is_reported(@nodes, followed(@nodes, moves), chain, aim, moves)
-  Plan { moves, visibility: aim.visibility }
+  aim = @aim(@position(name), target, margin) else return Plan { moves: [], visibility: :hidden }
+  proof moves_can_be_followed(@nodes, @positions, aim.placement, aim.plan.moves)
+  aim.plan
 }
 
 // Makes the moves that `plan_reveal` would plan.
@@ -50,14 +47,9 @@ pub fn Tree.reveal(edit self, name: Str, target: Rect, margin: Margin = Margin {
     result.moves.is_empty()
   }
 
-  spec before = @nodes
-  chain = @chain(@position(name))
-  aim = @aim(chain, target, margin) else return Plan { moves: [], visibility: :hidden }
-  moves = @moves_for(chain, aim)
-  @lower(aim.covers)
-  @move_to(chain, aim.xs, aim.ys)
-  proof aim_is_reported(before, @nodes, chain, aim, moves)
-  Plan { moves, visibility: aim.visibility }
+  aim = @aim(@position(name), target, margin) else return Plan { moves: [], visibility: :hidden }
+  @move_to(aim.placement)
+  aim.plan
 }
 
 // A margin changes neither what a rectangle is called, nor how much of it shows, nor where anything
@@ -82,43 +74,32 @@ pub proof fn margin_does_no_harm(tree: Tree, name: Str, target: Rect, margin: Ma
   )
 }
 
-// The offsets to give a chain's nodes and the sheets that cover them, and how much of the target
-// they show.
-data Aim { xs: List<Pixels>, ys: List<Pixels>, covers: List<Cover>, visibility: Visibility }
+// Where a target's holders and the sheets that cover them go, and the answer that reports it.
+data Aim { placement: Placement, plan: Plan }
 
 // Returns none if the target is out of reach.
-fn Tree.aim(self, chain: [Size], target: Rect, margin: Margin) -> Aim? {
-  proved require is_chain(@nodes, chain)
-  claim if result is some(aim) {
-    are_in_range(@nodes, chain, aim.xs, aim.ys) and lists_covers(@nodes, chain, aim.covers)
-  }
-
-  claim if is_fully_visible(@nodes, chain[0], target) {
-    result is some(aim) and aim.visibility is :whole and changes_nothing(@nodes, chain, aim)
+fn Tree.aim(self, innermost: Size, target: Rect, margin: Margin) -> Aim? {
+  proved require innermost < @nodes.size
+  claim if is_fully_visible(@nodes, innermost, target) {
+    result is some(aim) and aim.plan.visibility is :whole and aim.plan.moves.is_empty()
   }
 
   claim if result is none {
     every other: List<Node> {
-      if is_option(@nodes, other, chain[0]) { not is_seen(other, chain[0], target) }
+      if is_option(@nodes, other, innermost) { not is_seen(other, innermost, target) }
     }
   }
 
   claim if result is some(aim) {
-    every after: List<Node> {
-      if is_aimed(@nodes, after, chain, aim) {
-        is_seen(after, chain[0], target)
-          and is_best_view(@nodes, after, chain[0], target)
-          and moves_only_holders_and_covers(@nodes, after, chain[0])
-          and dismisses_no_sheet(@nodes, after, chain[0])
-          and is_least_lowering(@nodes, after, chain[0], target)
-          and is_least_move(@nodes, after, chain[0], target, margin)
-          and leaves_margin(@nodes, after, chain[0], target, margin)
-          and aim.visibility is not :hidden
-          and (aim.visibility is :whole) == is_fully_visible(after, chain[0], target)
+    lists_changes(@nodes, aim.placement, aim.placement.positions.size, aim.plan.moves)
+      and every after: List<Node> {
+        if is_placed(@nodes, after, aim.placement) {
+          is_revealed(@nodes, after, innermost, target, margin, aim.plan)
+        }
       }
-    }
   }
 
+  chain = @chain(innermost)
   (span_x, span_y) = (target.span(:x), target.span(:y))
   covers = try @covers_for(chain, span_y)
   (tracks_x, tracks_y) = (@tracks(chain, :x), @tracks_under(chain, covers))
@@ -165,52 +146,34 @@ fn Tree.aim(self, chain: [Size], target: Rect, margin: Margin) -> Aim? {
 
   is_whole = x.shown == target.width and y.shown == target.height
   spec (width, height, goal_x, goal_y) = (x.shown, y.shown, x.goal, y.goal)
-  aim = Aim {
-    xs: x.offsets,
-    ys: y.offsets,
-    covers,
-    visibility: if is_whole { :whole } else { :partial },
-  }
+  holders = Placement { positions: chain, xs: x.offsets, ys: y.offsets }
+  spec held = holders
+  placement = @with_sheets(holders, covers)
+  plan = Plan { moves: @moves_to(placement), visibility: if is_whole { :whole } else { :partial } }
+  proof holders_move_first(@nodes, @positions, held, covers, placement, plan.moves)
 
   // What's claimed of the tracks and the covers is true of the members, once they have moved.
   prove every after: List<Node> {
-    if is_aimed(@nodes, after, chain, aim) {
-      width_shown(after, chain[0], target) == width
-        and height_shown(after, chain[0], target) == height
-        and is_best_view(@nodes, after, chain[0], target)
-        and moves_only_holders_and_covers(@nodes, after, chain[0])
-        and dismisses_no_sheet(@nodes, after, chain[0])
-        and is_least_lowering(@nodes, after, chain[0], target)
-        and is_least_move(@nodes, after, chain[0], target, margin)
-        and leaves_margin(@nodes, after, chain[0], target, margin)
+    if is_placed(@nodes, after, placement) {
+      is_revealed(@nodes, after, innermost, target, margin, plan)
     }
   } by {
-    covers_cut_alike(tracks_y, @nodes, after, chain, aim.covers)
-    tracks_agree(tracks_y, after, chain, :y, span_y)
-    prove offsets_of(after, chain, :x) == aim.xs and offsets_of(after, chain, :y) == aim.ys
+    changes_are_reported(@nodes, after, placement, plan.moves)
+    both_are_placed(@nodes, after, held, covers, placement)
+    covers_cut_alike(tracks_y, @nodes, after, held.positions, covers)
+    tracks_agree(tracks_y, after, held.positions, :y, span_y)
+    prove width_shown(after, innermost, target) == width
+      and height_shown(after, innermost, target) == height
 
-    sheets_are_lowered_least(@nodes, after, chain, aim, target)
-    holders_meet_goal(@nodes, after, chain, :x, tracks_x, span_x, given.x, goal_x, aim.xs)
-    holders_meet_goal(@nodes, after, chain, :y, tracks_y, span_y, given.y, goal_y, aim.ys)
-    prove if is_fully_visible(@nodes, chain[0], target) {
-      is_least_move(@nodes, after, chain[0], target, margin)
+    sheets_are_lowered_least(@nodes, after, held, covers, placement, target)
+    holders_meet_goal(@nodes, after, held.positions, :x, tracks_x, span_x, given.x, goal_x, held.xs)
+    holders_meet_goal(@nodes, after, held.positions, :y, tracks_y, span_y, given.y, goal_y, held.ys)
+    prove if is_fully_visible(@nodes, innermost, target) {
+      is_least_move(@nodes, after, innermost, target, margin)
     } by {
-      staying_is_least(@nodes, after, chain[0], target, margin)
+      staying_is_least(@nodes, after, innermost, target, margin)
     }
   }
 
-  aim
-}
-
-// Lists what would change if the aim's offsets were set.
-fn Tree.moves_for(self, chain: [Size], aim: Aim) -> List<Move> {
-  proved require are_in_range(@nodes, chain, aim.xs, aim.ys)
-    and lists_covers(@nodes, chain, aim.covers)
-  claim lists_aim(@nodes, chain, aim, result)
-  claim has_holders_first(@nodes, chain[0], result)
-  claim if changes_nothing(@nodes, chain, aim) { result.is_empty() }
-
-  (scrolls, lowerings) = (@moves_to(chain, aim.xs, aim.ys), @lowerings(aim.covers))
-  proof moves_can_be_joined(@nodes, @positions, chain, aim, scrolls, lowerings)
-  scrolls + lowerings
+  Aim { placement, plan }
 }

@@ -32,23 +32,24 @@ fn Tree.scroll_from(edit self, innermost: Size, movement: Movement) -> Outcome {
   spec (before_x, before_y) = (tracks_x, tracks_y)
   x = share(tracks_x, movement.x)
   y = share(tracks_y, movement.y)
-  moves = @moves_to(chain, x.offsets, y.offsets)
-  @move_to(chain, x.offsets, y.offsets)
+  spec (shares_x, shares_y) = (x, y)
+  placement = Placement { positions: chain, xs: x.offsets, ys: y.offsets }
   outcome = Outcome {
-    moves,
+    moves: @moves_to(placement),
     consumed: Movement { x: movement.x - x.leftover, y: movement.y - y.leftover },
     leftover: Movement { x: x.leftover, y: y.leftover },
   }
 
-  prove reports(before, @nodes, outcome.moves) by {
-    changes_are_reported(before, @nodes, chain, x.offsets, y.offsets, outcome.moves)
+  @move_to(placement)
+  proof changes_are_reported(before, @nodes, placement, outcome.moves)
+  proof chain_moves_outward(before, placement, outcome.moves)
+  prove every at in 0..before.size {
+    encloses(before, at, innermost) == placement.positions.has(at)
+  } by {
+    chain_is_ancestry(before, placement.positions, 0)
   }
 
-  prove every at in 0..before.size { encloses(before, at, innermost) == chain.has(at) } by {
-    chain_is_ancestry(before, chain, 0)
-  }
-
-  proof nodes_take_shares(before, @nodes, chain, :x, before_x, movement.x, x)
-  proof nodes_take_shares(before, @nodes, chain, :y, before_y, movement.y, y)
+  proof nodes_take_shares(before, @nodes, placement.positions, :x, before_x, movement.x, shares_x)
+  proof nodes_take_shares(before, @nodes, placement.positions, :y, before_y, movement.y, shares_y)
   outcome
 }

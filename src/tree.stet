@@ -1,9 +1,9 @@
 // The members, how they nest, and their offsets.
 
-part scrolling, gestures, letting_go, revealing, covering
+part moves, scrolling, gestures, letting_go, revealing, covering
 part terms/tree, terms/moves, terms/updating, terms/scrolling, terms/gestures, terms/letting_go
 part terms/showing, terms/covering, terms/revealing
-part lemmas/tree, lemmas/showing, lemmas/covering, lemmas/revealing
+part lemmas/tree, lemmas/moves, lemmas/showing, lemmas/covering, lemmas/revealing
 
 must only panic explicitly
 
@@ -42,9 +42,6 @@ Problem is Shown {
     }
   }
 }
-
-// A change to one member's offset.
-pub data Move { member: Text, from: Point, to: Point }
 
 // `parent`, `children` and `sheets` are positions in the tree's nodes. `sheets` has the children
 // that are sheets, so that a reveal needn't look through the rest.
@@ -208,44 +205,6 @@ fn Tree.tracks(self, chain: [Size], axis: Axis) -> List<Track> {
   }
 
   chain.map(at => Track.of(@nodes[at].member, @nodes[at].offset, axis))
-}
-
-// Lists what would change if the chain's nodes had these offsets.
-fn Tree.moves_to(self, chain: [Size], xs: [Pixels], ys: [Pixels]) -> List<Move> {
-  proved require are_in_range(@nodes, chain, xs, ys)
-  claim lists_changes(@nodes, chain, xs, ys, chain.size, result)
-  claim result.sum(move => move.to.x - move.from.x)
-    == xs.sum() - chain.sum(at => @nodes[at].offset.x)
-  claim result.sum(move => move.to.y - move.from.y)
-    == ys.sum() - chain.sum(at => @nodes[at].offset.y)
-
-  var moves = List<Move>()
-  for level, at in chain {
-    invariant lists_changes(@nodes, chain, xs, ys, level, moves)
-    invariant moves.sum(move => move.to.x - move.from.x)
-      == xs[..level].sum() - chain[..level].sum(each => @nodes[each].offset.x)
-    invariant moves.sum(move => move.to.y - move.from.y)
-      == ys[..level].sum() - chain[..level].sum(each => @nodes[each].offset.y)
-
-    node = @nodes[at]
-    to = Point { x: xs[level], y: ys[level] }
-    if to != node.offset {
-      moves.push(Move { member: node.member.name, from: node.offset, to })
-    }
-  }
-
-  moves
-}
-
-fn Tree.move_to(edit self, chain: [Size], xs: [Pixels], ys: [Pixels]) {
-  proved require are_in_range(@nodes, chain, xs, ys)
-  claim is_moved(old @nodes, @nodes, chain, xs, ys)
-
-  for level, at in chain {
-    invariant same_layout(old @nodes, @nodes)
-
-    @nodes[at].offset = Point { x: xs[level], y: ys[level] }
-  }
 }
 
 fn Tree.position(self, name: Str) -> Size {

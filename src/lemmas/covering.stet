@@ -66,26 +66,94 @@ proof fn least_ends_lower_least(
   }
 }
 
+// Reads a placement of holders and sheets as the two that it was made from.
+proof fn both_are_placed(
+  before: [Node],
+  after: [Node],
+  holders: Placement,
+  covers: [Cover],
+  placement: Placement,
+) {
+  spec chain = holders.positions
+
+  require lists_covers(before, chain, covers)
+  require adds_sheets(before, holders, covers, placement), is_placed(before, after, placement)
+
+  claim offsets_of(after, chain, :x) == holders.xs and offsets_of(after, chain, :y) == holders.ys
+  claim every cover in covers {
+    after[cover.sheet].offset == Point { ..before[cover.sheet].offset, y: cover.offset }
+  }
+
+  claim every at, node in after {
+    node.offset == before[at].offset or chain.has(at) or any cover in covers { cover.sheet == at }
+  }
+
+  prove every level, at in chain { placement.positions[level] == at }
+  covers_are_apart(before, chain, covers)
+}
+
+// The holders come first in the placement, and so in its moves.
+proof fn holders_move_first(
+  nodes: [Node],
+  by_name: Map<Text, Size>,
+  holders: Placement,
+  covers: [Cover],
+  placement: Placement,
+  moves: [Move],
+) {
+  spec chain = holders.positions
+
+  require is_indexed(nodes, by_name), lists_covers(nodes, chain, covers)
+  require adds_sheets(nodes, holders, covers, placement)
+  require lists_changes(nodes, placement, placement.positions.size, moves)
+
+  claim has_holders_first(nodes, chain[0], moves)
+
+  chain_is_ancestry(nodes, chain, 0)
+  covers_are_apart(nodes, chain, covers)
+  positions = placement.positions
+  prove every move in moves {
+    index_in(nodes, positions, move) < positions.size
+      and nodes[positions[index_in(nodes, positions, move)]].member.name == move.member
+  }
+
+  count = moves.find_where(move => index_in(nodes, positions, move) >= chain.size) else moves.size
+  prove every index, move in moves {
+    (index_in(nodes, positions, move) < chain.size) == (index < count)
+  }
+
+  prove every index, at in positions { encloses(nodes, at, chain[0]) == (index < chain.size) }
+  prove is_innermost_first(nodes, moves[..count])
+  prove is_in_listed_order(nodes, moves[count..])
+  prove is_split_at(nodes, chain[0], moves, count)
+}
+
 // What's claimed of the covers is true of the sheets.
 proof fn sheets_are_lowered_least(
   before: [Node],
   after: [Node],
-  chain: [Size],
-  aim: Aim,
+  holders: Placement,
+  covers: [Cover],
+  placement: Placement,
   target: Rect,
 ) {
-  require is_aimed(before, after, chain, aim), lists_covers(before, chain, aim.covers)
-  require every cover in aim.covers { is_descent(before[cover.sheet], cover.offset) }
+  spec chain = holders.positions
+
+  require lists_covers(before, chain, covers)
+  require adds_sheets(before, holders, covers, placement), is_placed(before, after, placement)
+  require every cover in covers { is_descent(before[cover.sheet], cover.offset) }
   require is_best_lowering(
     before,
     chain[0],
-    aim.covers,
+    covers,
     stretch_along(target, :y),
     height_shown(after, chain[0], target),
   )
+
   claim moves_only_holders_and_covers(before, after, chain[0])
   claim dismisses_no_sheet(before, after, chain[0])
   claim is_least_lowering(before, after, chain[0], target)
 
+  both_are_placed(before, after, holders, covers, placement)
   chain_is_ancestry(before, chain, 0)
 }

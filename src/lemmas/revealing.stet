@@ -2,71 +2,6 @@
 
 part of tree
 
-// `scrolls` are the moves of the chain's nodes, and `lowerings` those of the sheets.
-proof fn moves_can_be_joined(
-  nodes: [Node],
-  positions: Map<Text, Size>,
-  chain: [Size],
-  aim: Aim,
-  scrolls: [Move],
-  lowerings: [Move],
-) {
-  require is_indexed(nodes, positions), lists_covers(nodes, chain, aim.covers)
-  require lists_changes(nodes, chain, aim.xs, aim.ys, chain.size, scrolls)
-  require lists_lowerings(nodes, aim.covers, lowerings)
-
-  spec moves = scrolls + lowerings
-  claim lists_aim(nodes, chain, aim, moves)
-  claim has_holders_first(nodes, chain[0], moves)
-
-  covers_are_apart(nodes, chain, aim.covers)
-  chain_is_ancestry(nodes, chain, 0)
-  prove is_split_at(nodes, chain[0], moves, scrolls.size)
-}
-
-proof fn moves_can_be_followed(
-  nodes: [Node],
-  positions: Map<Text, Size>,
-  chain: [Size],
-  aim: Aim,
-  moves: [Move],
-) {
-  require is_indexed(nodes, positions), lists_aim(nodes, chain, aim, moves)
-  claim is_aimed(nodes, followed(nodes, moves), chain, aim)
-
-  covers_are_apart(nodes, chain, aim.covers)
-  prove every level, at in chain {
-    every move in moves {
-      if move.member == nodes[at].member.name {
-        move.to == Point { x: aim.xs[level], y: aim.ys[level] }
-      }
-    }
-  }
-
-  prove every cover in aim.covers {
-    every move in moves {
-      if move.member == nodes[cover.sheet].member.name {
-        move.to == lowered(nodes[cover.sheet], cover)
-      }
-    }
-  }
-
-  prove every level, at in chain {
-    with_move(nodes[at], moves).offset == Point { x: aim.xs[level], y: aim.ys[level] }
-  }
-
-  prove every at, node in nodes {
-    with_move(node, moves).offset == node.offset
-      or chain.has(at)
-      or any cover in aim.covers { cover.sheet == at }
-  }
-}
-
-proof fn aim_is_reported(before: [Node], after: [Node], chain: [Size], aim: Aim, moves: [Move]) {
-  require lists_aim(before, chain, aim, moves), is_aimed(before, after, chain, aim)
-  claim reports(before, after, moves)
-}
-
 proof fn staying_is_least(
   before: [Node],
   after: [Node],

@@ -1,4 +1,4 @@
-// The lemmas about chains and moves, and those that scrolling and letting go need.
+// The lemma about chains, and those that scrolling and letting go need.
 
 part of tree
 
@@ -10,19 +10,6 @@ proof fn chain_is_ancestry(nodes: [Node], chain: [Size], level: Int) {
   }
 
   if level + 1 < chain.size { chain_is_ancestry(nodes, chain, level + 1) }
-}
-
-proof fn changes_are_reported(
-  before: [Node],
-  after: [Node],
-  chain: [Size],
-  xs: [Pixels],
-  ys: [Pixels],
-  moves: [Move],
-) {
-  require is_moved(before, after, chain, xs, ys),
-    lists_changes(before, chain, xs, ys, chain.size, moves)
-  claim reports(before, after, moves)
 }
 
 // What `share` claims of the tracks is true of their members.
@@ -74,16 +61,23 @@ proof fn nodes_rest_stably(
 }
 
 // What's claimed of a course is true of the nodes, once they have moved.
-proof fn nodes_land(before: [Node], after: [Node], chain: [Size], throw: Movement, course: Course) {
-  require is_course(before, chain, throw, course),
-    is_moved(before, after, chain, course.xs, course.ys)
-  claim is_landed(before, after, chain[0], throw, course.landing)
-  claim is_at_rest(after, chain[0])
+proof fn nodes_land(
+  before: [Node],
+  after: [Node],
+  innermost: Int,
+  throw: Movement,
+  course: Course,
+) {
+  require is_course(before, innermost, throw, course), is_placed(before, after, course.placement)
+  claim is_landed(before, after, innermost, throw, course.landing)
+  claim is_at_rest(after, innermost)
 
-  changes_are_reported(before, after, chain, course.xs, course.ys, course.landing.moves)
+  Placement { positions: chain, xs, ys } = course.placement
+  changes_are_reported(before, after, course.placement, course.landing.moves)
+  chain_moves_outward(before, course.placement, course.landing.moves)
   chain_is_ancestry(before, chain, 0)
   chain_is_ancestry(after, chain, 0)
-  nodes_rest_stably(before, chain, :x, throw.x, course.xs, course.landing.leftover.x)
-  nodes_rest_stably(before, chain, :y, throw.y, course.ys, course.landing.leftover.y)
-  prove offsets_of(after, chain, :x) == course.xs and offsets_of(after, chain, :y) == course.ys
+  nodes_rest_stably(before, chain, :x, throw.x, xs, course.landing.leftover.x)
+  nodes_rest_stably(before, chain, :y, throw.y, ys, course.landing.leftover.y)
+  prove offsets_of(after, chain, :x) == xs and offsets_of(after, chain, :y) == ys
 }

@@ -66,32 +66,31 @@ spec fn are_under(tracks: [Track], nodes: [Node], chain: [Size], covers: [Cover]
     }
 }
 
-// Whether the moves are just the changes that these offsets would make to the sheets, in order.
-spec fn lists_lowerings(nodes: [Node], covers: [Cover], moves: [Move]) -> Bool {
-  (every cover in covers { cover.sheet < nodes.size })
-    and is_in_listed_order(nodes, moves)
-    and (every move in moves {
-      any cover in covers {
-        is_change(move, nodes[cover.sheet], lowered(nodes[cover.sheet], cover))
-      }
+// Whether the placement is that of the holders, and then has each sheet that's lowered, in the
+// order of the description.
+spec fn adds_sheets(
+  nodes: [Node],
+  holders: Placement,
+  covers: [Cover],
+  placement: Placement,
+) -> Bool {
+  Placement { positions, xs, ys } = placement
+  count = holders.positions.size
+  can_place(nodes, placement)
+    and count <= positions.size
+    and positions[..count] == holders.positions
+    and xs[..count] == holders.xs
+    and ys[..count] == holders.ys
+    and (every index in count..positions.size {
+      xs[index] == nodes[positions[index]].offset.x
+        and (any cover in covers {
+          cover.sheet == positions[index] and cover.offset == ys[index]
+        })
+        and every earlier in count..index { positions[earlier] < positions[index] }
     })
     and every cover in covers {
-      nodes[cover.sheet].offset.y == cover.offset or any move in moves {
-        is_change(move, nodes[cover.sheet], lowered(nodes[cover.sheet], cover))
-      }
-    }
-}
-
-spec fn lowered(sheet: Node, cover: Cover) -> Point { Point { x: sheet.offset.x, y: cover.offset } }
-
-// Whether the sheets have been given these offsets, and nothing else has changed.
-spec fn is_lowered(before: [Node], after: [Node], covers: [Cover]) -> Bool {
-  same_layout(before, after)
-    and (every cover in covers {
-      cover.sheet < after.size and after[cover.sheet].offset == lowered(before[cover.sheet], cover)
-    })
-    and every at in 0..after.size {
-      after[at].offset == before[at].offset or any cover in covers { cover.sheet == at }
+      nodes.get(cover.sheet) is some(sheet)
+        and (sheet.offset.y == cover.offset or positions.has(cover.sheet))
     }
 }
 

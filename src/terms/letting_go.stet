@@ -99,9 +99,12 @@ spec fn is_at_rest(nodes: [Node], innermost: Int) -> Bool {
 }
 
 // What `is_landed` says of the nodes, said of the offsets that they're to have.
-spec fn is_course(nodes: [Node], chain: [Size], throw: Movement, course: Course) -> Bool {
-  lists_changes(nodes, chain, course.xs, course.ys, chain.size, course.landing.moves)
+spec fn is_course(nodes: [Node], innermost: Int, throw: Movement, course: Course) -> Bool {
+  Placement { positions: chain, xs, ys } = course.placement
+  is_chain(nodes, chain)
+    and chain[0] == innermost
+    and lists_changes(nodes, course.placement, chain.size, course.landing.moves)
     and throw_adds_up(throw, course.landing)
-    and rests_by_rule(nodes, chain, :x, throw.x, course.xs, course.landing.leftover.x)
-    and rests_by_rule(nodes, chain, :y, throw.y, course.ys, course.landing.leftover.y)
+    and rests_by_rule(nodes, chain, :x, throw.x, xs, course.landing.leftover.x)
+    and rests_by_rule(nodes, chain, :y, throw.y, ys, course.landing.leftover.y)
 }

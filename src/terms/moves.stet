@@ -52,46 +52,53 @@ spec fn with_move(node: Node, moves: [Move]) -> Node {
   if node.member.allows(move.to) { Node { ..node, offset: move.to } } else { node }
 }
 
-// Whether there's an offset for each node of the chain, within its range.
-spec fn are_in_range(nodes: [Node], chain: [Size], xs: [Pixels], ys: [Pixels]) -> Bool {
-  is_chain(nodes, chain)
-    and xs.size == chain.size
-    and ys.size == chain.size
-    and every level, at in chain {
-      nodes[at].member.allows(Point { x: xs[level], y: ys[level] })
+// Whether the placement names no node twice, and gives each an offset within its range.
+spec fn can_place(nodes: [Node], placement: Placement) -> Bool {
+  Placement { positions, xs, ys } = placement
+  xs.size == positions.size
+    and ys.size == positions.size
+    and (every index, at in positions {
+      at < nodes.size and nodes[at].member.allows(Point { x: xs[index], y: ys[index] })
+    })
+    and every later in 0..positions.size {
+      every earlier in 0..later { positions[earlier] != positions[later] }
     }
 }
 
-// Whether the moves are just the changes to the first `levels` nodes of the chain.
-spec fn lists_changes(
-  nodes: [Node],
-  chain: [Size],
-  xs: [Pixels],
-  ys: [Pixels],
-  levels: Int,
-  moves: [Move],
-) -> Bool {
-  are_in_range(nodes, chain, xs, ys)
-    and levels <= chain.size
-    and is_innermost_first(nodes, moves)
+// Whether the moves are just the changes to the placement's first `count` nodes, in its order.
+spec fn lists_changes(nodes: [Node], placement: Placement, count: Int, moves: [Move]) -> Bool {
+  Placement { positions, xs, ys } = placement
+  can_place(nodes, placement)
+    and count <= positions.size
     and (every move in moves {
-      any level in 0..levels {
-        is_change(move, nodes[chain[level]], Point { x: xs[level], y: ys[level] })
+      any index in 0..count {
+        is_change(move, nodes[positions[index]], Point { x: xs[index], y: ys[index] })
       }
     })
-    and every level in 0..levels {
-      nodes[chain[level]].offset == Point { x: xs[level], y: ys[level] } or any move in moves {
-        is_change(move, nodes[chain[level]], Point { x: xs[level], y: ys[level] })
+    and (every index in 0..count {
+      (node, to) = (nodes[positions[index]], Point { x: xs[index], y: ys[index] })
+      node.offset == to or any move in moves { is_change(move, node, to) }
+    })
+    and every later in 0..moves.size {
+      every earlier in 0..later {
+        index_in(nodes, positions, moves[earlier]) < index_in(nodes, positions, moves[later])
       }
     }
 }
 
-// Whether the chain's nodes have been given these offsets, and nothing else has changed.
-spec fn is_moved(before: [Node], after: [Node], chain: [Size], xs: [Pixels], ys: [Pixels]) -> Bool {
-  are_in_range(before, chain, xs, ys)
+// Where the move's member comes among the positions, or their count if it isn't there.
+spec fn index_in(nodes: [Node], positions: [Size], move: Move) -> Int {
+  positions.find_where(at => at < nodes.size and nodes[at].member.name == move.member)
+    else positions.size
+}
+
+// Whether the placement's nodes have been given its offsets, and nothing else has changed.
+spec fn is_placed(before: [Node], after: [Node], placement: Placement) -> Bool {
+  Placement { positions, xs, ys } = placement
+  can_place(before, placement)
     and same_layout(before, after)
-    and (every level, at in chain { after[at].offset == Point { x: xs[level], y: ys[level] } })
-    and every at in 0..after.size { chain.has(at) or after[at].offset == before[at].offset }
+    and (every index, at in positions { after[at].offset == Point { x: xs[index], y: ys[index] } })
+    and every at in 0..after.size { positions.has(at) or after[at].offset == before[at].offset }
 }
 
 // Whether every node has kept its offset, but for the one at `innermost` and its ancestors.

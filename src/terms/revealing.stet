@@ -70,57 +70,6 @@ spec fn is_option(nodes: [Node], other: [Node], innermost: Int) -> Bool {
   same_layout(nodes, other) and dismisses_no_sheet(nodes, other, innermost)
 }
 
-// Whether the moves are just the changes that the aim would make.
-spec fn lists_aim(nodes: [Node], chain: [Size], aim: Aim, moves: [Move]) -> Bool {
-  are_in_range(nodes, chain, aim.xs, aim.ys)
-    and lists_covers(nodes, chain, aim.covers)
-    and (every move in moves {
-      (any level, at in chain {
-        is_change(move, nodes[at], Point { x: aim.xs[level], y: aim.ys[level] })
-      })
-        or any cover in aim.covers {
-          is_change(move, nodes[cover.sheet], lowered(nodes[cover.sheet], cover))
-        }
-    })
-    and (every level, at in chain {
-      to = Point { x: aim.xs[level], y: aim.ys[level] }
-      nodes[at].offset == to or any move in moves { is_change(move, nodes[at], to) }
-    })
-    and every cover in aim.covers {
-      sheet = nodes[cover.sheet]
-      sheet.offset.y == cover.offset
-        or any move in moves { is_change(move, sheet, lowered(sheet, cover)) }
-    }
-}
-
-// Whether the aim's offsets are those that the nodes already have.
-spec fn changes_nothing(nodes: [Node], chain: [Size], aim: Aim) -> Bool {
-  are_in_range(nodes, chain, aim.xs, aim.ys)
-    and (every level, at in chain {
-      nodes[at].offset == Point { x: aim.xs[level], y: aim.ys[level] }
-    })
-    and every cover in aim.covers {
-      cover.sheet < nodes.size and nodes[cover.sheet].offset.y == cover.offset
-    }
-}
-
-// Whether the aim's offsets have been set, and nothing else has changed.
-spec fn is_aimed(before: [Node], after: [Node], chain: [Size], aim: Aim) -> Bool {
-  are_in_range(before, chain, aim.xs, aim.ys)
-    and same_layout(before, after)
-    and (every level, at in chain {
-      after[at].offset == Point { x: aim.xs[level], y: aim.ys[level] }
-    })
-    and (every cover in aim.covers {
-      cover.sheet < after.size and after[cover.sheet].offset == lowered(before[cover.sheet], cover)
-    })
-    and every at in 0..after.size {
-      after[at].offset == before[at].offset
-        or chain.has(at)
-        or any cover in aim.covers { cover.sheet == at }
-    }
-}
-
 // No other offsets would show more of the target, short of dismissing a sheet.
 spec fn is_best_view(before: [Node], after: [Node], at: Int, target: Rect) -> Bool {
   every other: List<Node> {
