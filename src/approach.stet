@@ -34,15 +34,7 @@ pub fn approach(tracks: [Track], target: Span, margin: Length) -> Approach? {
   spec current = tracks.map(track => track.offset)
 
   claim (result is none) == (best < min(target.end - target.start, 1))
-  claim if result is some(found) { are_allowed(tracks, found.offsets) and found.shown == best }
-  claim if result is some(found) { shown_by(tracks, found.offsets, target) == best }
-  claim if result is some(found) and margin == 0 and shown_by(tracks, current, target) >= best {
-    found.offsets == current
-  }
-
-  claim if result is some(found) {
-    meets_goal(tracks, target, margin, found.goal, found.offsets)
-  }
+  claim if result is some(found) { is_approach(tracks, target, margin, found) }
 
   Survey { openings, reach, room, shown } = try survey(tracks, target)
   goal = with_margin(target, margin, reach, room)

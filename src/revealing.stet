@@ -77,103 +77,78 @@ pub proof fn margin_does_no_harm(tree: Tree, name: Str, target: Rect, margin: Ma
 // Where a target's holders and the sheets that cover them go, and the answer that reports it.
 data Aim { placement: Placement, plan: Plan }
 
-// Returns none if the target is out of reach.
+// Works out a reveal in the node at `innermost`, and changes nothing. Returns none if the target is
+// out of reach.
 fn Tree.aim(self, innermost: Size, target: Rect, margin: Margin) -> Aim? {
   proved require innermost < @nodes.size
-  claim if is_fully_visible(@nodes, innermost, target) {
-    result is some(aim) and aim.plan.visibility is :whole and aim.plan.moves.is_empty()
-  }
-
-  claim if result is none {
-    every other: List<Node> {
-      if is_option(@nodes, other, innermost) { not is_seen(other, innermost, target) }
-    }
-  }
-
-  claim if result is some(aim) {
-    lists_changes(@nodes, aim.placement, aim.placement.positions.size, aim.plan.moves)
-      and every after: List<Node> {
-        if is_placed(@nodes, after, aim.placement) {
-          is_revealed(@nodes, after, innermost, target, margin, aim.plan)
-        }
-      }
-  }
+  claim is_aim(@nodes, innermost, target, margin, result)
 
   chain = @chain(innermost)
-  (span_x, span_y) = (target.span(:x), target.span(:y))
-  covers = try @covers_for(chain, span_y)
-  (tracks_x, tracks_y) = (@tracks(chain, :x), @tracks_under(chain, covers))
-  prove every other: List<Node> {
-    if same_layout(@nodes, other) { agrees(tracks_x, other, chain, :x, span_x) }
-  } by {
-    tracks_agree(tracks_x, other, chain, :x, span_x)
+  view = try @place_sheets(chain, target)
+  given = @margin_for(chain, view, target, margin)
+  aim = @move_holders(chain, view, target, given)
+  proof margin_can_be_dropped(@nodes, innermost, target, margin, given, aim)
+  aim
+}
+
+// The sheets that cover a chain, each at the offset that it's to have, and the chain's tracks as
+// those sheets leave them.
+data View { covers: List<Cover>, tracks_x: List<Track>, tracks_y: List<Track> }
+
+// Chooses where the covering sheets go, which no margin has a say in. It may return none if the
+// target is out of reach.
+fn Tree.place_sheets(self, chain: [Size], target: Rect) -> View? {
+  from self
+  proved require is_chain(@nodes, chain)
+  claim if result is some(view) {
+    is_view(@nodes, chain, target, view)
+  } else {
+    is_out_of_reach(@nodes, chain[0], target)
   }
 
-  spec whole_y = stretch_of(span_y)
-  prove is_best_lowering(@nodes, chain[0], covers, whole_y, most_shown(tracks_y, 0, whole_y))
+  covers = try @covers_for(chain, target.span(:y))
+  tracks_y = @tracks_under(chain, covers)
+  View { covers, tracks_x: @tracks(chain, :x), tracks_y }
+}
 
-  // What's already fully visible mustn't move, so it gets no margin.
-  is_bare = margin == Margin {}
-    or (covers.all(cover => @nodes[cover.sheet].offset.y == cover.offset)
-      and shows_all(tracks_x, span_x)
-      and shows_all(tracks_y, span_y))
-  prove is_bare == (margin == Margin {} or is_fully_visible(@nodes, chain[0], target)) by {
-    prove tracks_x.map(track => track.offset) == offsets_of(@nodes, chain, :x)
-    prove tracks_y.map(track => track.offset) == offsets_of(@nodes, chain, :y)
-    prove if every cover in covers { @nodes[cover.sheet].offset.y == cover.offset } {
-      agrees(tracks_y, @nodes, chain, :y, span_y)
-    } by {
-      covers_cut_alike(tracks_y, @nodes, @nodes, chain, covers)
-    }
-  }
+// What's already fully visible mustn't move, so it gets no margin.
+fn Tree.margin_for(self, chain: [Size], view: View, target: Rect, asked: Margin) -> Margin {
+  proved require is_view(@nodes, chain, target, view)
+  claim result == if is_fully_visible(@nodes, chain[0], target) { Margin {} } else { asked }
 
-  given = if is_bare { Margin {} } else { margin }
-  x = try approach(tracks_x, span_x, given.x)
-  y = try approach(tracks_y, span_y, given.y)
-  prove every other: List<Node> {
-    if is_option(@nodes, other, chain[0]) {
-      width_shown(other, chain[0], target) <= x.shown
-        and height_shown(other, chain[0], target) <= y.shown
-    }
-  }
+  // With none to withhold, there's no need to look.
+  if asked == Margin {} { return asked }
 
-  // What's fully visible is shown as well by the present offsets as by any, so they're kept.
-  prove if is_fully_visible(@nodes, chain[0], target) {
-    (every cover in covers { @nodes[cover.sheet].offset.y == cover.offset })
-      and x.offsets == offsets_of(@nodes, chain, :x)
-      and y.offsets == offsets_of(@nodes, chain, :y)
-  }
+  proof view_tells_what_is_visible(@nodes, chain, target, view)
+  is_visible = view.covers.all(cover => @nodes[cover.sheet].offset.y == cover.offset)
+    and shows_all(view.tracks_x, target.span(:x))
+    and shows_all(view.tracks_y, target.span(:y))
+  if is_visible { Margin {} } else { asked }
+}
+
+// Chooses where the holders go, to show the target with as much of the margin as fits. Returns none
+// if it's out of reach.
+fn Tree.move_holders(
+  self,
+  take chain: List<Size>,
+  view: View,
+  target: Rect,
+  margin: Margin,
+) -> Aim? {
+  proved require is_view(@nodes, chain, target, view)
+  proved require margin == Margin {} or not is_fully_visible(@nodes, chain[0], target)
+  claim is_aim(@nodes, (old chain)[0], target, margin, result)
+
+  proof nothing_beats_view(@nodes, chain, target, view)
+  x = try approach(view.tracks_x, target.span(:x), margin.x)
+  y = try approach(view.tracks_y, target.span(:y), margin.y)
+  spec (on_x, on_y) = (x, y)
 
   is_whole = x.shown == target.width and y.shown == target.height
-  spec (width, height, goal_x, goal_y) = (x.shown, y.shown, x.goal, y.goal)
   holders = Placement { positions: chain, xs: x.offsets, ys: y.offsets }
-  spec held = holders
-  placement = @with_sheets(holders, covers)
+  placement = @with_sheets(holders, view.covers)
   plan = Plan { moves: @moves_to(placement), visibility: if is_whole { :whole } else { :partial } }
-  proof holders_move_first(@nodes, @positions, held, covers, placement, plan.moves)
-
-  // What's claimed of the tracks and the covers is true of the members, once they have moved.
-  prove every after: List<Node> {
-    if is_placed(@nodes, after, placement) {
-      is_revealed(@nodes, after, innermost, target, margin, plan)
-    }
-  } by {
-    changes_are_reported(@nodes, after, placement, plan.moves)
-    both_are_placed(@nodes, after, held, covers, placement)
-    covers_cut_alike(tracks_y, @nodes, after, held.positions, covers)
-    tracks_agree(tracks_y, after, held.positions, :y, span_y)
-    prove width_shown(after, innermost, target) == width
-      and height_shown(after, innermost, target) == height
-
-    sheets_are_lowered_least(@nodes, after, held, covers, placement, target)
-    holders_meet_goal(@nodes, after, held.positions, :x, tracks_x, span_x, given.x, goal_x, held.xs)
-    holders_meet_goal(@nodes, after, held.positions, :y, tracks_y, span_y, given.y, goal_y, held.ys)
-    prove if is_fully_visible(@nodes, innermost, target) {
-      is_least_move(@nodes, after, innermost, target, margin)
-    } by {
-      staying_is_least(@nodes, after, innermost, target, margin)
-    }
-  }
-
-  Aim { placement, plan }
+  aim = Aim { placement, plan }
+  proof approaches_reveal(@nodes, @positions, old chain, target, margin, view, on_x, on_y, aim)
+  aim
 }

@@ -13,9 +13,9 @@ import ./geometry {
 }
 import ./member { Member, spans }
 import ./approach {
-  approach, are_allowed, are_least_ends, differ_only_in_ends, least_ends,
-  shorter_windows_show_no_more, most_shown, chooses_best, no_offsets_show_more, seen, shown_by,
-  shows_all, meets_goal, narrowest, overlap_is_seen, reach_of,
+  Approach, approach, are_allowed, are_least_ends, chooses_best, differ_only_in_ends, is_approach,
+  least_ends, meets_goal, most_shown, narrowest, no_offsets_show_more, overlap_is_seen, reach_of,
+  seen, shorter_windows_show_no_more, shown_by, shows_all,
 }
 import ./margin { goal_for, goal_holds_what_fits }
 import ./settle { come_to_rest, is_rest }

@@ -2,6 +2,123 @@
 
 part of tree
 
+// The target is fully visible just if no sheet is to be lowered, and the tracks show all of it.
+proof fn view_tells_what_is_visible(nodes: [Node], chain: [Size], target: Rect, view: View) {
+  require is_view(nodes, chain, target, view)
+
+  spec (covers, tracks_x, tracks_y) = (view.covers, view.tracks_x, view.tracks_y)
+  spec (xs, ys) = (tracks_x.map(track => track.offset), tracks_y.map(track => track.offset))
+  spec sheets_stay = every cover in covers { nodes[cover.sheet].offset.y == cover.offset }
+  claim is_fully_visible(nodes, chain[0], target)
+    == (sheets_stay
+      and shown_by(tracks_x, xs, target.span(:x)) == target.width
+      and shown_by(tracks_y, ys, target.span(:y)) == target.height)
+
+  prove xs == offsets_of(nodes, chain, :x) and ys == offsets_of(nodes, chain, :y)
+  tracks_agree(tracks_x, nodes, chain, :x, target.span(:x))
+  prove if sheets_stay { agrees(tracks_y, nodes, chain, :y, target.span(:y)) } by {
+    covers_cut_alike(tracks_y, nodes, nodes, chain, covers)
+    tracks_agree(tracks_y, nodes, chain, :y, target.span(:y))
+  }
+}
+
+// No offsets show more of the target than the view's tracks can.
+proof fn nothing_beats_view(nodes: [Node], chain: [Size], target: Rect, view: View) {
+  require is_view(nodes, chain, target, view)
+  claim every other: List<Node> {
+    if is_option(nodes, other, chain[0]) {
+      width_shown(other, chain[0], target)
+          <= most_shown(view.tracks_x, 0, stretch_along(target, :x))
+        and height_shown(other, chain[0], target)
+          <= most_shown(view.tracks_y, 0, stretch_along(target, :y))
+    }
+  } by {
+    tracks_agree(view.tracks_x, other, chain, :x, target.span(:x))
+  }
+}
+
+// What's claimed of the tracks and the covers is true of the members, once they have moved.
+proof fn approaches_reveal(
+  nodes: [Node],
+  by_name: Map<Text, Size>,
+  chain: List<Size>,
+  target: Rect,
+  margin: Margin,
+  view: View,
+  x: Approach,
+  y: Approach,
+  aim: Aim,
+) {
+  spec (covers, tracks_x, tracks_y) = (view.covers, view.tracks_x, view.tracks_y)
+  spec (placement, plan) = (aim.placement, aim.plan)
+  spec holders = Placement { positions: chain, xs: x.offsets, ys: y.offsets }
+  spec (span_x, span_y) = (target.span(:x), target.span(:y))
+
+  require is_indexed(nodes, by_name), is_view(nodes, chain, target, view)
+  require margin == Margin {} or not is_fully_visible(nodes, chain[0], target)
+  require is_approach(tracks_x, span_x, margin.x, x), x.shown >= min(target.width, 1)
+  require is_approach(tracks_y, span_y, margin.y, y), y.shown >= min(target.height, 1)
+  require adds_sheets(nodes, holders, covers, placement)
+  require lists_changes(nodes, placement, placement.positions.size, plan.moves)
+  require plan.visibility
+    == if x.shown == target.width and y.shown == target.height { :whole } else { :partial }
+
+  claim is_aim(nodes, chain[0], target, margin, aim)
+
+  // What's fully visible is shown as well by the present offsets as by any, so they're kept.
+  prove if is_fully_visible(nodes, chain[0], target) { plan.moves.is_empty() } by {
+    view_tells_what_is_visible(nodes, chain, target, view)
+    prove x.offsets == offsets_of(nodes, chain, :x) and y.offsets == offsets_of(nodes, chain, :y)
+    prove every index, at in placement.positions {
+      nodes[at].offset == Point { x: placement.xs[index], y: placement.ys[index] }
+    }
+  }
+
+  holders_move_first(nodes, by_name, holders, covers, placement, plan.moves)
+  nothing_beats_view(nodes, chain, target, view)
+  prove every after: List<Node> {
+    if is_placed(nodes, after, placement) {
+      is_revealed(nodes, after, chain[0], target, margin, plan)
+    }
+  } by {
+    changes_are_reported(nodes, after, placement, plan.moves)
+    both_are_placed(nodes, after, holders, covers, placement)
+    covers_cut_alike(tracks_y, nodes, after, chain, covers)
+    tracks_agree(tracks_x, after, chain, :x, span_x)
+    tracks_agree(tracks_y, after, chain, :y, span_y)
+    prove width_shown(after, chain[0], target) == x.shown
+      and height_shown(after, chain[0], target) == y.shown
+
+    sheets_are_lowered_least(nodes, after, holders, covers, placement, target)
+    holders_meet_goal(nodes, after, chain, :x, tracks_x, span_x, margin.x, x.goal, x.offsets)
+    holders_meet_goal(nodes, after, chain, :y, tracks_y, span_y, margin.y, y.goal, y.offsets)
+  }
+}
+
+// What's fully visible stays where it is, which is the least move for any margin.
+proof fn margin_can_be_dropped(
+  nodes: [Node],
+  innermost: Int,
+  target: Rect,
+  asked: Margin,
+  given: Margin,
+  aim: Aim?,
+) {
+  require is_aim(nodes, innermost, target, given, aim)
+  require given == asked or is_fully_visible(nodes, innermost, target)
+  claim is_aim(nodes, innermost, target, asked, aim)
+
+  if given != asked and aim is some(found) {
+    prove every after: List<Node> {
+      if is_placed(nodes, after, found.placement) {
+        is_least_move(nodes, after, innermost, target, asked)
+      }
+    } by {
+      staying_is_least(nodes, after, innermost, target, asked)
+    }
+  }
+}
+
 proof fn staying_is_least(
   before: [Node],
   after: [Node],

@@ -2,6 +2,17 @@
 
 part of approach
 
+// Whether the offsets show the most of the target that any could, and meet the goal that the margin
+// makes of it. With no margin, the tracks stay if they already show as much.
+pub spec fn is_approach(tracks: [Track], target: Span, margin: Int, found: Approach) -> Bool {
+  (best, current) = (most_shown(tracks, 0, stretch_of(target)), tracks.map(track => track.offset))
+  are_allowed(tracks, found.offsets)
+    and found.shown == best
+    and shown_by(tracks, found.offsets, target) == best
+    and meets_goal(tracks, target, margin, found.goal, found.offsets)
+    and if margin == 0 and shown_by(tracks, current, target) >= best { found.offsets == current }
+}
+
 pub spec fn are_allowed(tracks: [Track], offsets: [Pixels]) -> Bool {
   offsets.size == tracks.size
     and every level, track in tracks { track.range.min <= offsets[level] <= track.range.max }

@@ -211,3 +211,40 @@ spec fn differ_only_in_holders(
       encloses(nodes, at, innermost) or after_a[at].offset == after_b[at].offset
     }
 }
+
+// What `is_revealed` says of the nodes, said of the offsets that they're to have. There's no aim
+// only if the target is out of reach.
+spec fn is_aim(nodes: [Node], innermost: Int, target: Rect, margin: Margin, found: Aim?) -> Bool {
+  Aim { placement, plan } = found else return is_out_of_reach(nodes, innermost, target)
+  lists_changes(nodes, placement, placement.positions.size, plan.moves)
+    and (not is_fully_visible(nodes, innermost, target) or plan.moves.is_empty())
+    and every after: List<Node> {
+      if is_placed(nodes, after, placement) {
+        is_revealed(nodes, after, innermost, target, margin, plan)
+      }
+    }
+}
+
+spec fn is_out_of_reach(nodes: [Node], innermost: Int, target: Rect) -> Bool {
+  every other: List<Node> {
+    if is_option(nodes, other, innermost) { not is_seen(other, innermost, target) }
+  }
+}
+
+// Whether the view has the chain's tracks and its covering sheets, lowered as little as lets the
+// most of the target show.
+spec fn is_view(nodes: [Node], chain: [Size], target: Rect, view: View) -> Bool {
+  View { covers, tracks_x, tracks_y } = view
+  whole = stretch_along(target, :y)
+  lists_covers(nodes, chain, covers)
+    and describes(tracks_x, nodes, chain, :x)
+    and has_far_edges(tracks_x, nodes, chain, :x)
+    and are_under(tracks_y, nodes, chain, covers)
+    and have_rising_stops(tracks_x)
+    and have_rising_stops(tracks_y)
+    and (every level, at in chain {
+      tracks_x[level].offset == nodes[at].offset.x and tracks_y[level].offset == nodes[at].offset.y
+    })
+    and (every cover in covers { is_descent(nodes[cover.sheet], cover.offset) })
+    and is_best_lowering(nodes, chain[0], covers, whole, most_shown(tracks_y, 0, whole))
+}
