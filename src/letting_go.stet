@@ -91,7 +91,7 @@ fn Tree.course(self, innermost: Size, throw: Movement) -> Course {
 
   // What's claimed of the tracks is true of their members.
   prove rests_by_rule(@nodes, chain, :x, throw.x, x.offsets, x.leftover)
-  prove rests_by_rule(@nodes, chain, :y, throw.y, y.offsets, y.leftover)
+    and rests_by_rule(@nodes, chain, :y, throw.y, y.offsets, y.leftover)
   proof nodes_rest_stably(@nodes, chain, :x, throw.x, x.offsets, x.leftover)
   proof nodes_rest_stably(@nodes, chain, :y, throw.y, y.offsets, y.leftover)
 

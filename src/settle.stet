@@ -27,6 +27,7 @@ pub fn come_to_rest(tracks: [Track], throw: Int) -> Rest {
   Shares { offsets: shared, leftover } = take shares
   var offsets = shared, settling: i128 = 0
   for level, track in tracks {
+    // The settling is just what the offsets have gained, and no track adds more than its range.
     invariant offsets.size == tracks.size and offsets.sum() == thrown.offsets.sum() + settling
     invariant -level * (1 << 54) <= settling <= level * (1 << 54)
     invariant every at, each in tracks {
@@ -44,6 +45,7 @@ pub fn come_to_rest(tracks: [Track], throw: Int) -> Rest {
     offsets[level] = stop
   }
 
+  // These are the shares that `is_rest` says there are.
   prove is_rest_after(tracks, throw, thrown, offsets)
   Rest { offsets, leftover, settling }
 }

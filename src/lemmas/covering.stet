@@ -87,9 +87,6 @@ proof fn both_are_placed(
   claim every at, node in after {
     node.offset == before[at].offset or chain.has(at) or any cover in covers { cover.sheet == at }
   }
-
-  prove every level, at in chain { placement.positions[level] == at }
-  covers_are_apart(before, chain, covers)
 }
 
 // The holders come first in the placement, and so in its moves.
@@ -110,7 +107,6 @@ proof fn holders_move_first(
   claim has_holders_first(nodes, chain[0], moves)
 
   chain_is_ancestry(nodes, chain, 0)
-  covers_are_apart(nodes, chain, covers)
   positions = placement.positions
   prove every move in moves {
     index_in(nodes, positions, move) < positions.size
@@ -125,6 +121,8 @@ proof fn holders_move_first(
   prove every index, at in positions { encloses(nodes, at, chain[0]) == (index < chain.size) }
   prove is_innermost_first(nodes, moves[..count])
   prove is_in_listed_order(nodes, moves[count..])
+
+  // This is the split that `has_holders_first` says there is.
   prove is_split_at(nodes, chain[0], moves, count)
 }
 

@@ -30,12 +30,4 @@ proof fn moves_can_be_followed(
       if move.member == nodes[at].member.name { move.to == Point { x: xs[index], y: ys[index] } }
     }
   }
-
-  prove every index, at in positions {
-    with_move(nodes[at], moves).offset == Point { x: xs[index], y: ys[index] }
-  }
-
-  prove every at, node in nodes {
-    with_move(node, moves).offset == node.offset or positions.has(at)
-  }
 }

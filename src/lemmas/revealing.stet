@@ -18,7 +18,6 @@ proof fn view_tells_what_is_visible(nodes: [Node], chain: [Size], target: Rect, 
   tracks_agree(tracks_x, nodes, chain, :x, target.span(:x))
   prove if sheets_stay { agrees(tracks_y, nodes, chain, :y, target.span(:y)) } by {
     covers_cut_alike(tracks_y, nodes, nodes, chain, covers)
-    tracks_agree(tracks_y, nodes, chain, :y, target.span(:y))
   }
 }
 
@@ -68,7 +67,6 @@ proof fn approaches_reveal(
   // What's fully visible is shown as well by the present offsets as by any, so they're kept.
   prove if is_fully_visible(nodes, chain[0], target) { plan.moves.is_empty() } by {
     view_tells_what_is_visible(nodes, chain, target, view)
-    prove x.offsets == offsets_of(nodes, chain, :x) and y.offsets == offsets_of(nodes, chain, :y)
     prove every index, at in placement.positions {
       nodes[at].offset == Point { x: placement.xs[index], y: placement.ys[index] }
     }
@@ -86,6 +84,8 @@ proof fn approaches_reveal(
     covers_cut_alike(tracks_y, nodes, after, chain, covers)
     tracks_agree(tracks_x, after, chain, :x, span_x)
     tracks_agree(tracks_y, after, chain, :y, span_y)
+
+    // The members show just what their tracks were found to.
     prove width_shown(after, chain[0], target) == x.shown
       and height_shown(after, chain[0], target) == y.shown
 
@@ -107,27 +107,6 @@ proof fn margin_can_be_dropped(
   require is_aim(nodes, innermost, target, given, aim)
   require given == asked or is_fully_visible(nodes, innermost, target)
   claim is_aim(nodes, innermost, target, asked, aim)
-
-  if given != asked and aim is some(found) {
-    prove every after: List<Node> {
-      if is_placed(nodes, after, found.placement) {
-        is_least_move(nodes, after, innermost, target, asked)
-      }
-    } by {
-      staying_is_least(nodes, after, innermost, target, asked)
-    }
-  }
-}
-
-proof fn staying_is_least(
-  before: [Node],
-  after: [Node],
-  innermost: Int,
-  target: Rect,
-  margin: Margin,
-) {
-  require before.size == after.size, every at, node in before { after[at].offset == node.offset }
-  claim is_least_move(before, after, innermost, target, margin)
 }
 
 // Each plan shows as much as the other, and so lowers no sheet farther than the other does.
