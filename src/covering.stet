@@ -164,7 +164,7 @@ fn Tree.tracks_under(self, chain: [Size], covers: [Cover]) -> List<Track> {
 }
 
 // Adds the sheets that are lowered to a placement of the nodes that they cover.
-fn Tree.with_sheets(self, take holders: Placement, covers: [Cover]) -> Placement {
+inline fn Tree.with_sheets(self, take holders: Placement, covers: [Cover]) -> Placement {
   proved require can_place(@nodes, holders), lists_covers(@nodes, holders.positions, covers)
   claim adds_sheets(@nodes, old holders, covers, result)
 
